@@ -1,0 +1,103 @@
+// The sand of the shore, as whole grains on a grid. Other modules can only change a Bed through
+// these methods, so the rules here hold whatever the rake and the waves ask for.
+
+// `weight` is the weakest flow that can move a grain, and `per_cell` is how many a level cell has.
+pub table Grain | weight: Flow | per_cell: u16 {
+  pale          | 20           | 1600
+  black         | 45           | 400
+}
+
+// A cell's height is the number of grains in it, and this is the height of a flat shore.
+pub const level = 2000
+
+// How hard the water runs over a cell: toward the land if it's positive, and toward the sea if it's
+// negative. It's 0 on dry sand.
+pub type Flow = i8 where -120 <= it <= 120
+
+pub type Side = Int where 1 <= it <= 2048
+
+// Cells come in rows, from the sea to the land. `drawing` has the height at which a rake last left
+// each cell, or none if no rake has disturbed it.
+pub type Bed {
+  pub readonly columns: Side,
+  pub readonly rows: Side,
+  pub readonly pale: List<u16>,
+  pub readonly black: List<u16>,
+  pub readonly drawing: List<i32?>,
+} where pale.size == columns * rows and black.size == pale.size and drawing.size == pale.size
+  // No grain of either kind is ever made or lost, or turned into the other kind.
+  claim @pale.sum() == @pale.size * Grain.pale.per_cell
+  claim @black.sum() == @black.size * Grain.black.per_cell
+
+pub fn Bed.flat(columns: Side, rows: Side) -> Bed {
+  size = columns * rows
+  Bed {
+    columns,
+    rows,
+    pale: List.filled(size, Grain.pale.per_cell),
+    black: List.filled(size, Grain.black.per_cell),
+    drawing: List.filled(size, none),
+  }
+}
+
+pub fn Bed.size(self) -> Size { @pale.size }
+
+// The cell in column x and row y. Past an edge, it's the nearest cell inside.
+pub inline fn Bed.cell(self, x: Int, y: Int) -> Size {
+  y.clamp(0, @rows - 1) * @columns + x.clamp(0, @columns - 1)
+}
+
+pub inline fn Bed.count(self, grain: Grain, cell: Size) -> u16 {
+  match grain {
+    :pale => @pale[cell]
+    :black => @black[cell]
+  }
+}
+
+pub inline fn Bed.height(self, cell: Size) -> i32 { i32(@pale[cell]) + @black[cell] }
+
+// Rakes up to `wanted` grains from one cell to another, and records the heights that this leaves.
+pub fn Bed.rake(edit self, grain: Grain, from: Size, to: Size, wanted: u16) {
+  require from < @size() and to < @size()
+  claim @drawing[from] == @height(from) and @drawing[to] == @height(to)
+  claim every cell in 0..@size() {
+    if cell != from and cell != to {
+      @height(cell) == (old self).height(cell) and @drawing[cell] == (old @drawing)[cell]
+    }
+  }
+
+  @shift(grain, from, to, wanted)
+  @drawing[from] = @height(from)
+  @drawing[to] = @height(to)
+}
+
+// Lets the water carry up to `wanted` grains from one cell to another. It can't if it's too weak to
+// lift them, or if they would land where no water runs. `flows` has a Flow for each cell.
+pub inline fn Bed.carry(edit self, flows: [Flow], grain: Grain, from: Size, to: Size, wanted: u16) {
+  require flows.size == @size() and from < @size() and to < @size()
+
+  if flows[from].abs() >= grain.weight and flows[to] != 0 { @shift(grain, from, to, wanted) }
+}
+
+pub fn Bed.forget_drawing(edit self) {
+  claim @pale == old @pale and @black == old @black
+  claim every left in @drawing { left is none }
+
+  @drawing = List.filled(@size(), none)
+}
+
+inline fn Bed.shift(edit self, grain: Grain, from: Size, to: Size, wanted: u16) {
+  match grain {
+    :pale => shift_between(edit @pale, from, to, wanted)
+    :black => shift_between(edit @black, from, to, wanted)
+  }
+}
+
+// Moves as many of the wanted grains as the one cell has and the other has room for.
+inline fn shift_between(edit counts: [u16], from: Size, to: Size, wanted: u16) {
+  claim counts.sum() == (old counts).sum()
+
+  moved = min(wanted, min(counts[from], u16.max_value() - counts[to]))
+  counts[from] -= moved
+  counts[to] += moved
+}
