@@ -1,5 +1,6 @@
 // The sand of the shore, as whole grains on a grid. Other modules can only change a Bed through
 // these methods, so the rules here hold whatever the rake and the waves ask for.
+import shading { Vec2 }
 
 // `weight` is the weakest flow that can move a grain, and `per_cell` is how many a level cell has.
 pub table Grain | weight: Flow | per_cell: u16 {
@@ -45,6 +46,13 @@ pub fn Bed.size(self) -> Size { @pale.size }
 // The cell in column x and row y. Past an edge, it's the nearest cell inside.
 pub inline fn Bed.cell(self, x: Int, y: Int) -> Size {
   y.clamp(0, @rows - 1) * @columns + x.clamp(0, @columns - 1)
+}
+
+// The cell at a place, where the middle of the first cell is (0, 0), or none if it's off the shore.
+pub fn Bed.cell_at(self, place: Vec2) -> Size? {
+  x = try place.x.round().to_int(0, @columns - 1)
+  y = try place.y.round().to_int(0, @rows - 1)
+  @cell(x, y)
 }
 
 pub inline fn Bed.count(self, grain: Grain, cell: Size) -> u16 {
