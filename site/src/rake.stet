@@ -6,9 +6,9 @@ import ./sand { Bed, Grain }
 
 // `spacing` is the distance from one furrow to the next, and `depth` is in grains.
 pub table Rake | label: Str    | tines: Int | spacing: F32 | depth: F32 {
-  fine         | "Fine rake"   | 4          | 5.0          | 380.0
-  medium       | "Medium rake" | 2          | 9.0          | 580.0
-  broad        | "Broad rake"  | 2          | 17.0         | 760.0
+  fine         | "Fine rake"   | 4          | 5.0          | 340.0
+  medium       | "Medium rake" | 2          | 9.0          | 480.0
+  broad        | "Broad rake"  | 2          | 17.0         | 680.0
 }
 
 // How far a tine is to the side of the rake's middle.
@@ -35,8 +35,8 @@ pub fn Stroke.pull_to(edit self, edit bed: Bed, goal: Vec2) {
 data Tine { rake: Rake, at: Vec2, heading: Vec2 }
 
 // A cell near a tine, and where it lies from the tine, as a share of the rake's spacing. x is along
-// the stroke and y is across it.
-data Spot { cell: Size, offset: Vec2 }
+// the stroke and y is across it. `height` and `black` are what it had before the tine began to dig.
+data Spot { cell: Size, offset: Vec2, height: F32, black: F32 }
 
 // Gathers what stands above the furrow's floor, and spills it on the banks.
 fn Tine.dig(self, edit bed: Bed) {
@@ -45,11 +45,11 @@ fn Tine.dig(self, edit bed: Bed) {
   var pale = 0, black = 0
   for spot in spots {
     from_tine = spot.offset.length()
-    excess = F32(bed.height(spot.cell)) - (sand.level - @rake.depth * cos(from_tine * tau))
+    excess = spot.height - (sand.level - @rake.depth * cos(from_tine * tau))
     if from_tine > 0.45 or excess < 1 { continue }
 
     // Most of the heavy black grains slip past the tine, which is why a furrow is dark.
-    black_share = F32(bed.black[spot.cell]) / F32(bed.height(spot.cell)) * 0.15
+    black_share = spot.black / spot.height * 0.15
     black += gather(edit bed, :black, spot.cell, middle, excess * black_share)
     pale += gather(edit bed, :pale, spot.cell, middle, excess * (1 - black_share))
   }
@@ -71,7 +71,8 @@ fn Tine.spots(self, bed: Bed) -> List<Spot> {
       place = @at.map(F32.round) + vec2(F32(dx), F32(dy))
       cell = bed.cell_at(place) else continue
       away = (place - @at) / @rake.spacing
-      spots.push(Spot { cell, offset: vec2(away.dot(@heading), away.cross(@heading)) })
+      offset = vec2(away.dot(@heading), away.cross(@heading))
+      spots.push(Spot { cell, offset, height: F32(bed.height(cell)), black: F32(bed.black[cell]) })
     }
   }
 

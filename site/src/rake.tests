@@ -25,9 +25,14 @@ test "each tine leaves a furrow, at the rake's spacing" {
 test "a furrow is darker than level sand, and its banks are higher and paler" {
   bed = raked(:medium, vec2(10, 40.5), vec2(70, 40.5))
   (furrow, bank) = (bed.cell(40, 36), bed.cell(40, 40))
-  expect bed.height(furrow) < 1500 and bed.height(bank) > 2300
+  expect bed.height(furrow) < 1600 and bed.height(bank) > 2300
   expect Int(bed.black[furrow]) * 100 / bed.height(furrow) >= 25
   expect Int(bed.black[bank]) * 100 / bed.height(bank) <= 18
+}
+
+test "no furrow is deeper than its rake reaches" (rake: Rake) {
+  bed = raked(rake, vec2(10, 40), vec2(70, 45))
+  for cell in 0..bed.size() { expect F32(sand.level - bed.height(cell)) <= rake.depth + 20 }
 }
 
 test "sand away from the stroke isn't touched" {

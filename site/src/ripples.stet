@@ -1,0 +1,151 @@
+// What moving water does to sand. It lifts grains from slopes that face it, and drops them a short
+// hop later, behind the crest. It also loosens grains so that they roll downhill. Hopping builds up
+// ridges that are about four hops apart, and rolling wears down all the rest.
+import shading { Vec2, direction, random }
+import ./sand { Bed, Flow, Grain }
+
+// A step only visits one row in this many, which spreads the work over several frames.
+pub const steps_per_sweep = 4
+
+// Water that's stronger than this is too rough for ripples, and planes the sand flat.
+pub const sheet_flow = 96
+
+// The rule that the water keeps, whatever it does to the sand.
+pub spec fn is_water_work(before: Bed, after: Bed, flows: [Flow]) -> Bool {
+  after.columns == before.columns
+    and after.rows == before.rows
+    and after.drawing == before.drawing
+    and every cell, flow in flows {
+      (after.pale[cell] >= before.pale[cell] or flow.abs() >= Grain.pale.weight)
+        and (after.black[cell] >= before.black[cell] or flow.abs() >= Grain.black.weight)
+        and (after.height(cell) == before.height(cell) or flow != 0)
+    }
+}
+
+// The waves build ripples that are `spacing` cells apart. They run toward `heading`, which is an
+// angle from the x axis.
+pub data Waves { spacing: F32, heading: F32 }
+
+// Rocks the sand for one step. `flows` has a Flow for each cell, and `step` counts the steps.
+pub fn rock(edit bed: Bed, flows: [Flow], waves: Waves, step: u32) {
+  require flows.size == bed.size()
+
+  // No cell loses a grain unless the water over it is strong enough for that kind, dry sand stays
+  // as it is, and so does the record of the drawing.
+  claim is_water_work(old bed, bed, flows)
+
+  eddies = List.filled_by(eddy_count, k => Eddy.new(waves, Int(step) * eddy_count + k))
+  var dice = step *% 0x9e37_79b9
+  for y in Int(step % steps_per_sweep)..bed.rows by steps_per_sweep {
+    for x in 0..bed.columns {
+      here = bed.cell(x, y)
+      flow = flows[here]
+      if flow.abs() < Grain.pale.weight { continue }
+
+      dice = dice *% 1_664_525 +% 1_013_904_223
+      eddy = eddies[(dice >> 24) % eddy_count]
+      luck = F64((dice >> 8) & 0xffff) / 65_536
+      way: Way = if flow > 0 { 1 } else { -1 }
+      if flow.abs() > sheet_flow {
+        even_out(edit bed, flows, here, eddy.surge.cell_from(bed, x, y, 1))
+        continue
+      }
+
+      lifted = exposure(bed, x, y, eddy, way, luck) * hop_rate
+      move_mixed(edit bed, flows, here, eddy.hop.cell_from(bed, x, y, way), lifted, black_hop, luck)
+      below = eddy.roll.cell_from(bed, x, y, 1)
+      loosened = F64(bed.height(here) - bed.height(below)) * eddy.roll_rate
+      move_mixed(edit bed, flows, here, below, loosened, black_roll, luck)
+    }
+  }
+}
+
+const hop_rate = 0.125
+
+// Black grains are heavy, so they hop less readily than pale ones and roll more readily. That's
+// what sorts them into the troughs.
+const black_hop = 0.1
+const black_roll = 1.7
+
+// How squarely a cell faces the oncoming water. Water follows a broad slope without scouring it, so
+// that much is left out. The luck is what starts ripples on flat sand.
+inline fn exposure(bed: Bed, x: Column, y: Column, eddy: Eddy, way: Way, luck: F64) -> F64 {
+  facing = eddy.near.rise(bed, x, y, way) - eddy.far.rise(bed, x, y, way) * 0.28
+  min(facing + (luck - 0.5) * 70, 370.0)
+}
+
+// Moves about `amount` grains in a brisk flow, and fewer in a weak one, in the mix that the cell
+// has.
+inline fn move_mixed(
+  edit bed: Bed,
+  flows: [Flow],
+  from: Size,
+  to: Size,
+  amount: F64,
+  black_readiness: F64,
+  luck: F64,
+) {
+  if amount <= 0 { return }
+  strength = F64(flows[from].abs())
+  share = amount / F64(bed.height(from) + 1)
+  pale = share * F64(bed.pale[from]) * (strength - F64(Grain.pale.weight)) / 50
+  black = share * F64(bed.black[from]) * (strength - F64(Grain.black.weight)) / 25
+  bed.carry(flows, :pale, from, to, whole_grains(pale, luck))
+  bed.carry(flows, :black, from, to, whole_grains(black * black_readiness, luck))
+}
+
+// Rounds up by chance, so that even a fraction of a grain moves now and then.
+inline fn whole_grains(amount: F64, luck: F64) -> u16 {
+  u16((amount + luck).to_int_clamped(0, u16.max_value()))
+}
+
+// Gives another cell half of what it lacks of each kind, which both levels and mixes the sand.
+fn even_out(edit bed: Bed, flows: [Flow], from: Size, to: Size) {
+  bed.carry(flows, :pale, from, to, bed.pale[from].saturating_sub(bed.pale[to]) / 2)
+  bed.carry(flows, :black, from, to, bed.black[from].saturating_sub(bed.black[to]) / 2)
+}
+
+// ## Eddies
+
+type Column = Int where 0 <= it < 2048
+type Way = Int where -1 <= it <= 1
+type Reach = Int where -99 <= it <= 99
+
+data Offset { dx: Reach, dy: Reach }
+
+// An offset is in whole cells, so it's rounded up or down by chance, and is right on average.
+fn Offset.near(to: Vec2, seed: Int) -> Offset {
+  Offset {
+    dx: (to.x + random(seed)).floor().to_int_clamped(-99, 99),
+    dy: (to.y + random(seed + 1)).floor().to_int_clamped(-99, 99),
+  }
+}
+
+inline fn Offset.cell_from(self, bed: Bed, x: Column, y: Column, way: Way) -> Size {
+  bed.cell(x + @dx * way, y + @dy * way)
+}
+
+// How much higher the sand is this far downstream than this far upstream.
+inline fn Offset.rise(self, bed: Bed, x: Column, y: Column, way: Way) -> F64 {
+  F64(bed.height(@cell_from(bed, x, y, way)) - bed.height(@cell_from(bed, x, y, -way)))
+}
+
+// Water never runs quite straight. Each cell draws one of these slightly different flows, which
+// keeps the ripples from lining up with the grid.
+data Eddy { hop: Offset, near: Offset, far: Offset, surge: Offset, roll: Offset, roll_rate: F64 }
+
+const eddy_count = 128
+
+fn Eddy.new(waves: Waves, number: Int) -> Eddy {
+  seed = number * 12
+  along = direction(waves.heading + (random(seed) - 0.5) * 1.1) * waves.spacing
+  (is_sideways, way) = (number % 2 == 0, if number % 4 < 2 { 1 } else { -1 })
+  Eddy {
+    hop: Offset.near(along * (0.19 + random(seed + 1) * 0.16), seed + 2),
+    near: Offset.near(along / 8, seed + 4),
+    far: Offset.near(along / 2, seed + 6),
+    surge: Offset.near(direction(random(seed + 8) * 6.28) * (random(seed + 9) * 30), seed + 10),
+    roll: if is_sideways { Offset { dx: way, dy: 0 } } else { Offset { dx: 0, dy: way } },
+    roll_rate: F64(waves.spacing) * if is_sideways { 0.013 } else { 0.022 },
+  }
+}

@@ -1,0 +1,99 @@
+import shading { vec2 }
+import ./rake { Rake, Stroke }
+
+const side = 64
+const straight_in = Waves { spacing: 9, heading: 1.5708 }
+
+// Rocks the whole bed back and forth, with a flow that peaks at `power`.
+fn wash(edit bed: Bed, power: Flow, sweeps: Int, waves: Waves = straight_in) {
+  for step in 0..sweeps * steps_per_sweep {
+    flow = (F64(power) * (F64(step) / 30).sin()).round().to_int_clamped(-120, 120)
+    rock(edit bed, List.filled(bed.size(), Flow(flow)), waves, u32(step))
+  }
+}
+
+fn raked(rake: Rake, from: Vec2, to: Vec2) -> Bed {
+  var bed = Bed.flat(side, side), stroke = Stroke { rake, at: from }
+  stroke.pull_to(edit bed, to)
+  bed
+}
+
+fn raked_along_shore(rake: Rake) -> Bed { raked(rake, vec2(0, 32), vec2(63, 32)) }
+
+fn row_height(bed: Bed, y: Int) -> Int {
+  List.filled_by(side, x => Int(bed.height(bed.cell(x, y)))).sum() / side
+}
+
+// How many crests a walk from the sea to the land crosses, on average.
+fn crests_per_column(bed: Bed) -> Int {
+  var crests = 0
+  for x in 0..side {
+    var is_in_trough = false
+    for y in 0..side {
+      height = bed.height(bed.cell(x, y))
+      if height < 1900 { is_in_trough = true }
+      if height > 2100 and replace(edit is_in_trough, false) { crests += 1 }
+    }
+  }
+
+  (crests + side / 2) / side
+}
+
+test "flat sand grows ripples, and longer waves make fewer of them" {
+  var short = Bed.flat(side, side), long = Bed.flat(side, side)
+  wash(edit short, 70, 700)
+  wash(edit long, 85, 900, Waves { ..straight_in, spacing: 14 })
+  expect 6 <= crests_per_column(short) <= 8
+  expect 4 <= crests_per_column(long) <= 5
+}
+
+test "furrows that suit the waves' spacing grow, and finer ones fade" {
+  var suited = raked_along_shore(:medium), fine = raked_along_shore(:fine)
+  (suited_before, fine_before) = (row_height(suited, 32), row_height(fine, 32))
+  wash(edit suited, 70, 150)
+  wash(edit fine, 70, 150)
+  expect row_height(suited, 32) > suited_before
+  expect (row_height(fine, 32) - sand.level) < (fine_before - sand.level) / 3
+}
+
+test "a broad furrow forks, so there are more crests than the rake left" {
+  var bed = raked_along_shore(:broad)
+  before = crests_per_column(bed)
+  wash(edit bed, 70, 300)
+  expect crests_per_column(bed) > before + 1
+}
+
+test "furrows that run the same way as the waves fade" {
+  var bed = raked(:medium, vec2(32, 0), vec2(32, 63))
+  wash(edit bed, 70, 600)
+  middle_bank = List.filled_by(side, y => Int(bed.height(bed.cell(32, y)))).sum() / side
+  expect (middle_bank - sand.level).abs() < 150
+}
+
+test "black grains collect in the troughs" {
+  var bed = Bed.flat(side, side)
+  wash(edit bed, 70, 700)
+  cells = List.filled_by(bed.size(), cell => cell)
+  troughs = cells.filter(cell => bed.height(cell) < 1800)
+  crests = cells.filter(cell => bed.height(cell) > 2200)
+  expect troughs.sum(cell => Int(bed.black[cell])) / troughs.size > 450
+  expect crests.sum(cell => Int(bed.black[cell])) / crests.size < 350
+}
+
+test "weak water moves only pale grains, and weaker water moves none" {
+  before = raked_along_shore(:medium)
+  var weak = copy before, weaker = copy before
+  wash(edit weak, 44, 50)
+  wash(edit weaker, 19, 50)
+  expect weak.black == before.black and weak.pale != before.pale
+  expect weaker == before
+}
+
+test "rough water planes a drawing flat, and mixes its grains again" {
+  var bed = raked_along_shore(:broad)
+  for step in 0..160 {
+    rock(edit bed, List.filled(bed.size(), 120), straight_in, u32(step))
+  }
+
+  expect bed.pale.all(count => 1590 < count < 1610) and bed.black.all(count => 390 < count < 410)
+}
