@@ -35,31 +35,50 @@ pub fn Stroke.pull_to(edit self, edit bed: Bed, goal: Vec2) {
 data Tine { rake: Rake, at: Vec2, heading: Vec2 }
 
 // A cell near a tine, and where it lies from the tine, as a share of the rake's spacing. x is along
-// the stroke and y is across it. `height` and `black` are what it had before the tine began to dig.
-data Spot { cell: Size, offset: Vec2, height: F32, black: F32 }
+// the stroke and y is across it.
+data Spot { cell: Size, offset: Vec2 }
 
-// Gathers what stands above the furrow's floor, and spills it on the banks.
+// Heavy black grains slip off the banks and past the tine, which is why a furrow is dark. Then the
+// tine scoops out the pale grains that stand above the furrow's floor, and spills them on the
+// banks.
 fn Tine.dig(self, edit bed: Bed) {
-  middle = bed.cell_at(@at) else return
+  pile = bed.cell_at(@at) else return
   spots = @spots(bed)
-  var pale = 0, black = 0
-  for spot in spots {
-    from_tine = spot.offset.length()
-    excess = spot.height - (sand.level - @rake.depth * cos(from_tine * tau))
-    if from_tine > 0.45 or excess < 1 { continue }
+  slipping = spots.map(spot => F32(bed.black[spot.cell]) * bank_share(spot.offset) * @slip_rate())
+  move_by_pile(edit bed, :black, spots, slipping, pile, spots.map(spot => floor_share(spot.offset)))
+  scooped = spots.map(spot => @excess(F32(bed.height(spot.cell)), spot.offset))
+  move_by_pile(edit bed, :pale, spots, scooped, pile, spots.map(spot => bank_share(spot.offset)))
+}
 
-    // Most of the heavy black grains slip past the tine, which is why a furrow is dark.
-    black_share = spot.black / spot.height * 0.15
-    black += gather(edit bed, :black, spot.cell, middle, excess * black_share)
-    pale += gather(edit bed, :pale, spot.cell, middle, excess * (1 - black_share))
+// A wider tine takes more steps to pass a cell, so less slips at each.
+fn Tine.slip_rate(self) -> F32 { 0.9 / @rake.spacing }
+
+fn Tine.excess(self, height: F32, offset: Vec2) -> F32 {
+  if offset.length() > 0.45 { return 0 }
+  height - (sand.level - @rake.depth * cos(offset.length() * tau))
+}
+
+// Gathers an amount from each spot into a pile, and then shares the pile out among the spots.
+fn move_by_pile(
+  edit bed: Bed,
+  grain: Grain,
+  spots: [Spot],
+  amounts: [F32],
+  pile: Size,
+  shares: [F32],
+) {
+  var gathered = 0
+  for k, spot in spots {
+    wanted = min(grains(amounts[k]), bed.count(grain, spot.cell))
+    if wanted > 0 { bed.rake(grain, spot.cell, pile, wanted) }
+    gathered += wanted
   }
 
-  whole_bank = spots.sum(spot => bank_share(spot.offset))
-  for spot in spots {
-    share = bank_share(spot.offset) / max(whole_bank, 0.001)
-    if share == 0 { continue }
-    bed.rake(:pale, middle, spot.cell, grains(F32(pale) * share))
-    bed.rake(:black, middle, spot.cell, grains(F32(black) * share))
+  per_share = F32(gathered) / max(shares.sum(), 0.001)
+  for k, spot in spots {
+    if shares[k] > 0 {
+      bed.rake(grain, pile, spot.cell, grains(shares[k] * per_share))
+    }
   }
 }
 
@@ -71,20 +90,15 @@ fn Tine.spots(self, bed: Bed) -> List<Spot> {
       place = @at.map(F32.round) + vec2(F32(dx), F32(dy))
       cell = bed.cell_at(place) else continue
       away = (place - @at) / @rake.spacing
-      offset = vec2(away.dot(@heading), away.cross(@heading))
-      spots.push(Spot { cell, offset, height: F32(bed.height(cell)), black: F32(bed.black[cell]) })
+      spots.push(Spot { cell, offset: vec2(away.dot(@heading), away.cross(@heading)) })
     }
   }
 
   spots
 }
 
-// Rakes grains into a pile, and returns how many that took from the cell.
-fn gather(edit bed: Bed, grain: Grain, cell: Size, pile: Size, amount: F32) -> Int {
-  wanted = min(grains(amount), bed.count(grain, cell))
-  bed.rake(grain, cell, pile, wanted)
-  wanted
-}
+// What slips off the banks lands just ahead of the tine, which then digs down through it.
+fn floor_share(offset: Vec2) -> F32 { saturate(1 - ((offset - vec2(0.3, 0)) * 3).length_squared()) }
 
 // The banks are two soft mounds, one on each side of the tine and halfway to its neighbor.
 fn bank_share(offset: Vec2) -> F32 {

@@ -71,7 +71,7 @@ const black_roll = 1.7
 // that much is left out. The luck is what starts ripples on flat sand.
 inline fn exposure(bed: Bed, x: Column, y: Column, eddy: Eddy, way: Way, luck: F64) -> F64 {
   facing = eddy.near.rise(bed, x, y, way) - eddy.far.rise(bed, x, y, way) * 0.28
-  min(facing + (luck - 0.5) * 70, 370.0)
+  min(facing + (luck - 0.5) * 110, 370.0)
 }
 
 // Moves about `amount` grains in a brisk flow, and fewer in a weak one, in the mix that the cell
