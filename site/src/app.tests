@@ -48,3 +48,32 @@ test "a drag rakes two dark furrows with a pale bank between them" {
   expect flat > 150 and bank > flat - 15
   expect brightness(tab, 60, 292) < flat - 40 and brightness(tab, 60, 308) < flat - 40
 }
+
+fn is_water(pixel: TestColor) -> Bool { pixel.b > pixel.r + 15 and pixel.g > pixel.r + 15 }
+fn is_sand(pixel: TestColor) -> Bool { pixel.r > pixel.b + 15 }
+fn is_foam(pixel: TestColor) -> Bool { min(pixel.r, min(pixel.g, pixel.b)) > 205 }
+
+// The colors down one column of the window.
+fn column(tab: BrowserTab, x: Int, from: Int, to: Int, apart: Int) -> List<TestColor> {
+  List.filled_by((to - from) / apart, k => color(tab, x, from + k * apart))
+}
+
+test "the tide comes in from the top, behind a line of foam" {
+  set_time_limit(3m)
+  tab = open_shore()
+  draw_a_frame(tab)
+  expect is_sand(color(tab, 40, 110))
+  wait(18s)
+  draw_a_frame(tab)
+  expect is_water(color(tab, 40, 110)) and is_sand(color(tab, 40, 400))
+  expect column(tab, 40, 220, 380, 2).any(is_foam)
+}
+
+test "the drawing is still there after the browser has taken its GPU away" {
+  tab = open_shore()
+  drag(tab, (20, 300), (100, 300))
+  tab.lose_gpu(missing_for: 1s)
+  wait(3s)
+  draw_a_frame(tab)
+  expect brightness(tab, 60, 292) < brightness(tab, 60, 340) - 40
+}

@@ -4,7 +4,7 @@ import shading {
   Rgb, Vec2, direction, floor, noise, rgb, rgba, saturate, smoothstep, transparent, vec2,
 }
 import ./light { Light }
-import ./patterns { scatter }
+import ./patterns { scatter, wobble }
 import ./sand { Bed }
 
 // A heap of this many grains is as tall as a cell is wide.
@@ -68,7 +68,7 @@ pub fn Ground.color_at(self, place: Vec2, light: Light, speck: F32) -> Rgb {
   speckled = saturate(darkness + (grain.x - 0.5) * (0.14 + darkness * (1 - darkness) * 1.5))
   color = pale_color.mix(black_color, speckled) * (0.94 + grain.y * 0.12)
 
-  lumps = vec2(noise(place * 1.3), noise(place * 1.3 + 40)) - 0.5
+  lumps = wobble(place * 1.3)
   color * light.on_slope(here.slope + lumps * 0.12, @sunlit(place, here.height, light))
 }
 

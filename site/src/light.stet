@@ -8,16 +8,16 @@ pub data Light { bearing: F32, height: F32, sun: Rgb, sky: Rgb }
 
 const morning = Light {
   bearing: -2.7,
-  height: 0.6,
-  sun: rgb(1.9, 1.62, 1.25),
-  sky: rgb(0.4, 0.47, 0.6),
+  height: 0.52,
+  sun: rgb(2.35, 1.95, 1.42),
+  sky: rgb(0.3, 0.37, 0.5),
 }
 
 const noon = Light {
   bearing: -2.0,
-  height: 1.0,
-  sun: rgb(1.55, 1.46, 1.3),
-  sky: rgb(0.38, 0.47, 0.58),
+  height: 0.62,
+  sun: rgb(2.05, 1.9, 1.65),
+  sky: rgb(0.25, 0.33, 0.43),
 }
 
 const evening = Light {
@@ -75,5 +75,5 @@ pub fn Light.on_slope(self, slope: Vec2, sunlit: F32 = 1) -> Rgb {
 
 // Deepens the shadows, and lets bright colors fade gently to white.
 pub fn on_film(color: Rgb) -> Rgb {
-  color.map(amount => (1 - exp(max(amount, 0) * -1.7)).pow(1.35))
+  color.map(amount => (1 - exp(max(amount, 0) * -1.8)).pow(1.5))
 }

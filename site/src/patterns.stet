@@ -1,5 +1,6 @@
 // Patterns that the shaders share.
-import shading { Vec2, fract, vec2, vec3 }
+import math { tau }
+import shading { Vec2, floor, fract, noise, sin, vec2, vec3 }
 
 // Two numbers from 0.0 to 1.0 that look random, for each point of a whole-numbered grid.
 pub fn scatter(point: Vec2) -> Vec2 {
@@ -7,3 +8,24 @@ pub fn scatter(point: Vec2) -> Vec2 {
   mixed = spread + spread.dot(vec3(spread.y, spread.z, spread.x) + 33.33)
   vec2((mixed.x + mixed.y) * mixed.z, (mixed.x + mixed.z) * mixed.y).map(fract)
 }
+
+// The distance to the nearest wall in a froth of bubbles, which are about 1.0 across and jostle as
+// `time` passes. Thin lines of it look like foam, or like the net of light under waves.
+pub fn froth(at: Vec2, time: F32) -> F32 {
+  home = at.map(floor)
+  var nearest: F32 = 9, second: F32 = 9
+  for dy in -1..=1 {
+    for dx in -1..=1 {
+      square = home + vec2(F32(dx), F32(dy))
+      middle = square + (scatter(square) * tau + time).map(sin) * 0.4 + 0.5
+      distance = (middle - at).length()
+      second = min(second, max(nearest, distance))
+      nearest = min(nearest, distance)
+    }
+  }
+
+  second - nearest
+}
+
+// A smooth push of up to 0.5 each way, which bends straight lines into natural ones.
+pub fn wobble(at: Vec2) -> Vec2 { vec2(noise(at), noise(at + vec2(41.3, 17.9))) - 0.5 }

@@ -51,7 +51,7 @@ fn Tine.dig(self, edit bed: Bed) {
 }
 
 // A wider tine takes more steps to pass a cell, so less slips at each.
-fn Tine.slip_rate(self) -> F32 { 0.9 / @rake.spacing }
+fn Tine.slip_rate(self) -> F32 { 0.4 / @rake.spacing }
 
 fn Tine.excess(self, height: F32, offset: Vec2) -> F32 {
   if offset.length() > 0.45 { return 0 }

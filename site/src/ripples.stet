@@ -60,7 +60,7 @@ pub fn rock(edit bed: Bed, flows: [Flow], waves: Waves, step: u32) {
   }
 }
 
-const hop_rate = 0.125
+const hop_rate = 0.14
 
 // Black grains are heavy, so they hop less readily than pale ones and roll more readily. That's
 // what sorts them into the troughs.
@@ -71,7 +71,7 @@ const black_roll = 1.7
 // that much is left out. The luck is what starts ripples on flat sand.
 inline fn exposure(bed: Bed, x: Column, y: Column, eddy: Eddy, way: Way, luck: F64) -> F64 {
   facing = eddy.near.rise(bed, x, y, way) - eddy.far.rise(bed, x, y, way) * 0.28
-  min(facing + (luck - 0.5) * 110, 370.0)
+  min(facing + (luck - 0.5) * 150, 370.0)
 }
 
 // Moves about `amount` grains in a brisk flow, and fewer in a weak one, in the mix that the cell

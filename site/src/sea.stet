@@ -22,7 +22,7 @@ pub data Sea {
   size: Vec2,
   time: F32 = 0,
   level: F32,
-  slant: F32 = 0.1,
+  slant: F32 = 0,
   power: F32 = Swell.gentle.power,
   spacing: F32 = Swell.gentle.spacing,
 }
@@ -30,7 +30,7 @@ pub data Sea {
 pub fn Sea.at_low_tide(size: Vec2) -> Sea { Sea { size, level: level_for(size, 0) } }
 
 // `flood` runs from 0.0 at low tide to 1.0 when the whole shore is well covered.
-fn level_for(size: Vec2, flood: F32) -> F32 { mix(size.y * 0.05, size.y + 70, flood) }
+fn level_for(size: Vec2, flood: F32) -> F32 { mix(size.y * 0.055, size.y + 70, flood) }
 
 // The waves change gradually, so that a new swell doesn't make the picture jump.
 pub fn Sea.step(edit self, seconds: F32, flood: F32, swell: Swell, slant: F32) {

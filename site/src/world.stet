@@ -15,12 +15,14 @@ const most_cells = 215_000.0
 // Ripples are ragged where the bed ends, so this many cells lie outside the window on each side.
 const hidden_border = 5
 
-// `hand` is the viewer's rake, while it's in the sand.
+// `damp_line` is how far inland the sand is still dark from the sea. `hand` is the viewer's rake,
+// while it's in the sand.
 pub type World {
   pub readonly bed: Bed,
   pub readonly sea: Sea,
   pub readonly day: Day = Day.first(),
   pub readonly light: Light = Light.at(Day.first()),
+  pub readonly damp_line: F32 = 0,
   pub swell: Swell = :gentle,
   flows: List<Flow>,
   hand: Stroke? = none,
@@ -69,8 +71,9 @@ pub fn World.step(edit self) {
 
 fn World.move_water(edit self) {
   swell = if @day.phase == :night { Swell.storm } else { @swell }
-  slant = (random(@seed + @day.number) - 0.5) * 0.4
+  slant = (random(@seed + @day.number) - 0.5) * 0.2
   @sea.step(step_seconds, @day.flood(), swell, slant)
+  @damp_line = max(@damp_line - @sea.size.y / 30 * step_seconds, @sea.level + 26)
   if @steps % ripples.steps_per_sweep == 0 { @flows = @sea.flows(@bed) }
   ripples.rock(edit @bed, @flows, @sea.waves(), @steps)
 }
