@@ -1,0 +1,33 @@
+const laptop = vec2(596, 376)
+
+test "a wide or a tall shore has room for all three rakes, and a square one for the labyrinth" {
+  expect figures(laptop, 1).map(figure => figure.rake) == [:medium, :fine, :broad]
+  expect figures(vec2(240, 490), 1).map(figure => figure.rake) == [:medium, :fine, :broad]
+  expect figures(vec2(380, 380), 1).map(figure => figure.rake) == [:medium]
+}
+
+test "every line is unbroken, and lies on the shore" (seed: u16, columns: u8, rows: u8) {
+  size = vec2(F32(columns), F32(rows)) * 2 + 140
+  for figure in figures(size, seed) {
+    for k, point in figure.points {
+      expect 0 < point.x < size.x and 0 < point.y < size.y
+      expect k == 0 or (point - figure.points[k - 1]).length() < 1.01
+    }
+  }
+}
+
+test "the spirals fit a long, low shore" {
+  for figure in figures(vec2(402, 140), 0) { expect figure.points.all(point => 0 < point.y < 140) }
+}
+
+test "the labyrinth's path never crosses or crowds itself, and it ends in the middle" {
+  for seed in 0..12 {
+    maze = figures(laptop, seed)[0]
+    expect (maze.points[maze.points.size - 1] - maze.center).length() < 15
+    for k in 0..maze.points.size by 4 {
+      for later in k + 50..maze.points.size by 4 {
+        expect (maze.points[k] - maze.points[later]).length() > 17
+      }
+    }
+  }
+}
