@@ -50,6 +50,7 @@ task play {
 
   var last_frame = await Window.next_frame(), unspent = world.step_seconds / 4
   var shore = World.for_window(size_of(canvas), u16(Random.below(65_536)))
+  shore.give_head_start()
   loop {
     now = await Window.next_frame()
     elapsed = F32(now - replace(edit last_frame, now)) / 1000

@@ -41,6 +41,7 @@ test "without a GPU, the page says so" {
 }
 
 test "a drag rakes two dark furrows with a pale bank between them" {
+  set_time_limit(3m)
   tab = open_shore()
   drag(tab, (20, 300), (100, 300))
   draw_a_frame(tab)
@@ -63,17 +64,42 @@ test "the tide comes in from the top, behind a line of foam" {
   tab = open_shore()
   draw_a_frame(tab)
   expect is_sand(color(tab, 40, 110))
-  wait(18s)
+  wait(28s)
   draw_a_frame(tab)
   expect is_water(color(tab, 40, 110)) and is_sand(color(tab, 40, 400))
   expect column(tab, 40, 220, 380, 2).any(is_foam)
 }
 
 test "the drawing is still there after the browser has taken its GPU away" {
+  set_time_limit(3m)
   tab = open_shore()
   drag(tab, (20, 300), (100, 300))
   tab.lose_gpu(missing_for: 1s)
   wait(3s)
   draw_a_frame(tab)
   expect brightness(tab, 60, 292) < brightness(tab, 60, 340) - 40
+}
+
+// How many points of a grid over part of the window have a certain kind of color.
+fn count_in(
+  tab: BrowserTab,
+  from: (Int, Int),
+  to: (Int, Int),
+  apart: Int,
+  is_kind: fn(TestColor) -> Bool,
+) -> Int {
+  var found = 0
+  for x in from.0..to.0 by apart { found += column(tab, x, from.1, to.1, apart).count(is_kind) }
+  found
+}
+
+fn is_dark(pixel: TestColor) -> Bool { pixel.g < 130 }
+fn is_smock(pixel: TestColor) -> Bool { pixel.r > 130 and pixel.r > pixel.g * 2 }
+
+test "the first picture has a labyrinth, and the artist at work in it" {
+  set_time_limit(3m)
+  tab = open_shore()
+  draw_a_frame(tab)
+  expect count_in(tab, (170, 220), (470, 224), 4, is_dark) >= 8
+  expect count_in(tab, (220, 130), (420, 330), 7, is_smock) >= 1
 }

@@ -10,7 +10,7 @@ import ./sand { Bed }
 // A heap of this many grains is as tall as a cell is wide.
 const grains_per_unit = 640.0
 
-const pale_color = rgb(0.6, 0.47, 0.32)
+const pale_color = rgb(0.66, 0.52, 0.35)
 const black_color = rgb(0.035, 0.035, 0.045)
 
 // The bed as a texture, with one pixel for each cell.

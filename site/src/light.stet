@@ -73,6 +73,11 @@ pub fn Light.on_slope(self, slope: Vec2, sunlit: F32 = 1) -> Rgb {
   @sun * (saturate(normal.dot(@toward_sun())) * sunlit) + @sky * normal.z
 }
 
+// What to multiply sunlit sand by, where something hides `shadow` of the sun.
+pub fn Light.shade(self, shadow: F32) -> Rgb {
+  @on_slope(Vec2.zero(), 1 - shadow * 0.8) / @on_slope(Vec2.zero())
+}
+
 // Deepens the shadows, and lets bright colors fade gently to white.
 pub fn on_film(color: Rgb) -> Rgb {
   color.map(amount => (1 - exp(max(amount, 0) * -1.8)).pow(1.5))

@@ -1,6 +1,6 @@
 // Patterns that the shaders share.
 import math { tau }
-import shading { Vec2, floor, fract, noise, sin, vec2, vec3 }
+import shading { Rgb, Rgba, Vec2, floor, fract, noise, saturate, sin, vec2, vec3 }
 
 // Two numbers from 0.0 to 1.0 that look random, for each point of a whole-numbered grid.
 pub fn scatter(point: Vec2) -> Vec2 {
@@ -29,3 +29,14 @@ pub fn froth(at: Vec2, time: F32) -> F32 {
 
 // A smooth push of up to 0.5 each way, which bends straight lines into natural ones.
 pub fn wobble(at: Vec2) -> Vec2 { vec2(noise(at), noise(at + vec2(41.3, 17.9))) - 0.5 }
+
+pub fn distance_to_line(at: Vec2, from: Vec2, to: Vec2) -> F32 {
+  along = saturate((at - from).dot(to - from) / max((to - from).length_squared(), 0.0001))
+  (at - from.mix(to, along)).length()
+}
+
+// Paints a shape over a premultiplied color. `distance` is to the shape's outline, and is negative
+// inside it. `blur` is the width of a pixel.
+pub fn painted(under: Rgba, color: Rgb, distance: F32, blur: F32) -> Rgba {
+  under.mix(color.opaque(), saturate(0.5 - distance / blur))
+}

@@ -1,7 +1,9 @@
 // Draws the world, from the sand upward.
 import browser
+import gpu
 import graphics { Frame }
 import shading { Vec2, black, transparent, vec2 }
+import ./artist_look { Look }
 import ./ground { Ground }
 import ./light { on_film }
 import ./water { Water }
@@ -13,15 +15,32 @@ pub fn draw(world: World, canvas: HTMLCanvasElement) {
   speck = camera.size.x / F32(frame.width)
   light = world.light
   ground = Ground.of(edit frame, world.bed)
+  artists = gpu.Buffer.of([world.artist].filter_map(artist => artist.pose().map(Look.of)))
   bottom = frame.render_to_texture(frame.width, frame.height, transparent, (edit pass) => {
     pass.camera = camera
     pass.fill(pixel => ground.color_at(pixel.position_2d(), light, speck))
+    pass.draw_quads(
+      artists,
+      :multiply,
+      look => look.shadow_quad(light),
+      (pixel, look) => light.shade(look.shadow_at(pixel.position_2d(), light)).opaque(),
+    )
   })
 
   water = Water { sea: world.sea, light, damp_line: world.damp_line, ground, bottom, camera }
-  frame.render_to_screen(black, (edit pass) => {
+  scene = frame.render_to_texture(frame.width, frame.height, transparent, (edit pass) => {
     pass.camera = camera
-    pass.fill(pixel => on_film(water.color_at(pixel.position_2d()) * vignette(pixel.uv)))
+    pass.fill(pixel => water.color_at(pixel.position_2d()))
+    pass.draw_quads(
+      artists,
+      :premultiplied,
+      look => look.quad(),
+      (pixel, look) => look.color_at(pixel.position_2d(), light, speck),
+    )
+  })
+
+  frame.render_to_screen(black, (edit pass) => {
+    pass.fill(pixel => on_film(pixel.sample(scene, pixel.uv).rgb() * vignette(pixel.uv)))
   })
 }
 

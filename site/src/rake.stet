@@ -4,11 +4,11 @@ import math { tau }
 import shading { Vec2, cos, saturate, vec2 }
 import ./sand { Bed, Grain }
 
-// `spacing` is the distance from one furrow to the next, and `depth` is in grains.
+// `spacing` is the width of one furrow with its banks, and `depth` is in grains.
 pub table Rake | label: Str    | tines: Int | spacing: F32 | depth: F32 {
   fine         | "Fine rake"   | 4          | 5.0          | 340.0
   medium       | "Medium rake" | 2          | 9.0          | 480.0
-  broad        | "Broad rake"  | 2          | 17.0         | 680.0
+  broad        | "Broad hoe"   | 1          | 17.0         | 620.0
 }
 
 // How far a tine is to the side of the rake's middle.

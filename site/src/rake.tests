@@ -19,7 +19,7 @@ test "each tine leaves a furrow, at the rake's spacing" {
   (from, to) = (vec2(10, 40.5), vec2(70, 40.5))
   expect furrow_rows(raked(:fine, from, to)) == [33, 38, 43, 48]
   expect furrow_rows(raked(:medium, from, to)) == [36, 45]
-  expect furrow_rows(raked(:broad, from, to)) == [32, 49]
+  expect furrow_rows(raked(:broad, vec2(10, 40), vec2(70, 40))) == [40]
 }
 
 test "a furrow is darker than level sand, and its banks are higher and paler" {

@@ -1,6 +1,8 @@
 // The whole shore, and how it moves on. Nothing here is kept on the GPU, so a drawing outlives it.
 import shading { Camera2d, Vec2, random, vec2 }
+import ./artist { Artist }
 import ./day { Day }
+import ./design
 import ./light { Light }
 import ./rake { Rake, Stroke }
 import ./ripples
@@ -20,6 +22,7 @@ const hidden_border = 5
 pub type World {
   pub readonly bed: Bed,
   pub readonly sea: Sea,
+  pub readonly artist: Artist,
   pub readonly day: Day = Day.first(),
   pub readonly light: Light = Light.at(Day.first()),
   pub readonly damp_line: F32 = 0,
@@ -39,7 +42,16 @@ pub fn World.for_window(window: Vec2, seed: u16) -> World {
 pub fn World.new(columns: sand.Side, rows: sand.Side, seed: u16) -> World {
   bed = Bed.flat(columns, rows)
   sea = Sea.at_low_tide(vec2(F32(columns), F32(rows)))
-  World { flows: sea.flows(bed), bed, sea, seed }
+  World { flows: sea.flows(bed), artist: artist_for(sea.size, seed), bed, sea, seed }
+}
+
+fn artist_for(size: Vec2, seed: Int) -> Artist {
+  Artist.new(design.figures(size, seed), size.y + 50)
+}
+
+// Lets the artist get ahead with her work, so that the first picture has something in it.
+pub fn World.give_head_start(edit self) {
+  @artist.step(edit @bed, min(@sea.size.x, @sea.size.y).powi(2) / 5800)
 }
 
 // The part of the shore that fills a window. The sea's side is kept if the window changes shape.
@@ -62,11 +74,20 @@ pub fn World.lift_rake(edit self) { @hand = none }
 // ## Time
 
 pub fn World.step(edit self) {
-  if @hand is not none { @day.hold() }
+  if @hand is not none or @artist.is_here() { @day.hold() }
+  yesterday = @day.number
   @day.step(step_seconds)
+  if @day.number != yesterday { @begin_morning() }
+  @artist.step(edit @bed, step_seconds)
   @light = @light.eased_toward(Light.at(@day), step_seconds)
   @move_water()
   @steps = @steps +% 1
+}
+
+// The night's storm has smoothed the shore, so there's no drawing left to measure.
+fn World.begin_morning(edit self) {
+  @bed.forget_drawing()
+  @artist = artist_for(@sea.size, @seed + @day.number - 1)
 }
 
 fn World.move_water(edit self) {

@@ -21,3 +21,42 @@ test "the rake only digs while it's lowered" {
   expect world.bed.height(world.bed.cell(25, 40)) > 2300
   expect world.bed.height(world.bed.cell(60, 40)) == sand.level
 }
+
+fn run_for(edit world: World, seconds: Int) {
+  for _ in 0..seconds * 60 { world.step() }
+}
+
+fn run_until(edit world: World, phase: day.Phase) {
+  while world.day.phase != phase { world.step() }
+}
+
+fn roughness(bed: Bed) -> Int {
+  List.filled_by(bed.size(), cell => Int(bed.height(cell) - sand.level).abs()).sum() / bed.size()
+}
+
+test "in a day the artist draws, the tide makes ripples, and the storm smooths them away" {
+  set_time_limit(2m)
+  var world = World.new(150, 150, 1)
+  run_until(edit world, :tide)
+  expect not world.artist.is_here() and world.bed.drawing.count(left => left is not none) > 2500
+  run_until(edit world, :evening)
+  expect roughness(world.bed) > 200
+  run_until(edit world, :morning)
+  expect roughness(world.bed) < 30
+  expect world.artist.is_here() and world.bed.drawing.all(left => left is none)
+  expect world.bed.pale.sum(count => Int(count)) == 150 * 150 * 1600
+  expect world.bed.black.sum(count => Int(count)) == 150 * 150 * 400
+}
+
+test "the artist and the viewer can rake the same sand at once" {
+  var world = World.new(150, 150, 1)
+  world.lower_rake(:broad, vec2(75, 80))
+  for k in 0..400 {
+    world.pull_rake(vec2(75, 80) + shading.direction(F32(k) * 0.1) * 28)
+    world.step()
+  }
+
+  for cell in 150 * 55..150 * 150 {
+    expect world.bed.height(cell) == (world.bed.drawing[cell] else sand.level)
+  }
+}
