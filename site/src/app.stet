@@ -3,11 +3,14 @@ import browser
 import gpu
 import graphics
 import shading { Vec2, vec2 }
+import ./panels
 import ./picture
+import ./report { Report }
 import ./world { World }
 
 var screen: HTMLCanvasElement? = none
 var has_gpu: Bool? = none
+var latest: Report? = none
 
 // What the viewer has done since the last frame. Places run from (0, 0) to (1, 1) across the
 // window.
@@ -51,6 +54,7 @@ task play {
   var last_frame = await Window.next_frame(), unspent = world.step_seconds / 4
   var shore = World.for_window(size_of(canvas), u16(Random.below(65_536)))
   shore.give_head_start()
+  var report_due = 0.0
   loop {
     now = await Window.next_frame()
     elapsed = F32(now - replace(edit last_frame, now)) / 1000
@@ -62,6 +66,11 @@ task play {
     while unspent >= world.step_seconds {
       shore.step()
       unspent -= world.step_seconds
+    }
+
+    if now >= report_due {
+      @latest = Report.of(shore)
+      report_due = now + 250
     }
 
     graphics.resize_to_display(canvas, most_pixels: 2_600_000)
@@ -80,6 +89,9 @@ view Page() {
       on.pointerup={@inputs.push(:release)}
       on.pointercancel={@inputs.push(:release)}
     ></canvas>
-    if @has_gpu == false { <p>"This page needs WebGPU."</p> }
+    if @latest is some(latest) {
+      <div class="bar top"><panels.Heading report={latest}/><panels.Tally report={latest}/></div>
+    }
+    if @has_gpu == false { <p class="notice">"This page needs WebGPU."</p> }
   </main>
 }

@@ -1,4 +1,4 @@
-import test_tabs { BrowserTab, TestColor, css, open_blank_tab, open_tab, wait }
+import test_tabs { BrowserTab, TestColor, becomes_true, css, open_blank_tab, open_tab, role, wait }
 
 with test_tabs
 
@@ -64,7 +64,7 @@ test "the tide comes in from the top, behind a line of foam" {
   tab = open_shore()
   draw_a_frame(tab)
   expect is_sand(color(tab, 40, 110))
-  wait(28s)
+  wait(26s)
   draw_a_frame(tab)
   expect is_water(color(tab, 40, 110)) and is_sand(color(tab, 40, 400))
   expect column(tab, 40, 220, 380, 2).any(is_foam)
@@ -102,4 +102,38 @@ test "the first picture has a labyrinth, and the artist at work in it" {
   draw_a_frame(tab)
   expect count_in(tab, (170, 220), (470, 224), 4, is_dark) >= 8
   expect count_in(tab, (220, 130), (420, 330), 7, is_smock) >= 1
+}
+
+fn survived(tab: BrowserTab) -> Int {
+  tab.texts(css(".survival strong"))[0].strip_suffix("%")?.to_int() else panic("not a percentage")
+}
+
+fn caption(tab: BrowserTab) -> Text { tab.texts(role(:status))[0] }
+
+fn is_gold(pixel: TestColor) -> Bool { pixel.r > 235 and pixel.g > 190 and pixel.b < 150 }
+
+// The window has 386 by 268 cells, and each starts with 1,600 pale grains and 400 black ones.
+const all_the_grains = "165,516,800 pale and 41,379,200 black grains"
+
+test "a whole day passes, and the evening light shows what survived" {
+  set_time_limit(10m)
+  tab = open_shore()
+  expect caption(tab) == "Day 1. The artist is raking. Drag to add lines of your own."
+  expect survived(tab) == 100 and tab.texts(css(".grains")) == [all_the_grains]
+  expect becomes_true(40s, () => caption(tab) == "Day 1. The tide is rising.")
+  wait(30s)
+  expect caption(tab) == "Day 1. The waves rock the grains to and fro."
+  wait(20s)
+  expect caption(tab) == "Day 1. The tide is going out."
+  wait(14s)
+  expect caption(tab) == "Day 1. Low tide. What survived is lit in gold."
+  expect 10 < survived(tab) < 60 and tab.texts(css(".grains")) == [all_the_grains]
+
+  // The top of the labyrinth lay along the waves. Nothing was drawn below the spirals, where there
+  // are now only ripples.
+  draw_a_frame(tab)
+  expect count_in(tab, (300, 80), (340, 160), 4, is_gold) >= 10
+  ripples = column(tab, 130, 325, 375, 2)
+  expect ripples.count(is_gold) == 0
+  expect ripples.count(pixel => pixel.g < 110) >= 3 and ripples.count(pixel => pixel.g > 150) >= 3
 }

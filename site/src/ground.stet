@@ -11,7 +11,7 @@ import ./sand { Bed }
 const grains_per_unit = 640.0
 
 const pale_color = rgb(0.66, 0.52, 0.35)
-const black_color = rgb(0.035, 0.035, 0.045)
+const black_color = rgb(0.05, 0.05, 0.06)
 
 // The bed as a texture, with one pixel for each cell.
 pub type Ground { texture: Texture, size: Vec2 }

@@ -22,16 +22,16 @@ const noon = Light {
 
 const evening = Light {
   bearing: -1.0,
-  height: 0.4,
-  sun: rgb(3.0, 1.85, 0.9),
-  sky: rgb(0.25, 0.28, 0.44),
+  height: 0.42,
+  sun: rgb(2.6, 1.85, 1.1),
+  sky: rgb(0.27, 0.34, 0.54),
 }
 
 const sunset = Light {
   bearing: -0.6,
-  height: 0.26,
-  sun: rgb(3.3, 1.5, 0.62),
-  sky: rgb(0.22, 0.21, 0.38),
+  height: 0.29,
+  sun: rgb(3.0, 1.75, 0.9),
+  sky: rgb(0.25, 0.29, 0.52),
 }
 
 const night = Light {

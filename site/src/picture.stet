@@ -6,6 +6,7 @@ import shading { Vec2, black, transparent, vec2 }
 import ./artist_look { Look }
 import ./ground { Ground }
 import ./light { on_film }
+import ./traces { Traces }
 import ./water { Water }
 import ./world { World }
 
@@ -15,10 +16,16 @@ pub fn draw(world: World, canvas: HTMLCanvasElement) {
   speck = camera.size.x / F32(frame.width)
   light = world.light
   ground = Ground.of(edit frame, world.bed)
+  traces = Traces.of(edit frame, world.findings)
+  gilding = world.gilding
   artists = gpu.Buffer.of([world.artist].filter_map(artist => artist.pose().map(Look.of)))
   bottom = frame.render_to_texture(frame.width, frame.height, transparent, (edit pass) => {
     pass.camera = camera
-    pass.fill(pixel => ground.color_at(pixel.position_2d(), light, speck))
+    pass.fill(pixel => {
+      at = pixel.position_2d()
+      traces.gild(ground.color_at(at, light, speck), at, ground.at(at).height, gilding)
+    })
+
     pass.draw_quads(
       artists,
       :multiply,

@@ -36,7 +36,10 @@ pub fn rock(edit bed: Bed, flows: [Flow], waves: Waves, step: u32) {
 
   eddies = List.filled_by(eddy_count, k => Eddy.new(waves, Int(step) * eddy_count + k))
   var dice = step *% 0x9e37_79b9
-  for y in Int(step % steps_per_sweep)..bed.rows by steps_per_sweep {
+
+  // The order of the rows nudges ripples toward the sea, which offsets the push of the swash.
+  first_row = steps_per_sweep - 1 - Int(step % steps_per_sweep)
+  for y in first_row..bed.rows by steps_per_sweep {
     for x in 0..bed.columns {
       here = bed.cell(x, y)
       flow = flows[here]
@@ -60,7 +63,7 @@ pub fn rock(edit bed: Bed, flows: [Flow], waves: Waves, step: u32) {
   }
 }
 
-const hop_rate = 0.14
+const hop_rate = 0.082
 
 // Black grains are heavy, so they hop less readily than pale ones and roll more readily. That's
 // what sorts them into the troughs.
@@ -70,8 +73,8 @@ const black_roll = 1.7
 // How squarely a cell faces the oncoming water. Water follows a broad slope without scouring it, so
 // that much is left out. The luck is what starts ripples on flat sand.
 inline fn exposure(bed: Bed, x: Column, y: Column, eddy: Eddy, way: Way, luck: F64) -> F64 {
-  facing = eddy.near.rise(bed, x, y, way) - eddy.far.rise(bed, x, y, way) * 0.28
-  min(facing + (luck - 0.5) * 150, 370.0)
+  facing = eddy.near.rise(bed, x, y, way) - eddy.far.rise(bed, x, y, way) * 0.25
+  min(facing + (luck - 0.5) * 200, 370.0)
 }
 
 // Moves about `amount` grains in a brisk flow, and fewer in a weak one, in the mix that the cell
@@ -88,10 +91,16 @@ inline fn move_mixed(
   if amount <= 0 { return }
   strength = F64(flows[from].abs())
   share = amount / F64(bed.height(from) + 1)
-  pale = share * F64(bed.pale[from]) * (strength - F64(Grain.pale.weight)) / 50
-  black = share * F64(bed.black[from]) * (strength - F64(Grain.black.weight)) / 25
+  pale = share * F64(bed.pale[from]) * eagerness(:pale, strength)
+  black = share * F64(bed.black[from]) * eagerness(:black, strength)
   bed.carry(flows, :pale, from, to, whole_grains(pale, luck))
   bed.carry(flows, :black, from, to, whole_grains(black * black_readiness, luck))
+}
+
+// Grains stir as soon as the water can lift them, and they're all in motion when it's a bit
+// stronger.
+inline fn eagerness(grain: Grain, strength: F64) -> F64 {
+  min((strength - F64(grain.weight)) / 14, 1.0)
 }
 
 // Rounds up by chance, so that even a fraction of a grain moves now and then.
@@ -138,14 +147,14 @@ const eddy_count = 128
 
 fn Eddy.new(waves: Waves, number: Int) -> Eddy {
   seed = number * 12
-  along = direction(waves.heading + (random(seed) - 0.5) * 1.1) * waves.spacing
+  along = direction(waves.heading + (random(seed) - 0.5) * 1.6) * waves.spacing
   (is_sideways, way) = (number % 2 == 0, if number % 4 < 2 { 1 } else { -1 })
   Eddy {
-    hop: Offset.near(along * (0.19 + random(seed + 1) * 0.16), seed + 2),
+    hop: Offset.near(along * (0.22 + random(seed + 1) * 0.14), seed + 2),
     near: Offset.near(along / 8, seed + 4),
     far: Offset.near(along / 2, seed + 6),
     surge: Offset.near(direction(random(seed + 8) * 6.28) * (random(seed + 9) * 30), seed + 10),
     roll: if is_sideways { Offset { dx: way, dy: 0 } } else { Offset { dx: 0, dy: way } },
-    roll_rate: F64(waves.spacing) * if is_sideways { 0.013 } else { 0.022 },
+    roll_rate: F64(waves.spacing) * if is_sideways { 0.004 } else { 0.013 },
   }
 }

@@ -30,7 +30,7 @@ pub data Sea {
 pub fn Sea.at_low_tide(size: Vec2) -> Sea { Sea { size, level: level_for(size, 0) } }
 
 // `flood` runs from 0.0 at low tide to 1.0 when the whole shore is well covered.
-fn level_for(size: Vec2, flood: F32) -> F32 { mix(size.y * 0.055, size.y + 70, flood) }
+fn level_for(size: Vec2, flood: F32) -> F32 { mix(size.y * 0.055, size.y + 110, flood) }
 
 // The waves change gradually, so that a new swell doesn't make the picture jump.
 pub fn Sea.step(edit self, seconds: F32, flood: F32, swell: Swell, slant: F32) {
@@ -76,7 +76,7 @@ pub fn Sea.surge(self, inland: F32) -> F32 {
 }
 
 // The thin water near the edge takes this many rows to gain its full strength.
-pub const shallows = 14
+pub const shallows = 24
 
 // The flow over each cell of a bed.
 pub fn Sea.flows(self, bed: Bed) -> List<Flow> {

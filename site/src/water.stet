@@ -10,6 +10,11 @@ import ./light { Light }
 import ./patterns { froth, wobble }
 import ./sea { Sea }
 
+const wet_tint = rgb(0.74, 0.71, 0.69)
+
+// A storm stirs up plankton, which make its foam glow.
+const plankton = rgb(0.05, 0.75, 0.85)
+
 // `bottom` is a picture of everything that lies on the sand, as `camera` sees it. `damp_line` is
 // how far inland the sand is still dark from the last tide.
 pub data Water {
@@ -38,8 +43,6 @@ fn Water.bottom_at(self, at: Vec2) -> Rgb {
   @bottom.sample((at - @camera.top_left) / @camera.size).rgb()
 }
 
-const wet_tint = rgb(0.74, 0.71, 0.69)
-
 // Sand is dark while it's damp, and shines for a moment after a wave has drained off it.
 fn Water.beach(self, at: Vec2, sand: Sand) -> Rgb {
   inland = @sea.inland(at)
@@ -62,7 +65,7 @@ fn Water.under_water(self, at: Vec2, cover: F32) -> Rgb {
   glow = rgb(0.0, 0.022, 0.04) * @light.on_slope(slope * 3) * murk
   seen = @bottom_at(at + slope * (depth * 5)) * wet_tint * @caustics(at, wave, cover)
   water = seen * clearness + glow + @reflection(slope) + @glints(at, slope)
-  water.mix(@light.on_slope(slope) * 0.92, @foam(at, wave, cover))
+  water.mix(@light.on_slope(slope) * 0.92 + plankton * @roughness(), @foam(at, wave, cover))
 }
 
 // From 0.0 on an ordinary day to 1.0 in a storm.

@@ -1,5 +1,5 @@
 // The whole shore, and how it moves on. Nothing here is kept on the GPU, so a drawing outlives it.
-import shading { Camera2d, Vec2, random, vec2 }
+import shading { Camera2d, Vec2, mix, random, vec2 }
 import ./artist { Artist }
 import ./day { Day }
 import ./design
@@ -8,8 +8,11 @@ import ./rake { Rake, Stroke }
 import ./ripples
 import ./sand { Bed, Flow }
 import ./sea { Sea, Swell }
+import ./traces { Findings }
 
 pub const step_seconds: F32 = 1.0 / 60.0
+
+const steps_per_survey = 20
 
 // A large window gets no more cells than this, so that a step stays quick.
 const most_cells = 215_000.0
@@ -17,7 +20,8 @@ const most_cells = 215_000.0
 // Ripples are ragged where the bed ends, so this many cells lie outside the window on each side.
 const hidden_border = 5
 
-// `damp_line` is how far inland the sand is still dark from the sea. `hand` is the viewer's rake,
+// `damp_line` is how far inland the sand is still dark from the sea. `gilding` is how
+// strongly the evening light picks out what has survived. `hand` is the viewer's rake,
 // while it's in the sand.
 pub type World {
   pub readonly bed: Bed,
@@ -26,6 +30,8 @@ pub type World {
   pub readonly day: Day = Day.first(),
   pub readonly light: Light = Light.at(Day.first()),
   pub readonly damp_line: F32 = 0,
+  pub readonly findings: Findings,
+  pub readonly gilding: F32 = 0,
   pub swell: Swell = :gentle,
   flows: List<Flow>,
   hand: Stroke? = none,
@@ -42,7 +48,14 @@ pub fn World.for_window(window: Vec2, seed: u16) -> World {
 pub fn World.new(columns: sand.Side, rows: sand.Side, seed: u16) -> World {
   bed = Bed.flat(columns, rows)
   sea = Sea.at_low_tide(vec2(F32(columns), F32(rows)))
-  World { flows: sea.flows(bed), artist: artist_for(sea.size, seed), bed, sea, seed }
+  World {
+    flows: sea.flows(bed),
+    findings: Findings.of(bed),
+    artist: artist_for(sea.size, seed),
+    bed,
+    sea,
+    seed,
+  }
 }
 
 fn artist_for(size: Vec2, seed: Int) -> Artist {
@@ -52,6 +65,7 @@ fn artist_for(size: Vec2, seed: Int) -> Artist {
 // Lets the artist get ahead with her work, so that the first picture has something in it.
 pub fn World.give_head_start(edit self) {
   @artist.step(edit @bed, min(@sea.size.x, @sea.size.y).powi(2) / 5800)
+  @findings = Findings.of(@bed)
 }
 
 // The part of the shore that fills a window. The sea's side is kept if the window changes shape.
@@ -80,7 +94,9 @@ pub fn World.step(edit self) {
   if @day.number != yesterday { @begin_morning() }
   @artist.step(edit @bed, step_seconds)
   @light = @light.eased_toward(Light.at(@day), step_seconds)
+  @gilding = mix(@gilding, if @day.phase == :evening { 1 } else { 0 }, step_seconds * 0.8)
   @move_water()
+  if @steps % steps_per_survey == 0 { @findings = Findings.of(@bed) }
   @steps = @steps +% 1
 }
 

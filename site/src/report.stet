@@ -1,0 +1,31 @@
+// What the page says about the world.
+import ./day { Phase }
+import ./survival { Percent }
+import ./world { World }
+
+// The grains are really counted, so that a viewer can see that the totals never change.
+pub data Report { day: Int, phase: Phase, caption: Text, survived: Percent?, pale: Int, black: Int }
+
+pub fn Report.of(world: World) -> Report {
+  Report {
+    day: world.day.number,
+    phase: world.day.phase,
+    caption: caption(world),
+    survived: world.findings.survived,
+    pale: world.bed.pale.sum(count => Int(count)),
+    black: world.bed.black.sum(count => Int(count)),
+  }
+}
+
+fn caption(world: World) -> Text {
+  match world.day.phase {
+    :morning if world.artist.is_here() => "The artist is raking. Drag to add lines of your own."
+    :morning => "Drag to rake the sand before the tide turns."
+    :tide if world.day.progress() < 0.3 => "The tide is rising."
+    :tide if world.day.progress() < 0.72 => "The waves rock the grains to and fro."
+    :tide => "The tide is going out."
+    :evening if (world.findings.survived else 0) > 0 => "Low tide. What survived is lit in gold."
+    :evening => "Low tide. There are only ripples."
+    :night => "A storm smooths the shore for tomorrow."
+  }
+}
