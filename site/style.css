@@ -30,7 +30,29 @@ canvas { position: fixed; inset: 0; width: 100%; height: 100%; touch-action: non
 .tally { text-align: end; font-variant-numeric: tabular-nums; }
 .tally strong { font: 500 1.15rem / 1.35 var(--font-heading); color: #ffc968; }
 .grains { font-size: 0.75rem; opacity: 0.8; }
+.bar.bottom { bottom: 0; align-items: end; }
+.cluster { display: flex; flex-direction: column; align-items: start; gap: 0.4rem; }
+.cluster:last-child { align-items: end; }
+.cluster .panel { display: flex; gap: 0.15rem; padding: 0.25rem; pointer-events: auto; }
+.panel button {
+  min-height: 2.1rem;
+  padding: 0 0.6rem;
+  gap: 0.35rem;
+  border: none;
+  border-radius: 0.5rem;
+  font: inherit;
+  color: inherit;
+  background: none;
+  box-shadow: none;
+}
+.panel button:hover:enabled { background: rgb(255 255 255 / 0.14); }
+.panel button[aria-pressed="true"]:enabled { color: #2a2013; background: #f3dcae; }
+
 .notice { position: fixed; inset: 45% 1rem auto; text-align: center; }
+
+@media (max-width: 1000px) {
+  .panel:not(.waves) button span { display: none; }
+}
 
 @media (max-width: 760px) {
   .bar { padding: 0.4rem; }

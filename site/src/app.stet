@@ -3,6 +3,8 @@ import browser
 import gpu
 import graphics
 import shading { Vec2, vec2 }
+import widgets/tooltips
+import ./controls
 import ./panels
 import ./picture
 import ./report { Report }
@@ -12,27 +14,8 @@ var screen: HTMLCanvasElement? = none
 var has_gpu: Bool? = none
 var latest: Report? = none
 
-// What the viewer has done since the last frame. Places run from (0, 0) to (1, 1) across the
-// window.
-var inputs: List<Input> = []
-
-type Input = press(Vec2) | drag(Vec2) | release
-
-fn place_of(event: PointerEvent) -> Vec2 {
-  vec2(F32(event.x / max(event.width, 1.0)), F32(event.y / max(event.height, 1.0)))
-}
-
 fn size_of(canvas: HTMLCanvasElement) -> Vec2 {
   vec2(F32(max(canvas.client_width, 1)), F32(max(canvas.client_height, 1)))
-}
-
-fn apply(edit world: World, input: Input, window: Vec2) {
-  camera = world.camera(window)
-  match input {
-    :press(at) => world.lower_rake(:medium, camera.top_left + at * camera.size)
-    :drag(to) => world.pull_rake(camera.top_left + to * camera.size)
-    :release => world.lift_rake()
-  }
 }
 
 // A browser may take its GPU away, as after a long sleep, and then have none for a while.
@@ -58,7 +41,7 @@ task play {
   loop {
     now = await Window.next_frame()
     elapsed = F32(now - replace(edit last_frame, now)) / 1000
-    for input in replace(edit @inputs, []) { apply(edit shore, input, size_of(canvas)) }
+    controls.apply(edit shore, size_of(canvas))
     if @has_gpu != true { continue }
 
     // Steps are all the same length. A hidden tab gets no frames, so the gap is limited.
@@ -74,24 +57,26 @@ task play {
     }
 
     graphics.resize_to_display(canvas, most_pixels: 2_600_000)
-    picture.draw(shore, canvas)
+    picture.draw(shore, canvas, controls.shows_outline)
   }
 }
 
 view Page() {
-  <main>
+  <main on.keydown={controls.press_key(event)}>
     <canvas
       role="img"
       aria-label="A sandy shore from above, with the sea at the top. Drag to rake it."
       on.mount={@screen = element}
-      on.pointerdown={@inputs.push(:press(place_of(event)))}
-      on.pointermove={@inputs.push(:drag(place_of(event)))}
-      on.pointerup={@inputs.push(:release)}
-      on.pointercancel={@inputs.push(:release)}
+      on.pointerdown={controls.press(event)}
+      on.pointermove={controls.drag(event)}
+      on.pointerup={controls.release(event)}
+      on.pointercancel={controls.release(event)}
     ></canvas>
     if @latest is some(latest) {
       <div class="bar top"><panels.Heading report={latest}/><panels.Tally report={latest}/></div>
+      <controls.Toolbar is_low_tide={latest.is_low_tide}/>
     }
     if @has_gpu == false { <p class="notice">"This page needs WebGPU."</p> }
+    <tooltips.Tooltips/>
   </main>
 }

@@ -64,10 +64,11 @@ test "the tide comes in from the top, behind a line of foam" {
   tab = open_shore()
   draw_a_frame(tab)
   expect is_sand(color(tab, 40, 110))
-  wait(26s)
+  tab.click("Call the tide")
+  wait(11s)
   draw_a_frame(tab)
   expect is_water(color(tab, 40, 110)) and is_sand(color(tab, 40, 400))
-  expect column(tab, 40, 220, 380, 2).any(is_foam)
+  expect column(tab, 40, 200, 380, 2).any(is_foam)
 }
 
 test "the drawing is still there after the browser has taken its GPU away" {
@@ -112,6 +113,8 @@ fn caption(tab: BrowserTab) -> Text { tab.texts(role(:status))[0] }
 
 fn is_gold(pixel: TestColor) -> Bool { pixel.r > 235 and pixel.g > 190 and pixel.b < 150 }
 
+fn is_frost(pixel: TestColor) -> Bool { pixel.b > 200 and pixel.b > pixel.r + 25 }
+
 // The window has 386 by 268 cells, and each starts with 1,600 pale grains and 400 black ones.
 const all_the_grains = "165,516,800 pale and 41,379,200 black grains"
 
@@ -121,6 +124,7 @@ test "a whole day passes, and the evening light shows what survived" {
   expect caption(tab) == "Day 1. The artist is raking. Drag to add lines of your own."
   expect survived(tab) == 100 and tab.texts(css(".grains")) == [all_the_grains]
   expect becomes_true(40s, () => caption(tab) == "Day 1. The tide is rising.")
+  expect tab.is_disabled("Call the tide") and tab.is_disabled("Smooth the sand")
   wait(30s)
   expect caption(tab) == "Day 1. The waves rock the grains to and fro."
   wait(20s)
@@ -129,11 +133,80 @@ test "a whole day passes, and the evening light shows what survived" {
   expect caption(tab) == "Day 1. Low tide. What survived is lit in gold."
   expect 10 < survived(tab) < 60 and tab.texts(css(".grains")) == [all_the_grains]
 
-  // The top of the labyrinth lay along the waves. Nothing was drawn below the spirals, where there
+  // The top of the labyrinth lay along the waves. Nothing was drawn above the spirals, where there
   // are now only ripples.
   draw_a_frame(tab)
   expect count_in(tab, (300, 80), (340, 160), 4, is_gold) >= 10
-  ripples = column(tab, 130, 325, 375, 2)
+  ripples = column(tab, 135, 100, 150, 2)
   expect ripples.count(is_gold) == 0
   expect ripples.count(pixel => pixel.g < 110) >= 3 and ripples.count(pixel => pixel.g > 150) >= 3
+
+  // The sides of the labyrinth ran across the waves, so the outline shows them as lost.
+  expect count_in(tab, (168, 230), (200, 234), 2, is_frost) == 0
+  tab.click("Outline")
+  draw_a_frame(tab)
+  expect count_in(tab, (168, 230), (200, 234), 2, is_frost) >= 2
+}
+
+// How many separate dark lines a walk down a column crosses.
+fn furrows_in(tab: BrowserTab, x: Int, from: Int, to: Int) -> Int {
+  flat = brightness(tab, x, from)
+  is_furrow = List.filled_by(to - from, k => brightness(tab, x, from + k) < flat - 25)
+  List.filled_by(to - from - 1, k => is_furrow[k + 1] and not is_furrow[k]).count(starts => starts)
+}
+
+test "a storm leaves a blank shore, where each tool makes its own furrows" {
+  set_time_limit(10m)
+  tab = open_shore()
+  tab.click("Artist")
+  tab.click("Smooth the sand")
+  wait(10s)
+  draw_a_frame(tab)
+  expect caption(tab) == "Day 1. A storm smooths the shore for tomorrow."
+  night = color(tab, 320, 200)
+  expect night.r < 110 and night.b > night.r + 30
+
+  wait(20s)
+  expect caption(tab) == "Day 2. Drag to rake the sand, and then call the tide."
+  expect tab.texts(css(".survival")) == ["Nothing is drawn yet"]
+  expect tab.texts(css(".grains")) == [all_the_grains]
+  for k, tool in ["Fine rake", "Medium rake", "Broad hoe"] {
+    tab.click(tool)
+    drag(tab, (100 + k * 150, 250), (200 + k * 150, 250))
+  }
+
+  wait(1s)
+  draw_a_frame(tab)
+  expect [150, 300, 450].map(x => furrows_in(tab, x, 228, 272)) == [4, 2, 1]
+  expect survived(tab) == 100
+}
+
+test "keys work the controls, and a second finger doesn't take the rake from the first" {
+  set_time_limit(3m)
+  tab = open_shore()
+  for key in ["3", "l"] { tab.press(key) }
+  expect tab.count(css("[aria-pressed=true]")) == 3
+  for label in ["Broad hoe", "Lively", "Artist"] {
+    expect tab.attribute(label, "aria-pressed") == "true"
+  }
+
+  tab.finger_down(css("canvas"), 20, 300)
+  tab.finger_down(css("canvas"), 20, 200, finger: 2)
+  tab.finger_move(css("canvas"), 100, 200, finger: 2)
+  tab.finger_up(finger: 2)
+  tab.finger_move(css("canvas"), 100, 300)
+  tab.finger_up()
+  draw_a_frame(tab)
+  expect brightness(tab, 60, 300) < 130 and brightness(tab, 60, 200) > 150
+}
+
+test "the panels fit a phone, and don't overlap" {
+  set_time_limit(3m)
+  tab = open_shore()
+  tab.resize(360, 700)
+  panels = tab.bounding_boxes(css(".panel"))
+  for k, panel in panels {
+    expect panel.x >= 0 and panel.x + panel.width <= 360 and panel.y + panel.height <= 700
+    expect not panels[..k].any(other => other.overlaps(panel))
+  }
 }

@@ -10,7 +10,7 @@ import ./traces { Traces }
 import ./water { Water }
 import ./world { World }
 
-pub fn draw(world: World, canvas: HTMLCanvasElement) {
+pub fn draw(world: World, canvas: HTMLCanvasElement, shows_outline: Bool) {
   var frame = Frame.new(canvas)
   camera = world.camera(vec2(F32(frame.width), F32(frame.height)))
   speck = camera.size.x / F32(frame.width)
@@ -38,6 +38,10 @@ pub fn draw(world: World, canvas: HTMLCanvasElement) {
   scene = frame.render_to_texture(frame.width, frame.height, transparent, (edit pass) => {
     pass.camera = camera
     pass.fill(pixel => water.color_at(pixel.position_2d()))
+    if shows_outline {
+      pass.fill_with_alpha(:alpha, pixel => traces.outline_at(pixel.position_2d()))
+    }
+
     pass.draw_quads(
       artists,
       :premultiplied,

@@ -5,10 +5,10 @@ import shading { Vec2, cos, saturate, vec2 }
 import ./sand { Bed, Grain }
 
 // `spacing` is the width of one furrow with its banks, and `depth` is in grains.
-pub table Rake | label: Str    | tines: Int | spacing: F32 | depth: F32 {
-  fine         | "Fine rake"   | 4          | 5.0          | 340.0
-  medium       | "Medium rake" | 2          | 9.0          | 480.0
-  broad        | "Broad hoe"   | 1          | 17.0         | 620.0
+pub table Rake | tines: Int | spacing: F32 | depth: F32 {
+  fine         | 4          | 5.0          | 340.0
+  medium       | 2          | 9.0          | 480.0
+  broad        | 1          | 17.0         | 620.0
 }
 
 // How far a tine is to the side of the rake's middle.

@@ -1,15 +1,21 @@
 // What the page says about the world.
-import ./day { Phase }
 import ./survival { Percent }
 import ./world { World }
 
 // The grains are really counted, so that a viewer can see that the totals never change.
-pub data Report { day: Int, phase: Phase, caption: Text, survived: Percent?, pale: Int, black: Int }
+pub data Report {
+  day: Int,
+  is_low_tide: Bool,
+  caption: Text,
+  survived: Percent?,
+  pale: Int,
+  black: Int,
+}
 
 pub fn Report.of(world: World) -> Report {
   Report {
     day: world.day.number,
-    phase: world.day.phase,
+    is_low_tide: world.day.is_low_tide(),
     caption: caption(world),
     survived: world.findings.survived,
     pale: world.bed.pale.sum(count => Int(count)),
@@ -20,6 +26,7 @@ pub fn Report.of(world: World) -> Report {
 fn caption(world: World) -> Text {
   match world.day.phase {
     :morning if world.artist.is_here() => "The artist is raking. Drag to add lines of your own."
+    :morning if not world.has_artist => "Drag to rake the sand, and then call the tide."
     :morning => "Drag to rake the sand before the tide turns."
     :tide if world.day.progress() < 0.3 => "The tide is rising."
     :tide if world.day.progress() < 0.72 => "The waves rock the grains to and fro."

@@ -6,11 +6,11 @@ import ./ripples { Waves }
 import ./sand { Bed, Flow }
 
 // `power` is the strongest flow, and `spacing` is that of the ripples that the waves build.
-pub table Swell | label: Str | power: F32 | spacing: F32 {
-  calm          | "Calm"     | 44.0       | 6.0
-  gentle        | "Gentle"   | 70.0       | 9.0
-  lively        | "Lively"   | 90.0       | 15.0
-  storm         | "Storm"    | 220.0      | 18.0
+pub table Swell | power: F32 | spacing: F32 {
+  calm          | 44.0       | 6.0
+  gentle        | 70.0       | 9.0
+  lively        | 90.0       | 17.0
+  storm         | 220.0      | 18.0
 }
 
 const wave_seconds = 3.2

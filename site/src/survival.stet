@@ -51,7 +51,7 @@ fn judge(tallies: [Tally], columns: Size) -> Survey {
     invariant if is_exact { kept == drawn * 100 }
     invariant if is_lost { kept == 0 }
 
-    percent = tally_around(tallies, columns, k).percent()
+    percent = if own.drawn > 0 { tally_around(tallies, columns, k).percent() } else { 0 }
     patches.push(percent)
     drawn += own.drawn
     kept += own.drawn * percent

@@ -60,6 +60,12 @@ test "the patches say where it survived" {
   expect found.patches[8..] == found.patches[..8]
 }
 
+test "a patch that has nothing drawn in it hasn't survived, whatever its neighbor has" {
+  var bed = Bed.flat(24, 8)
+  bed.rake(:pale, 0, 1, 400)
+  expect survey(bed).patches == [100, 0, 0]
+}
+
 test "sand that's raked again is measured against its new heights" {
   var bed = furrowed()
   fill_in(edit bed, 300)

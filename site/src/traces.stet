@@ -58,12 +58,12 @@ fn Traces.kept_at(self, at: Vec2) -> F32 {
 pub fn Traces.gild(self, color: Rgb, at: Vec2, height: F32, strength: F32) -> Rgb {
   kept = @kept_at(at)
   ridge = smoothstep(0, 0.6, @relief_at(at)) * smoothstep(0, 0.7, height) * kept
-  lit = color * rgb(0.6, 0.64, 0.74).mix(rgb(1.05, 0.95, 0.7), kept) + gold * (ridge * 1.5)
+  lit = color * rgb(0.7, 0.72, 0.8).mix(rgb(1.05, 0.95, 0.7), kept) + gold * (ridge * 1.2)
   color.mix(lit, strength)
 }
 
 // The rake's own lines: gold where they've survived, and frosty where they're lost.
-pub fn Traces.outline_at(self, at: Vec2, strength: F32) -> Rgba {
+pub fn Traces.outline_at(self, at: Vec2) -> Rgba {
   furrow = smoothstep(-0.3, -0.62, @relief_at(at))
-  frost.mix(gold * 1.8, @kept_at(at)).with_alpha(furrow * strength * 0.9)
+  frost.mix(gold * 1.8, @kept_at(at)).with_alpha(furrow * 0.9)
 }

@@ -32,6 +32,7 @@ pub type World {
   pub readonly damp_line: F32 = 0,
   pub readonly findings: Findings,
   pub readonly gilding: F32 = 0,
+  pub readonly has_artist: Bool = true,
   pub swell: Swell = :gentle,
   flows: List<Flow>,
   hand: Stroke? = none,
@@ -85,10 +86,31 @@ pub fn World.pull_rake(edit self, to: Vec2) {
 
 pub fn World.lift_rake(edit self) { @hand = none }
 
+pub fn World.call_tide(edit self) {
+  @artist.leave()
+  @day.call_tide()
+}
+
+pub fn World.call_storm(edit self) {
+  @artist.leave()
+  @day.call_storm()
+}
+
+pub fn World.invite_artist(edit self, is_invited: Bool) {
+  if is_invited == replace(edit @has_artist, is_invited) { return }
+  if not is_invited {
+    @artist.leave()
+  } else if @day.phase == :morning and not @artist.is_here() {
+    @send_for_artist()
+  }
+}
+
+fn World.send_for_artist(edit self) { @artist = artist_for(@sea.size, @seed + @day.number - 1) }
+
 // ## Time
 
 pub fn World.step(edit self) {
-  if @hand is not none or @artist.is_here() { @day.hold() }
+  if @hand is not none or @artist.is_here() or not @has_artist { @day.hold() }
   yesterday = @day.number
   @day.step(step_seconds)
   if @day.number != yesterday { @begin_morning() }
@@ -103,7 +125,7 @@ pub fn World.step(edit self) {
 // The night's storm has smoothed the shore, so there's no drawing left to measure.
 fn World.begin_morning(edit self) {
   @bed.forget_drawing()
-  @artist = artist_for(@sea.size, @seed + @day.number - 1)
+  if @has_artist { @send_for_artist() }
 }
 
 fn World.move_water(edit self) {

@@ -60,3 +60,35 @@ test "the artist and the viewer can rake the same sand at once" {
     expect world.bed.height(cell) == (world.bed.drawing[cell] else sand.level)
   }
 }
+
+test "without the artist, the sea waits to be called" {
+  var world = World.new(80, 80, 1)
+  world.invite_artist(false)
+  run_for(edit world, 30)
+  expect world.day.phase == :morning and not world.artist.is_here()
+  world.invite_artist(true)
+  expect world.artist.is_here()
+}
+
+// How much survives of some lines along the shore, after one tide.
+fn survival_of(rake: Rake, swell: Swell) -> Int {
+  var world = World.new(80, 160, 1)
+  world.invite_artist(false)
+  world.swell = swell
+  for y in [F32(70), 104, 138] {
+    world.lower_rake(rake, vec2(0, y))
+    world.pull_rake(vec2(79, y))
+  }
+
+  world.lift_rake()
+  world.call_tide()
+  run_until(edit world, :evening)
+  world.findings.survived else panic("something was drawn")
+}
+
+test "each rake's lines do best under the waves that suit it" {
+  set_time_limit(3m)
+  expect survival_of(:fine, :calm) > survival_of(:fine, :gentle) + 20
+  expect survival_of(:medium, :gentle) > survival_of(:medium, :lively) + 20
+  expect survival_of(:broad, :lively) > survival_of(:broad, :gentle) + 20
+}

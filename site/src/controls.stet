@@ -1,0 +1,138 @@
+// What the viewer has chosen and done, and the buttons and keys for it.
+import icons { Icon }
+import shading { Vec2, vec2 }
+import widgets/shortcuts { Command, Keys }
+import ./rake { Rake }
+import ./sea { Swell }
+import ./world { World }
+
+var rake = Rake.medium
+var swell = Swell.gentle
+var has_artist = true
+pub var shows_outline = false
+
+// What the viewer has done since the last frame. Places run from (0, 0) to (1, 1) across the
+// window.
+type Input = press(Vec2) | drag(Vec2) | release | call_tide | call_storm
+
+var inputs: List<Input> = []
+
+// Passes all of that on to the world, in order.
+pub fn apply(edit world: World, window: Vec2) {
+  world.swell = @swell
+  world.invite_artist(@has_artist)
+  camera = world.camera(window)
+  for input in replace(edit @inputs, []) {
+    match input {
+      :press(at) => world.lower_rake(@rake, camera.top_left + at * camera.size)
+      :drag(to) => world.pull_rake(camera.top_left + to * camera.size)
+      :release => world.lift_rake()
+      :call_tide => world.call_tide()
+      :call_storm => world.call_storm()
+    }
+  }
+}
+
+// ## The pointer
+
+// There's one rake, and the first finger down has it.
+var holder: Int? = none
+
+pub fn press(event: PointerEvent) {
+  if @holder is not none or event.button != 0 { return }
+  @holder = event.id
+  @inputs.push(:press(place_of(event)))
+}
+
+pub fn drag(event: PointerEvent) {
+  if @holder == event.id { @inputs.push(:drag(place_of(event))) }
+}
+
+pub fn release(event: PointerEvent) {
+  if @holder != event.id { return }
+  @holder = none
+  @inputs.push(:release)
+}
+
+fn place_of(event: PointerEvent) -> Vec2 {
+  vec2(F32(event.x / max(event.width, 1.0)), F32(event.y / max(event.height, 1.0)))
+}
+
+// ## Buttons and keys
+
+table Choice  | label: Str        | keys: Keys | tip: Str {
+  fine_rake   | "Fine rake"       | "1"        | "Four close tines, which suit calm waves"
+  medium_rake | "Medium rake"     | "2"        | "Two tines, which suit gentle waves"
+  broad_hoe   | "Broad hoe"       | "3"        | "One wide furrow, which suits lively waves"
+  artist      | "Artist"          | "a"        | "Without the artist, the sea waits until you call it"
+  calm        | "Calm"            | "c"        | "Fine ripples. Too weak to move black grains"
+  gentle      | "Gentle"          | "g"        | "Middling ripples"
+  lively      | "Lively"          | "l"        | "Broad ripples, made quickly"
+  outline     | "Outline"         | "o"        | "Show the lines that were raked: gold if they survive, blue if not"
+  tide        | "Call the tide"   | "t"        | "Bring the tide in now"
+  storm       | "Smooth the sand" | "s"        | "Bring on the night's storm, and a new day"
+}
+
+fn choose(choice: Choice) {
+  match choice {
+    :fine_rake => @rake = :fine
+    :medium_rake => @rake = :medium
+    :broad_hoe => @rake = :broad
+    :artist => @has_artist = not @has_artist
+    :calm => @swell = :calm
+    :gentle => @swell = :gentle
+    :lively => @swell = :lively
+    :outline => @shows_outline = not @shows_outline
+    :tide => @inputs.push(:call_tide)
+    :storm => @inputs.push(:call_storm)
+  }
+}
+
+var listener = shortcuts.Listener()
+
+pub fn press_key(event: KeyEvent) {
+  commands =
+    Choice.all.map(choice => Command { id: choice, label: choice.label, keys: choice.keys })
+  if @listener.press(event, commands) is some(choice) { choose(choice) }
+}
+
+pub view Toolbar(is_low_tide: Bool) {
+  <div class="bar bottom">
+    <div class="cluster">
+      <div class="panel" role="group" aria-label="Tools">
+        <Button choice={:fine_rake} is_on={@rake == :fine}><Icon name={icons.tally_4}/></Button>
+        <Button choice={:medium_rake} is_on={@rake == :medium}><Icon name={icons.tally_2}/></Button>
+        <Button choice={:broad_hoe} is_on={@rake == :broad}><Icon name={icons.shovel}/></Button>
+      </div>
+      <div class="panel">
+        <Button choice={:artist} is_on={@has_artist}><Icon name={icons.person_standing}/></Button>
+        <Button choice={:outline} is_on={@shows_outline}><Icon name={icons.eye}/></Button>
+      </div>
+    </div>
+    <div class="cluster">
+      <div class="panel waves" role="group" aria-label="Waves">
+        <Button choice={:calm} is_on={@swell == :calm}></Button>
+        <Button choice={:gentle} is_on={@swell == :gentle}></Button>
+        <Button choice={:lively} is_on={@swell == :lively}></Button>
+      </div>
+      <div class="panel calls">
+        <Button choice={:tide} disabled={not is_low_tide}><Icon name={icons.waves}/></Button>
+        <Button choice={:storm} disabled={not is_low_tide}><Icon name={icons.moon}/></Button>
+      </div>
+    </div>
+  </div>
+}
+
+view Button(choice: Choice, is_on: Bool? = none, children: view(), ...button) {
+  <button
+    aria-label={choice.label}
+    aria-pressed={is_on}
+    data-tip={choice.tip}
+    data-tip-keys={choice.keys.upper_ascii()}
+    on.click={choose(choice)}
+    ...
+  >
+    children()
+    <span>{choice.label}</span>
+  </button>
+}
