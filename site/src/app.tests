@@ -210,3 +210,20 @@ test "the panels fit a phone, and don't overlap" {
     expect not panels[..k].any(other => other.overlaps(panel))
   }
 }
+
+fn is_stone(pixel: TestColor) -> Bool { pixel.g < 150 and pixel.r < pixel.b + 25 }
+
+test "a touch sets a stone down, with its shadow, and another lifts it" {
+  set_time_limit(3m)
+  tab = open_shore()
+  tab.click("Stone")
+  drag(tab, (100, 110), (100, 110))
+  wait(300ms)
+  draw_a_frame(tab)
+  expect count_in(tab, (96, 106), (108, 118), 4, is_stone) >= 6
+  expect column(tab, 121, 113, 123, 2).all(pixel => pixel.g < 165)
+  drag(tab, (100, 110), (100, 110))
+  wait(600ms)
+  draw_a_frame(tab)
+  expect count_in(tab, (96, 106), (124, 122), 4, pixel => pixel.g < 165) == 0
+}

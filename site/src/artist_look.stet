@@ -12,7 +12,7 @@ const wood = rgb(0.2, 0.09, 0.035)
 
 // Heights above the sand, in cells.
 const hand_height = 12.0
-const hat_height = 25.0
+const hat_height = 24.0
 
 // `facing` points from her to the rake. `tines` is how many it has, and `spacing` how far apart.
 pub data Look {
@@ -108,7 +108,7 @@ pub fn Look.shadow_quad(self, light: Light) -> Quad {
 
 // How much of the sun she hides from this place on the sand.
 pub fn Look.shadow_at(self, at: Vec2, light: Light) -> F32 {
-  (hip, shoulders) = (@body + light.shadow_of(11), @body + light.shadow_of(19))
+  (hip, shoulders) = (@body + light.shadow_of(11), @body + light.shadow_of(21))
   (hands, head) = (@part(12, 0) + light.shadow_of(hand_height), @rake_head + light.shadow_of(@lift))
   var nearest = (at - @body - light.shadow_of(hat_height)).length() - 5.8
   nearest = min(nearest, distance_to_line(at, hip, shoulders) - 4.2)

@@ -6,7 +6,9 @@ import ./rake { Rake }
 import ./sea { Swell }
 import ./world { World }
 
-var rake = Rake.medium
+type Tool = rake(Rake) | stone
+
+var tool = Tool.rake(:medium)
 var swell = Swell.gentle
 var has_artist = true
 pub var shows_outline = false
@@ -24,12 +26,19 @@ pub fn apply(edit world: World, window: Vec2) {
   camera = world.camera(window)
   for input in replace(edit @inputs, []) {
     match input {
-      :press(at) => world.lower_rake(@rake, camera.top_left + at * camera.size)
+      :press(at) => use_tool(edit world, camera.top_left + at * camera.size)
       :drag(to) => world.pull_rake(camera.top_left + to * camera.size)
       :release => world.lift_rake()
       :call_tide => world.call_tide()
       :call_storm => world.call_storm()
     }
+  }
+}
+
+fn use_tool(edit world: World, at: Vec2) {
+  match @tool {
+    :rake(rake) => world.lower_rake(rake, at)
+    :stone => world.toggle_stone(at)
   }
 }
 
@@ -64,6 +73,7 @@ table Choice  | label: Str        | keys: Keys | tip: Str {
   fine_rake   | "Fine rake"       | "1"        | "Four close tines, which suit calm waves"
   medium_rake | "Medium rake"     | "2"        | "Two tines, which suit gentle waves"
   broad_hoe   | "Broad hoe"       | "3"        | "One wide furrow, which suits lively waves"
+  stone       | "Stone"           | "4"        | "Set down a stone to shelter the sand behind it, or lift one"
   artist      | "Artist"          | "a"        | "Without the artist, the sea waits until you call it"
   calm        | "Calm"            | "c"        | "Fine ripples. Too weak to move black grains"
   gentle      | "Gentle"          | "g"        | "Middling ripples"
@@ -75,9 +85,10 @@ table Choice  | label: Str        | keys: Keys | tip: Str {
 
 fn choose(choice: Choice) {
   match choice {
-    :fine_rake => @rake = :fine
-    :medium_rake => @rake = :medium
-    :broad_hoe => @rake = :broad
+    :fine_rake => @tool = :rake(:fine)
+    :medium_rake => @tool = :rake(:medium)
+    :broad_hoe => @tool = :rake(:broad)
+    :stone => @tool = :stone
     :artist => @has_artist = not @has_artist
     :calm => @swell = :calm
     :gentle => @swell = :gentle
@@ -100,9 +111,16 @@ pub view Toolbar(is_low_tide: Bool) {
   <div class="bar bottom">
     <div class="cluster">
       <div class="panel" role="group" aria-label="Tools">
-        <Button choice={:fine_rake} is_on={@rake == :fine}><Icon name={icons.tally_4}/></Button>
-        <Button choice={:medium_rake} is_on={@rake == :medium}><Icon name={icons.tally_2}/></Button>
-        <Button choice={:broad_hoe} is_on={@rake == :broad}><Icon name={icons.shovel}/></Button>
+        <Button choice={:fine_rake} is_on={@tool == :rake(:fine)}>
+          <Icon name={icons.tally_4}/>
+        </Button>
+        <Button choice={:medium_rake} is_on={@tool == :rake(:medium)}>
+          <Icon name={icons.tally_2}/>
+        </Button>
+        <Button choice={:broad_hoe} is_on={@tool == :rake(:broad)}>
+          <Icon name={icons.shovel}/>
+        </Button>
+        <Button choice={:stone} is_on={@tool == :stone}><Icon name={icons.stone}/></Button>
       </div>
       <div class="panel">
         <Button choice={:artist} is_on={@has_artist}><Icon name={icons.person_standing}/></Button>

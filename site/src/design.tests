@@ -23,7 +23,7 @@ test "the spirals fit a long, low shore" {
 test "the labyrinth's path never crosses or crowds itself, and it ends in the middle" {
   for seed in 0..12 {
     maze = figures(laptop, seed)[0]
-    expect (maze.points[maze.points.size - 1] - maze.center).length() < 15
+    expect (maze.points[maze.points.size - 1] - maze.center).length() < 20
     for k in 0..maze.points.size by 4 {
       for later in k + 50..maze.points.size by 4 {
         expect (maze.points[k] - maze.points[later]).length() > 17

@@ -68,7 +68,7 @@ pub fn path(rings: Rings, outline: Outline, edit rng: Rng) -> List<Vec2> {
     }
   }
 
-  corners.push(corners[corners.size - 1] * 0.35)
+  corners.push(corners[corners.size - 1] * 0.5)
   corners
 }
 

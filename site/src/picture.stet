@@ -6,6 +6,7 @@ import shading { Vec2, black, transparent, vec2 }
 import ./artist_look { Look }
 import ./ground { Ground }
 import ./light { on_film }
+import ./stone_look
 import ./traces { Traces }
 import ./water { Water }
 import ./world { World }
@@ -19,6 +20,7 @@ pub fn draw(world: World, canvas: HTMLCanvasElement, shows_outline: Bool) {
   traces = Traces.of(edit frame, world.findings)
   gilding = world.gilding
   artists = gpu.Buffer.of([world.artist].filter_map(artist => artist.pose().map(Look.of)))
+  stones = gpu.Buffer.of(world.stones.all)
   bottom = frame.render_to_texture(frame.width, frame.height, transparent, (edit pass) => {
     pass.camera = camera
     pass.fill(pixel => {
@@ -26,6 +28,19 @@ pub fn draw(world: World, canvas: HTMLCanvasElement, shows_outline: Bool) {
       traces.gild(ground.color_at(at, light, speck), at, ground.at(at).height, gilding)
     })
 
+    pass.draw_quads(
+      stones,
+      :multiply,
+      stone => stone_look.shadow_quad(stone, light),
+      (pixel, stone) => light.shade(stone_look.shadow_at(stone, pixel.position_2d(), light))
+        .opaque(),
+    )
+    pass.draw_quads(
+      stones,
+      :premultiplied,
+      stone_look.quad,
+      (pixel, stone) => stone_look.color_at(stone, pixel.position_2d(), light, speck),
+    )
     pass.draw_quads(
       artists,
       :multiply,

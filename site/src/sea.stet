@@ -20,7 +20,7 @@ const wave_length = 124.0
 // running straight in, as columns for each row.
 pub data Sea {
   size: Vec2,
-  time: F32 = 0,
+  time: F32 = 1.2,
   level: F32,
   slant: F32 = 0,
   power: F32 = Swell.gentle.power,
@@ -30,7 +30,7 @@ pub data Sea {
 pub fn Sea.at_low_tide(size: Vec2) -> Sea { Sea { size, level: level_for(size, 0) } }
 
 // `flood` runs from 0.0 at low tide to 1.0 when the whole shore is well covered.
-fn level_for(size: Vec2, flood: F32) -> F32 { mix(size.y * 0.055, size.y + 110, flood) }
+fn level_for(size: Vec2, flood: F32) -> F32 { mix(size.y * 0.065, size.y + 110, flood) }
 
 // The waves change gradually, so that a new swell doesn't make the picture jump.
 pub fn Sea.step(edit self, seconds: F32, flood: F32, swell: Swell, slant: F32) {

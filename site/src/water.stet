@@ -56,7 +56,7 @@ fn Water.beach(self, at: Vec2, sand: Sand) -> Rgb {
 fn Water.under_water(self, at: Vec2, cover: F32) -> Rgb {
   inland = @sea.inland(at)
   wave = @sea.phase(inland)
-  depth = (1 - exp(cover / -70)) * (1 + swell_height(wave) * 0.2)
+  depth = (1 - exp(cover / -58)) * (1 + swell_height(wave) * 0.2)
   slope = @surface_slope(at, wave) * smoothstep(-6, 30, cover)
 
   // Red light is absorbed first, so the sand turns green and then blue as the water deepens.
@@ -98,7 +98,7 @@ fn Water.caustics(self, at: Vec2, wave: F32, cover: F32) -> F32 {
 
 // The sky in a wet surface, which is brighter toward the sun.
 fn Water.reflection(self, slope: Vec2) -> Rgb {
-  @light.sky * (0.03 + slope.length() * 0.16) + @light.sun * (@mirroring(slope).pow(40) * 0.022)
+  @light.sky * (0.045 + slope.length() * 0.16) + @light.sun * (@mirroring(slope).pow(40) * 0.022)
 }
 
 // How nearly a surface with this slope mirrors the sun, from 0.0 to 1.0.

@@ -8,6 +8,7 @@ import ./rake { Rake, Stroke }
 import ./ripples
 import ./sand { Bed, Flow }
 import ./sea { Sea, Swell }
+import ./stones { Stones }
 import ./traces { Findings }
 
 pub const step_seconds: F32 = 1.0 / 60.0
@@ -26,7 +27,8 @@ const hidden_border = 5
 pub type World {
   pub readonly bed: Bed,
   pub readonly sea: Sea,
-  pub readonly artist: Artist,
+  pub readonly artist: Artist = Artist.new([], 0),
+  pub readonly stones: Stones = Stones(),
   pub readonly day: Day = Day.first(),
   pub readonly light: Light = Light.at(Day.first()),
   pub readonly damp_line: F32 = 0,
@@ -49,18 +51,9 @@ pub fn World.for_window(window: Vec2, seed: u16) -> World {
 pub fn World.new(columns: sand.Side, rows: sand.Side, seed: u16) -> World {
   bed = Bed.flat(columns, rows)
   sea = Sea.at_low_tide(vec2(F32(columns), F32(rows)))
-  World {
-    flows: sea.flows(bed),
-    findings: Findings.of(bed),
-    artist: artist_for(sea.size, seed),
-    bed,
-    sea,
-    seed,
-  }
-}
-
-fn artist_for(size: Vec2, seed: Int) -> Artist {
-  Artist.new(design.figures(size, seed), size.y + 50)
+  var world = World { flows: sea.flows(bed), findings: Findings.of(bed), bed, sea, seed }
+  world.send_for_artist()
+  world
 }
 
 // Lets the artist get ahead with her work, so that the first picture has something in it.
@@ -86,6 +79,13 @@ pub fn World.pull_rake(edit self, to: Vec2) {
 
 pub fn World.lift_rake(edit self) { @hand = none }
 
+// A storm would only roll a stone away.
+pub fn World.toggle_stone(edit self, at: Vec2) {
+  if @day.phase == :night { return }
+  @stones.toggle(at, @bed)
+  @day.hold()
+}
+
 pub fn World.call_tide(edit self) {
   @artist.leave()
   @day.call_tide()
@@ -105,7 +105,13 @@ pub fn World.invite_artist(edit self, is_invited: Bool) {
   }
 }
 
-fn World.send_for_artist(edit self) { @artist = artist_for(@sea.size, @seed + @day.number - 1) }
+// She marks the middle of her labyrinth with a stone.
+fn World.send_for_artist(edit self) {
+  figures = design.figures(@sea.size, @seed + @day.number - 1)
+  @artist = Artist.new(figures, @sea.size.y + 50)
+  middle = figures[0].center
+  if not @stones.all.any(stone => stone.at == middle) { @stones.place(middle, @bed) }
+}
 
 // ## Time
 
@@ -115,6 +121,8 @@ pub fn World.step(edit self) {
   @day.step(step_seconds)
   if @day.number != yesterday { @begin_morning() }
   @artist.step(edit @bed, step_seconds)
+  if @day.phase == :night and @day.flood() > 0.7 { @stones.clear() }
+  @stones.step(step_seconds)
   @light = @light.eased_toward(Light.at(@day), step_seconds)
   @gilding = mix(@gilding, if @day.phase == :evening { 1 } else { 0 }, step_seconds * 0.8)
   @move_water()
@@ -133,6 +141,10 @@ fn World.move_water(edit self) {
   slant = (random(@seed + @day.number) - 0.5) * 0.2
   @sea.step(step_seconds, @day.flood(), swell, slant)
   @damp_line = max(@damp_line - @sea.size.y / 30 * step_seconds, @sea.level + 26)
-  if @steps % ripples.steps_per_sweep == 0 { @flows = @sea.flows(@bed) }
+  if @steps % ripples.steps_per_sweep == 0 {
+    @flows = @sea.flows(@bed)
+    @stones.calm(edit @flows)
+  }
+
   ripples.rock(edit @bed, @flows, @sea.waves(), @steps)
 }

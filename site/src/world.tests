@@ -1,3 +1,5 @@
+import ./survival
+
 test "a window gets a shore of its own shape, and a large one gets no more cells" {
   (laptop, wall) = (World.for_window(vec2(1440, 900), 1), World.for_window(vec2(3840, 2400), 1))
   expect (laptop.bed.columns, laptop.bed.rows) == (596, 376)
@@ -74,6 +76,7 @@ test "without the artist, the sea waits to be called" {
 fn survival_of(rake: Rake, swell: Swell) -> Int {
   var world = World.new(80, 160, 1)
   world.invite_artist(false)
+  world.stones.clear()
   world.swell = swell
   for y in [F32(70), 104, 138] {
     world.lower_rake(rake, vec2(0, y))
@@ -91,4 +94,25 @@ test "each rake's lines do best under the waves that suit it" {
   expect survival_of(:fine, :calm) > survival_of(:fine, :gentle) + 20
   expect survival_of(:medium, :gentle) > survival_of(:medium, :lively) + 20
   expect survival_of(:broad, :lively) > survival_of(:broad, :gentle) + 20
+}
+
+test "a line lasts behind a stone, and not out in the open" {
+  set_time_limit(3m)
+  var world = World.new(160, 160, 1)
+  world.invite_artist(false)
+  for x in [F32(28), 140] {
+    world.lower_rake(:fine, vec2(x, 100))
+    world.pull_rake(vec2(x, 125))
+  }
+
+  world.lift_rake()
+  world.toggle_stone(vec2(28, 90))
+  world.call_tide()
+  run_until(edit world, :evening)
+  found = survival.survey(world.bed)
+  expect found.patches[14 * found.columns + 3] > 70 and found.patches[14 * found.columns + 17] < 15
+
+  world.call_storm()
+  run_until(edit world, :morning)
+  expect world.stones.all.is_empty() and roughness(world.bed) < 30
 }

@@ -1,0 +1,79 @@
+// Stones, which break the waves. The water is weak behind one, so a drawing lasts longer there.
+import shading { Vec2, random, saturate, smoothstep, vec2 }
+import ./sand { Bed, Flow }
+
+pub const most_stones = 12
+
+// `rise` goes from 0.0 to 1.0 as a stone is set down, and back as it goes. `seed` gives its shape.
+pub data Stone { at: Vec2, radius: F32, seed: F32, rise: F32 = 0, is_going: Bool = false }
+
+// A cell that keeps only `openness` of its flow, from 0.0 to 1.0.
+data Sheltered { cell: Size, openness: F64 }
+
+pub type Stones { pub readonly all: List<Stone> = [], shelter: List<Sheltered> = [] }
+
+pub fn Stones.new() -> Stones { Stones {} }
+
+// Lifts the stone at a place, or else sets one down there. The oldest goes if there are too many.
+pub fn Stones.toggle(edit self, at: Vec2, bed: Bed) {
+  touched = @all.find_where(stone => not stone.is_going and (stone.at - at).length() < stone.radius)
+  if touched is some(k) {
+    @all[k].is_going = true
+    @find_shelter(bed)
+  } else {
+    @place(at, bed)
+  }
+}
+
+pub fn Stones.place(edit self, at: Vec2, bed: Bed) {
+  seed = random((at.x * 31 + at.y * 977).to_int_clamped())
+  @all.push(Stone { at, radius: 9 + seed * 3, seed })
+  if @all.count(stone => not stone.is_going) > most_stones
+      and @all.find_where(stone => not stone.is_going) is some(oldest) {
+    @all[oldest].is_going = true
+  }
+
+  @find_shelter(bed)
+}
+
+pub fn Stones.clear(edit self) {
+  for edit stone in @all { stone.is_going = true }
+  @shelter.clear()
+}
+
+pub fn Stones.step(edit self, seconds: F32) {
+  for edit stone in @all {
+    stone.rise = saturate(stone.rise + seconds * if stone.is_going { -2 } else { 5 })
+  }
+
+  @all.retain(stone => stone.rise > 0 or not stone.is_going)
+}
+
+// Weakens the flows that are near a stone.
+pub fn Stones.calm(self, edit flows: [Flow]) {
+  for spot in @shelter {
+    flows[spot.cell] = Flow((F64(flows[spot.cell]) * spot.openness).to_int_clamped(-120, 120))
+  }
+}
+
+// How much of the flow a stone lets through to a place. Its lee stretches toward the land.
+pub fn Stone.openness(self, at: Vec2) -> F32 {
+  away = (at - @at) / @radius
+  smoothstep(0.35, 1, (away / vec2(4.2, if away.y > 0 { 8 } else { 2.4 })).length())
+}
+
+fn Stones.find_shelter(edit self, bed: Bed) {
+  var shelter = List<Sheltered>()
+  for stone in @all.filter(stone => not stone.is_going) {
+    for dy in -30..100 {
+      for dx in -52..52 {
+        place = stone.at.map(F32.round) + vec2(F32(dx), F32(dy))
+        cell = bed.cell_at(place) else continue
+        openness = stone.openness(place)
+        if openness < 1 { shelter.push(Sheltered { cell, openness: F64(openness) }) }
+      }
+    }
+  }
+
+  @shelter = shelter
+}
