@@ -51,7 +51,7 @@ canvas { position: fixed; inset: 0; width: 100%; height: 100%; touch-action: non
 .notice { position: fixed; inset: 45% 1rem auto; text-align: center; }
 
 @media (max-width: 1000px) {
-  .panel:not(.waves) button span { display: none; }
+  .panel:not(.waves, .calls) button span { display: none; }
 }
 
 @media (max-width: 760px) {
@@ -60,4 +60,11 @@ canvas { position: fixed; inset: 0; width: 100%; height: 100%; touch-action: non
   .heading h1, .tally strong { font-size: 0.95rem; }
   .tally { max-width: 40%; }
   .grains { font-size: 0.65rem; }
+}
+
+@media (max-width: 520px) {
+  .bar.bottom { flex-wrap: wrap; }
+  .cluster { display: contents; }
+  .cluster .panel:last-child { order: 1; }
+  .grains { display: none; }
 }

@@ -59,7 +59,7 @@ fn column(tab: BrowserTab, x: Int, from: Int, to: Int, apart: Int) -> List<TestC
   List.filled_by((to - from) / apart, k => color(tab, x, from + k * apart))
 }
 
-test "the tide comes in from the top, behind a line of foam" {
+test "the tide comes in from the top, behind a line of foam, and lifts grains" {
   set_time_limit(3m)
   tab = open_shore()
   draw_a_frame(tab)
@@ -69,6 +69,9 @@ test "the tide comes in from the top, behind a line of foam" {
   draw_a_frame(tab)
   expect is_water(color(tab, 40, 110)) and is_sand(color(tab, 40, 400))
   expect column(tab, 40, 200, 380, 2).any(is_foam)
+
+  // Nothing is drawn here, so what's dark is black grains that the wave has lifted.
+  expect 1 <= count_in(tab, (80, 155), (155, 195), 1, pixel => pixel.g < 125) < 60
 }
 
 test "the drawing is still there after the browser has taken its GPU away" {
@@ -97,12 +100,15 @@ fn count_in(
 fn is_dark(pixel: TestColor) -> Bool { pixel.g < 130 }
 fn is_smock(pixel: TestColor) -> Bool { pixel.r > 130 and pixel.r > pixel.g * 2 }
 
-test "the first picture has a labyrinth, and the artist at work in it" {
+test "the first picture has a labyrinth, the artist at work in it, and birds by the water" {
   set_time_limit(3m)
   tab = open_shore()
   draw_a_frame(tab)
   expect count_in(tab, (170, 220), (470, 224), 4, is_dark) >= 8
   expect count_in(tab, (220, 130), (420, 330), 7, is_smock) >= 1
+  expect count_in(tab, (470, 268), (500, 292), 3, pixel => pixel.g < 165) >= 10  // Her shadow.
+  expect count_in(tab, (60, 84), (180, 100), 2, is_foam) >= 6  // The birds' white breasts.
+  expect count_in(tab, (480, 84), (600, 100), 4, is_foam) == 0
 }
 
 fn survived(tab: BrowserTab) -> Int {

@@ -57,9 +57,9 @@ pub fn Ground.at(self, place: Vec2) -> Sand {
   Sand { height: texel.r, slope: texel.gb(), black: texel.a }
 }
 
-// `speck` is the width of one of the picture's pixels, which is how large a grain is drawn.
-pub fn Ground.color_at(self, place: Vec2, light: Light, speck: F32) -> Rgb {
-  grain = scatter((place / speck).map(floor))
+// `blur` is the width of one of the picture's pixels, which is how large a grain is drawn.
+pub fn Ground.color_at(self, place: Vec2, light: Light, blur: F32) -> Rgb {
+  grain = scatter((place / blur).map(floor))
   here = @at(place + (grain - 0.5) * 0.45)
 
   // Heavy grains lie on the surface wherever they're plentiful, so the share that shows is greater.

@@ -1,5 +1,5 @@
 // The light that falls on the shore, which colors everything in the picture.
-import shading { Rgb, Vec2, Vec3, direction, exp, mix, rgb, saturate, smoothstep }
+import shading { Rgb, Rgba, Vec2, Vec3, direction, exp, mix, rgb, saturate, smoothstep }
 import ./day { Day }
 
 // The sun stands at `bearing`, an angle from the x axis, and `height` is the tangent of its angle
@@ -74,8 +74,8 @@ pub fn Light.on_slope(self, slope: Vec2, sunlit: F32 = 1) -> Rgb {
 }
 
 // What to multiply sunlit sand by, where something hides `shadow` of the sun.
-pub fn Light.shade(self, shadow: F32) -> Rgb {
-  @on_slope(Vec2.zero(), 1 - shadow * 0.8) / @on_slope(Vec2.zero())
+pub fn Light.shade(self, shadow: F32) -> Rgba {
+  (@on_slope(Vec2.zero(), 1 - shadow * 0.8) / @on_slope(Vec2.zero())).opaque()
 }
 
 // Deepens the shadows, and lets bright colors fade gently to white.

@@ -1,5 +1,5 @@
 // The whole shore, and how it moves on. Nothing here is kept on the GPU, so a drawing outlives it.
-import shading { Camera2d, Vec2, mix, random, vec2 }
+import shading { Camera2d, Vec2, direction, mix, random, vec2 }
 import ./artist { Artist }
 import ./day { Day }
 import ./design
@@ -7,6 +7,8 @@ import ./light { Light }
 import ./rake { Rake, Stroke }
 import ./ripples
 import ./sand { Bed, Flow }
+import ./sanderlings { Sanderling }
+import ./specks { Speck }
 import ./sea { Sea, Swell }
 import ./stones { Stones }
 import ./traces { Findings }
@@ -29,6 +31,8 @@ pub type World {
   pub readonly sea: Sea,
   pub readonly artist: Artist = Artist.new([], 0),
   pub readonly stones: Stones = Stones(),
+  pub readonly birds: List<Sanderling>,
+  pub readonly specks: List<Speck>,
   pub readonly day: Day = Day.first(),
   pub readonly light: Light = Light.at(Day.first()),
   pub readonly damp_line: F32 = 0,
@@ -51,7 +55,16 @@ pub fn World.for_window(window: Vec2, seed: u16) -> World {
 pub fn World.new(columns: sand.Side, rows: sand.Side, seed: u16) -> World {
   bed = Bed.flat(columns, rows)
   sea = Sea.at_low_tide(vec2(F32(columns), F32(rows)))
-  var world = World { flows: sea.flows(bed), findings: Findings.of(bed), bed, sea, seed }
+  var world = World {
+    flows: sea.flows(bed),
+    findings: Findings.of(bed),
+    birds: sanderlings.flock(sea),
+    specks: specks.scatter(sea.size),
+    bed,
+    sea,
+    seed,
+  }
+
   world.send_for_artist()
   world
 }
@@ -126,6 +139,7 @@ pub fn World.step(edit self) {
   @light = @light.eased_toward(Light.at(@day), step_seconds)
   @gilding = mix(@gilding, if @day.phase == :evening { 1 } else { 0 }, step_seconds * 0.8)
   @move_water()
+  for edit bird in @birds { bird.step(@sea, @hand?.at, step_seconds) }
   if @steps % steps_per_survey == 0 { @findings = Findings.of(@bed) }
   @steps = @steps +% 1
 }
@@ -147,4 +161,6 @@ fn World.move_water(edit self) {
   }
 
   ripples.rock(edit @bed, @flows, @sea.waves(), @steps)
+  along = direction(@sea.waves().heading)
+  for edit speck in @specks { speck.step(@bed, @flows, along, step_seconds) }
 }
