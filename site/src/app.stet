@@ -44,8 +44,10 @@ task play {
     controls.apply(edit shore, size_of(canvas))
     if @has_gpu != true { continue }
 
-    // Steps are all the same length. A hidden tab gets no frames, so the gap is limited.
+    // Steps are all the same length. A hidden tab gets no frames, so the gap is limited. A
+    // fast screen has frames with no step in them, and those needn't be drawn.
     unspent = min(unspent + elapsed, 3.25 * world.step_seconds)
+    if unspent < world.step_seconds { continue }
     while unspent >= world.step_seconds {
       shore.step()
       unspent -= world.step_seconds

@@ -83,6 +83,8 @@ pub fn Bed.rake(edit self, grain: Grain, from: Size, to: Size, wanted: u16) {
 // lift them, or if they would land where no water runs. `flows` has a Flow for each cell.
 pub inline fn Bed.carry(edit self, flows: [Flow], grain: Grain, from: Size, to: Size, wanted: u16) {
   require flows.size == @size() and from < @size() and to < @size()
+  claim if flows[from].abs() < grain.weight or flows[to] == 0 { identical(self, old self) }
+  claim @drawing == old @drawing
 
   if flows[from].abs() >= grain.weight and flows[to] != 0 { @shift(grain, from, to, wanted) }
 }

@@ -1,4 +1,5 @@
-// The whole shore, and how it moves on. Nothing here is kept on the GPU, so a drawing outlives it.
+// The whole shore, and how it moves on. Nothing here is kept on the GPU, so a drawing is safe if
+// the browser takes that away.
 import shading { Camera2d, Vec2, direction, mix, random, vec2 }
 import ./artist { Artist }
 import ./day { Day }
@@ -8,8 +9,8 @@ import ./rake { Rake, Stroke }
 import ./ripples
 import ./sand { Bed, Flow }
 import ./sanderlings { Sanderling }
-import ./specks { Speck }
 import ./sea { Sea, Swell }
+import ./specks { Speck }
 import ./stones { Stones }
 import ./traces { Findings }
 
@@ -23,9 +24,8 @@ const most_cells = 215_000.0
 // Ripples are ragged where the bed ends, so this many cells lie outside the window on each side.
 const hidden_border = 5
 
-// `damp_line` is how far inland the sand is still dark from the sea. `gilding` is how
-// strongly the evening light picks out what has survived. `hand` is the viewer's rake,
-// while it's in the sand.
+// `damp_line` is how far inland the sand is still dark from the sea. `gilding` is how strongly the
+// evening light picks out what has survived. `hand` is the viewer's rake, while it's in the sand.
 pub type World {
   pub readonly bed: Bed,
   pub readonly sea: Sea,
@@ -86,7 +86,9 @@ pub fn World.camera(self, window: Vec2) -> Camera2d {
 
 pub fn World.lower_rake(edit self, rake: Rake, at: Vec2) { @hand = Stroke { rake, at } }
 
+// Nobody rakes in the storm, so each morning starts with a clean shore.
 pub fn World.pull_rake(edit self, to: Vec2) {
+  if @day.phase == :night { @lift_rake() }
   if edit @hand is some(stroke) { stroke.pull_to(edit @bed, to) }
 }
 
@@ -129,19 +131,23 @@ fn World.send_for_artist(edit self) {
 // ## Time
 
 pub fn World.step(edit self) {
-  if @hand is not none or @artist.is_here() or not @has_artist { @day.hold() }
-  yesterday = @day.number
-  @day.step(step_seconds)
-  if @day.number != yesterday { @begin_morning() }
+  @pass_time()
   @artist.step(edit @bed, step_seconds)
-  if @day.phase == :night and @day.flood() > 0.7 { @stones.clear() }
   @stones.step(step_seconds)
-  @light = @light.eased_toward(Light.at(@day), step_seconds)
-  @gilding = mix(@gilding, if @day.phase == :evening { 1 } else { 0 }, step_seconds * 0.8)
   @move_water()
   for edit bird in @birds { bird.step(@sea, @hand?.at, step_seconds) }
   if @steps % steps_per_survey == 0 { @findings = Findings.of(@bed) }
   @steps = @steps +% 1
+}
+
+fn World.pass_time(edit self) {
+  if @hand is not none or @artist.is_here() or not @has_artist { @day.hold() }
+  yesterday = @day.number
+  @day.step(step_seconds)
+  if @day.number != yesterday { @begin_morning() }
+  if @day.phase == :night and @day.flood() > 0.7 { @stones.clear() }
+  @light = @light.eased_toward(Light.at(@day), step_seconds)
+  @gilding = mix(@gilding, if @day.phase == :evening { 1 } else { 0 }, step_seconds * 0.8)
 }
 
 // The night's storm has smoothed the shore, so there's no drawing left to measure.

@@ -116,3 +116,12 @@ test "a line lasts behind a stone, and not out in the open" {
   run_until(edit world, :morning)
   expect world.stones.all.is_empty() and roughness(world.bed) < 30
 }
+
+test "no rake or stone marks the shore during the storm" {
+  var world = World.new(80, 160, 1)
+  world.lower_rake(:medium, vec2(10, 140))
+  world.call_storm()
+  world.pull_rake(vec2(70, 140))
+  world.toggle_stone(vec2(40, 140))
+  expect world.bed == Bed.flat(80, 160) and world.stones.all.size == 1
+}
