@@ -233,3 +233,19 @@ test "a touch sets a stone down, with its shadow, and another lifts it" {
   draw_a_frame(tab)
   expect count_in(tab, (96, 106), (124, 122), 4, pixel => pixel.g < 165) == 0
 }
+
+test "lively waves leave broad ripples, whose crests cast shadows in the evening" {
+  set_time_limit(10m)
+  tab = open_shore()
+  tab.click("Lively")
+  tab.click("Call the tide")
+  wait(80s)
+  draw_a_frame(tab)
+
+  // Only the blue sky lights sand that's in shadow, so there it has more blue than red.
+  is_shaded = column(tab, 560, 100, 340, 1).map(pixel => pixel.b > pixel.r)
+  is_sunlit = column(tab, 560, 100, 340, 2).map(pixel => pixel.r > 150)
+  crests = List.filled_by(119, k => is_sunlit[k + 1] and not is_sunlit[k]).count(starts => starts)
+  expect 8 <= crests <= 11  // The column is 141 cells long, and gentle waves would leave 17.
+  expect is_shaded.count(shaded => shaded) >= 40  // Slopes that face away only come to 31.
+}
