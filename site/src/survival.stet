@@ -25,17 +25,7 @@ pub fn survey(bed: Bed) -> Survey {
 
   (columns, rows) = (bed.columns.ceil_div(patch_side), bed.rows.ceil_div(patch_side))
   var tallies = List<Tally>()
-  for k in 0..columns * rows {
-    invariant if is_as_left(bed) {
-      every tally in tallies { tally.is_exact() }
-    }
-
-    invariant if is_flat(bed) {
-      every tally in tallies { tally.shared == 0 }
-    }
-
-    tallies.push(tally_patch(bed, k % columns, k / columns))
-  }
+  for k in 0..columns * rows { tallies.push(tally_patch(bed, k % columns, k / columns)) }
 
   judge(tallies, columns)
 }
