@@ -50,7 +50,7 @@ fn complete(edit route: List<Arc>, rings: Rings, sectors: Sectors, edit rng: Rng
   false
 }
 
-pub type Outline = round | square | flower
+pub type Outline = round | square | octagon
 
 pub fn radius_of(ring: Int) -> F32 { (F32(ring) + 1.25) * pitch }
 
@@ -83,6 +83,6 @@ fn place(outline: Outline, radius: F32, angle: F32) -> Vec2 {
   direction(angle) * match outline {
     :round => radius
     :square => radius / (cos(angle).powi(4) + sin(angle).powi(4)).pow(0.22)
-    :flower => radius * (1 + (1 - cos(angle * 8)) * 0.034)
+    :octagon => radius * (1 + (1 - cos(angle * 8)) * 0.02)
   }
 }
