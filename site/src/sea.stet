@@ -13,6 +13,8 @@ pub table Swell | power: F32 | spacing: F32 {
   storm         | 220.0      | 18.0
 }
 
+pub fn Swell.strongest_flow(self) -> Flow { Flow(@power.to_int_clamped(0, 120)) }
+
 const wave_seconds = 3.2
 const wave_length = 124.0
 
@@ -78,8 +80,11 @@ pub fn Sea.surge(self, inland: F32) -> F32 {
 // The thin water near the edge takes this many rows to gain its full strength.
 pub const shallows = 24
 
-// The flow over each cell of a bed.
-pub fn Sea.flows(self, bed: Bed) -> List<Flow> {
+// The flow over each cell of a bed. The waves take a few seconds to die down to a weaker swell, but
+// the sand feels no more than `swell` from the start.
+pub fn Sea.flows(self, bed: Bed, swell: Swell) -> List<Flow> {
+  strongest = swell.strongest_flow()
+
   // A wave is alike all along its crest, so its surge is only worked out once for each row.
   surges = List.filled_by(bed.rows + 2 * most_bend, row => F64(@surge(F32(row - most_bend))))
   bends =
@@ -91,7 +96,7 @@ pub fn Sea.flows(self, bed: Bed) -> List<Flow> {
       cover = edges[x] - F64(y)
       if cover <= 0 { continue }
       flow = surges[y + bends[x] + most_bend] * min(cover / shallows, 1.0)
-      flows[bed.cell(x, y)] = Flow(flow.to_int_clamped(-120, 120))
+      flows[bed.cell(x, y)] = Flow(flow.to_int_clamped(-strongest, strongest))
     }
   }
 

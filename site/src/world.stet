@@ -26,6 +26,7 @@ const hidden_border = 5
 
 // `damp_line` is how far inland the sand is still dark from the sea. `gilding` is how strongly the
 // evening light picks out what has survived. `hand` is the viewer's rake, while it's in the sand.
+// `flows` were worked out for `running_swell`, which is the viewer's `swell` except in a storm.
 pub type World {
   pub readonly bed: Bed,
   pub readonly sea: Sea,
@@ -41,6 +42,7 @@ pub type World {
   pub readonly has_artist: Bool = true,
   pub swell: Swell = :gentle,
   flows: List<Flow>,
+  running_swell: Swell = :gentle,
   hand: Stroke? = none,
   seed: Int,
   steps: u32 = 0,
@@ -56,7 +58,7 @@ pub fn World.new(columns: sand.Side, rows: sand.Side, seed: u16) -> World {
   bed = Bed.flat(columns, rows)
   sea = Sea.at_low_tide(vec2(F32(columns), F32(rows)))
   var world = World {
-    flows: sea.flows(bed),
+    flows: sea.flows(bed, :gentle),
     findings: Findings.of(bed),
     birds: sanderlings.flock(sea),
     specks: specks.scatter(sea.size),
@@ -161,8 +163,9 @@ fn World.move_water(edit self) {
   slant = (random(@seed + @day.number) - 0.5) * 0.2
   @sea.step(step_seconds, @day.flood(), swell, slant)
   @damp_line = max(@damp_line - @sea.size.y / 30 * step_seconds, @sea.level + 26)
-  if @steps % ripples.steps_per_sweep == 0 {
-    @flows = @sea.flows(@bed)
+  if @steps % ripples.steps_per_sweep == 0 or swell != @running_swell {
+    @running_swell = swell
+    @flows = @sea.flows(@bed, swell)
     @stones.calm(edit @flows)
   }
 

@@ -1,3 +1,4 @@
+import ./shores { bare_shore, rake_line, run_for, run_tide, run_until }
 import ./survival
 
 test "a window gets a shore of its own shape, and a large one gets no more cells" {
@@ -22,14 +23,6 @@ test "the rake only digs while it's lowered" {
   world.pull_rake(vec2(70, 40))
   expect world.bed.height(world.bed.cell(25, 40)) > 2300
   expect world.bed.height(world.bed.cell(60, 40)) == sand.level
-}
-
-fn run_for(edit world: World, seconds: Int) {
-  for _ in 0..seconds * 60 { world.step() }
-}
-
-fn run_until(edit world: World, phase: day.Phase) {
-  while world.day.phase != phase { world.step() }
 }
 
 fn roughness(bed: Bed) -> Int {
@@ -124,4 +117,39 @@ test "no rake or stone marks the shore during the storm" {
   world.pull_rake(vec2(70, 140))
   world.toggle_stone(vec2(40, 140))
   expect world.bed == Bed.flat(80, 160) and world.stones.all.size == 1
+}
+
+// Runs for some seconds, in which pale grains have to move and black ones mustn't.
+fn expect_calm(edit world: World, seconds: Int) {
+  before = copy world.bed
+  for _ in 0..seconds * 60 {
+    world.step()
+    expect world.bed.black == before.black
+  }
+
+  expect world.bed.pale != before.pale
+}
+
+test "calm water lifts no black grain in the morning after a storm" {
+  set_time_limit(2m)
+  var world = bare_shore(80, 376, :calm)
+  world.call_storm()
+  run_until(edit world, :morning)
+  rake_line(edit world, :medium, vec2(0, 12), vec2(79, 12))
+  expect_calm(edit world, 6)
+}
+
+test "black grains stop as soon as Calm is chosen, at any step of a sweep" {
+  set_time_limit(2m)
+  var lively = bare_shore(80, 80, :lively)
+  lively.call_tide()
+  run_for(edit lively, 25)
+  for _ in 0..ripples.steps_per_sweep {
+    black = copy lively.bed.black
+    lively.step()
+    expect lively.bed.black != black
+    var calmed = copy lively
+    calmed.swell = :calm
+    expect_calm(edit calmed, 4)
+  }
 }

@@ -1,0 +1,35 @@
+// Helpers for the tests that play a whole world. They only do what a viewer could.
+import shading { Vec2 }
+import ./day { Phase }
+import ./rake { Rake }
+import ./sea { Swell }
+import ./world { World }
+import ./sand
+
+// Flat sand, with no artist and no stone.
+pub fn bare_shore(columns: sand.Side, rows: sand.Side, swell: Swell, seed: u16 = 1) -> World {
+  var world = World.new(columns, rows, seed)
+  world.invite_artist(false)
+  world.toggle_stone(world.stones.all[0].at)
+  world.swell = swell
+  world
+}
+
+pub fn rake_line(edit world: World, rake: Rake, from: Vec2, to: Vec2) {
+  world.lower_rake(rake, from)
+  world.pull_rake(to)
+  world.lift_rake()
+}
+
+pub fn run_for(edit world: World, seconds: Int) {
+  for _ in 0..seconds * 60 { world.step() }
+}
+
+pub fn run_until(edit world: World, phase: Phase) {
+  while world.day.phase != phase { world.step() }
+}
+
+pub fn run_tide(edit world: World) {
+  world.call_tide()
+  run_until(edit world, :evening)
+}
