@@ -11,6 +11,10 @@ pub table Grain | weight: Flow | per_cell: u16 {
 // A cell's height is the number of grains in it, and this is the height of a flat shore.
 pub const level = 2000
 
+// Water heaps no cell higher than this. Ripples seldom come near it, but the bank at the edge of a
+// stone's shelter would otherwise grow with every tide.
+pub const highest_heap = 2 * level
+
 // How hard the water runs over a cell: toward the land if it's positive, and toward the sea if it's
 // negative. It's 0 on dry sand.
 pub type Flow = i8 where -120 <= it <= 120
@@ -80,13 +84,17 @@ pub fn Bed.rake(edit self, grain: Grain, from: Size, to: Size, wanted: u16) {
 }
 
 // Lets the water carry up to `wanted` grains from one cell to another. It can't if it's too weak to
-// lift them, or if they would land where no water runs. `flows` has a Flow for each cell.
+// lift them, or if they would land where no water runs or on a full heap. `flows` has a Flow for
+// each cell.
 pub inline fn Bed.carry(edit self, flows: [Flow], grain: Grain, from: Size, to: Size, wanted: u16) {
   require flows.size == @size() and from < @size() and to < @size()
   claim if flows[from].abs() < grain.weight or flows[to] == 0 { identical(self, old self) }
   claim @drawing == old @drawing
 
-  if flows[from].abs() >= grain.weight and flows[to] != 0 { @shift(grain, from, to, wanted) }
+  if flows[from].abs() >= grain.weight and flows[to] != 0 {
+    room = highest_heap - @height(to)
+    if room > 0 { @shift(grain, from, to, min(wanted, u16(room))) }
+  }
 }
 
 pub fn Bed.forget_drawing(edit self) {

@@ -43,3 +43,19 @@ test "black grains need stronger water than pale ones, whichever way it runs" {
 }
 
 test "no grain is carried onto dry sand" { expect carried(:pale, 120, 0) == 0 }
+
+test "water fills a cell up to the highest heap, with either kind, and no further" (grain: Grain) {
+  var bed = Bed.flat(4, 1)
+  flows = List<Flow>.filled(4, 99)
+  bed.rake(:pale, 1, 0, 1600)
+  bed.rake(:pale, 2, 0, 300)
+  bed.carry(flows, grain, 3, 0, 250)
+  expect bed.height(0) == 4000 and bed.height(3) == 1900
+
+  // A rake can heap it higher, and then water only takes from it.
+  bed.rake(:pale, 2, 0, 300)
+  bed.carry(flows, grain, 3, 0, 250)
+  expect bed.height(0) == 4300
+  bed.carry(flows, grain, 0, 3, 50)
+  expect bed.height(0) == 4250
+}
