@@ -1,3 +1,9 @@
+import random
+import shading { vec2 }
+import ./sea { Swell }
+import ./shores { run_for, run_until }
+import ./world { World }
+
 // Rakes a furrow 400 deep along each fourth row, and heaps its sand two rows on.
 fn furrowed() -> Bed {
   var bed = Bed.flat(64, 16)
@@ -74,4 +80,122 @@ test "sand that's raked again is measured against its new heights" {
   }
 
   expect survey(bed).whole == 100
+}
+
+// ## Against a plain model
+
+// How far from level a cell was left and is now, with the column and row of its patch.
+data Mark { column: Int, row: Int, left: Int, now: Int }
+
+fn marks_on(bed: Bed) -> List<Mark> {
+  var marks = List<Mark>()
+  for cell, record in bed.drawing {
+    left = record else continue
+    marks.push(Mark {
+      column: cell % bed.columns / 8,
+      row: cell / bed.columns / 8,
+      left: Int(left) - 2000,
+      now: Int(bed.pale[cell]) + bed.black[cell] - 2000,
+    })
+  }
+
+  marks
+}
+
+// Depth is the slope of the line that best fits today's heights to the recorded ones, and shape is
+// the square of their correlation.
+fn plain_score(marks: [Mark]) -> Int {
+  products = marks.sum(mark => mark.left * mark.now)
+  if products <= 0 { return 0 }
+  left_squares = marks.sum(mark => mark.left * mark.left)
+  now_squares = marks.sum(mark => mark.now * mark.now)
+  depth = products * 100 / left_squares
+  [depth, depth * products / now_squares, 100].min() else 0
+}
+
+fn plain_survey(bed: Bed) -> Survey {
+  (marks, columns, rows) = (marks_on(bed), (bed.columns + 7) / 8, (bed.rows + 7) / 8)
+  var patches = List<Percent>(), total_weight = 0, weighted = 0
+  for row in 0..rows {
+    for column in 0..columns {
+      near = marks.filter(mark => (mark.column - column).abs() <= 1 and (mark.row - row).abs() <= 1)
+      own = near.filter(mark => mark.column == column and mark.row == row)
+      weight = own.sum(mark => mark.left * mark.left)
+      score = if weight == 0 { 0 } else { plain_score(near) }
+      patches.push(Percent(score))
+      total_weight += weight
+      weighted += weight * score
+    }
+  }
+
+  whole = if total_weight == 0 { none } else { Percent.of(weighted / total_weight) }
+  Survey { columns, patches, whole }
+}
+
+type SmallSide = Int where 1 <= it <= 40
+
+test "the survey agrees with a plain model, on a shore of any shape" (
+  columns: SmallSide,
+  rows: SmallSide,
+  strokes: u8,
+  washes: u8,
+  seed: u16,
+) {
+  var bed = Bed.flat(columns, rows), rng = random.new(seed)
+  flows = List<sand.Flow>.filled(bed.size(), 99)
+  for k in 0..Int(strokes) + Int(washes) * 4 {
+    grain = if rng.chance(0.7) { sand.Grain.pale } else { :black }
+    (from, to, wanted) = (rng.below(bed.size()), rng.below(bed.size()), u16(rng.below(700)))
+    if k < strokes {
+      bed.rake(grain, from, to, wanted)
+    } else {
+      bed.carry(flows, grain, from, to, wanted)
+    }
+  }
+
+  expect survey(bed) == plain_survey(bed)
+}
+
+test "the survey agrees with a plain model on the artist's work, all through a tide" {
+  set_time_limit(3m)
+  for swell in [Swell.calm, :gentle, :lively] {
+    var world = World.new(157, 150, 1), figures = Set<Percent>()
+    world.swell = swell
+    run_until(edit world, :tide)
+    for _ in 0..4 {
+      run_for(edit world, 15)
+      found = survey(world.bed)
+      expect found == plain_survey(world.bed) and 0 < (found.whole else 0) < 100
+      for percent in found.patches { figures.add(percent) }
+    }
+
+    expect figures.size > 60  // So it's not just the extremes that were compared.
+  }
+}
+
+test "a rake that moved nothing has drawn nothing" {
+  var bed = Bed.flat(8, 8)
+  bed.rake(:pale, 0, 1, 0)
+  expect survey(bed) == Survey { columns: 1, patches: [0], whole: none }
+}
+
+test "the tallest heap that a rake could leave is surveyed like any other" {
+  var bed = Bed.flat(24, 24)
+  for cell in 1..bed.size() {
+    for grain in sand.Grain.all { bed.rake(grain, cell, 0, 1600) }
+  }
+
+  expect bed.height(0) == 131_070 and survey(bed).whole == 100
+}
+
+test "a stain of black grains changes no figure" {
+  var bed = furrowed()
+  fill_in(edit bed, 100)
+  (before, flows) = (survey(bed), List<sand.Flow>.filled(bed.size(), 99))
+  for cell in 0..64 {
+    bed.carry(flows, :black, cell + 64, cell, 300)
+    bed.carry(flows, :pale, cell, cell + 64, 300)
+  }
+
+  expect bed.black[0] == 700 and survey(bed) == before
 }
