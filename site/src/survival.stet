@@ -10,6 +10,47 @@ pub type Percent = Int where 0 <= it <= 100
 // as was drawn in it. It's none if nothing was drawn.
 pub data Survey { columns: Size, patches: List<Percent>, whole: Percent? }
 
+pub fn survey(bed: Bed) -> Survey {
+  claim is_survey_of(bed, result)
+
+  // There's a figure whenever a rake has left any cell above or below level.
+  claim (result.whole is none) == is_blank(bed)
+
+  // A drawing that's just as the rake left it has wholly survived, and none survives on flat sand.
+  claim if is_as_left(bed) { result.whole is none or result.whole == 100 }
+  claim if is_flat(bed) { result.whole is none or result.whole == 0 }
+
+  // The same goes for each patch, and there's never gold in one where nothing was drawn.
+  claim every k, percent in result.patches {
+    is_drawn = is_drawn_in(bed, k % patches_across(bed), k / patches_across(bed))
+    (percent == 100 or not (is_drawn and is_as_left(bed)))
+      and (percent == 0 or (is_drawn and not is_flat(bed)))
+  }
+
+  (columns, rows) = (bed.columns.ceil_div(patch_side), bed.rows.ceil_div(patch_side))
+  var tallies = List<Tally>()
+  for k in 0..columns * rows { tallies.push(tally_patch(bed, k % columns, k / columns)) }
+
+  proof patches_cover_the_shore(bed)
+  judge(bed, tallies, columns)
+}
+
+// ## What the figures mean
+
+pub spec fn is_blank(bed: Bed) -> Bool {
+  every left in bed.drawing { left is none or left == sand.level }
+}
+
+spec fn is_drawn_in(bed: Bed, column: Int, row: Int) -> Bool {
+  any y in row * 8..min(row * 8 + 8, bed.rows) {
+    any x in column * 8..min(column * 8 + 8, bed.columns) { is_marked(bed, x, y) }
+  }
+}
+
+spec fn is_marked(bed: Bed, x: Int, y: Int) -> Bool {
+  bed.drawing.get(y * bed.columns + x) is some(some(left)) and left != sand.level
+}
+
 spec fn is_as_left(bed: Bed) -> Bool {
   every cell, left in bed.drawing { left is none or left == bed.height(cell) }
 }
@@ -18,30 +59,124 @@ spec fn is_flat(bed: Bed) -> Bool {
   every cell in 0..bed.size() { bed.height(cell) == sand.level }
 }
 
-pub fn survey(bed: Bed) -> Survey {
-  // A drawing that's just as the rake left it has wholly survived, and none survives on flat sand.
-  claim if is_as_left(bed) { result.whole is none or result.whole == 100 }
-  claim if is_flat(bed) { result.whole is none or result.whole == 0 }
-
-  (columns, rows) = (bed.columns.ceil_div(patch_side), bed.rows.ceil_div(patch_side))
-  var tallies = List<Tally>()
-  for k in 0..columns * rows { tallies.push(tally_patch(bed, k % columns, k / columns)) }
-
-  judge(tallies, columns)
+pub spec fn is_survey_of(bed: Bed, found: Survey) -> Bool {
+  (across, count) = (patches_across(bed), patches_across(bed) * patches_down(bed))
+  weights = range_list(0, count).sum(k => weight_of(bed, k))
+  weighted = range_list(0, count).sum(k => weight_of(bed, k) * figure_of(bed, k))
+  found.columns == across
+    and found.patches.size == count
+    and every k, percent in found.patches { percent == figure_of(bed, k) }
+    and if weights > 0 { found.whole == weighted / weights } else { found.whole is none }
 }
 
-fn judge(tallies: [Tally], columns: Size) -> Survey {
+spec fn patches_across(bed: Bed) -> Int { (bed.columns + 7) / 8 }
+
+spec fn patches_down(bed: Bed) -> Int { (bed.rows + 7) / 8 }
+
+// How much was drawn in patch k.
+spec fn weight_of(bed: Bed, k: Int) -> Int {
+  patch_sum(bed, :drawn, k % patches_across(bed), k / patches_across(bed))
+}
+
+// How much survives in patch k.
+spec fn figure_of(bed: Bed, k: Int) -> Int {
+  if weight_of(bed, k) == 0 { return 0 }
+  (column, row) = (k % patches_across(bed), k / patches_across(bed))
+  score(
+    block_sum(bed, :drawn, column, row),
+    block_sum(bed, :now, column, row),
+    block_sum(bed, :shared, column, row),
+  )
+}
+
+spec fn score(drawn: Int, now: Int, shared: Int) -> Int {
+  if drawn <= 0 or now <= 0 or shared <= 0 { return 0 }
+  depth = 100 * shared / drawn
+  min(100, min(depth, depth * shared / now))
+}
+
+type Product = drawn | now | shared
+
+// Over a patch and the eight around it.
+spec fn block_sum(bed: Bed, product: Product, column: Int, row: Int) -> Int {
+  strip_sum(bed, product, column, row - 1)
+    + strip_sum(bed, product, column, row)
+    + strip_sum(bed, product, column, row + 1)
+}
+
+spec fn strip_sum(bed: Bed, product: Product, column: Int, row: Int) -> Int {
+  patch_sum(bed, product, column - 1, row)
+    + patch_sum(bed, product, column, row)
+    + patch_sum(bed, product, column + 1, row)
+}
+
+spec fn patch_sum(bed: Bed, product: Product, column: Int, row: Int) -> Int {
+  opaque
+  if not (0 <= column < patches_across(bed) and 0 <= row < patches_down(bed)) { return 0 }
+  range_list(row * 8, min(row * 8 + 8, bed.rows)).sum(y => line_sum(bed, product, column, y))
+}
+
+spec fn line_sum(bed: Bed, product: Product, column: Int, y: Int) -> Int {
+  range_list(column * 8, min(column * 8 + 8, bed.columns)).sum(x => term(bed, product, x, y))
+}
+
+// A cell that no rake has touched counts for nothing.
+spec fn term(bed: Bed, product: Product, x: Int, y: Int) -> Int {
+  cell = y * bed.columns + x
+  if not (0 <= cell < bed.size()) { return 0 }
+  record = bed.drawing[cell] else return 0
+  (left, height) = (record - sand.level, bed.pale[cell] + bed.black[cell] - sand.level)
+  match product {
+    :drawn => left * left
+    :now => height * height
+    :shared => left * height
+  }
+}
+
+spec fn Tally.of(self, product: Product) -> Int {
+  match product {
+    :drawn => @drawn
+    :now => @now
+    :shared => @shared
+  }
+}
+
+spec fn Tally.is_of(self, bed: Bed, column: Int, row: Int) -> Bool {
+  @drawn == patch_sum(bed, :drawn, column, row)
+    and @now == patch_sum(bed, :now, column, row)
+    and @shared == patch_sum(bed, :shared, column, row)
+}
+
+spec fn are_tallies_of(bed: Bed, tallies: [Tally], columns: Int) -> Bool {
+  columns == patches_across(bed)
+    and tallies.size == columns * patches_down(bed)
+    and every k, tally in tallies { tally.is_of(bed, k % columns, k / columns) }
+}
+
+// ## Working them out
+
+// Here and below, a function that's given `tallies` only has `bed` for its claims.
+fn judge(bed: Bed, tallies: [Tally], columns: Size) -> Survey {
+  proved require are_tallies_of(bed, tallies, columns)
   spec is_exact = every tally in tallies { tally.is_exact() }
   spec is_lost = every tally in tallies { tally.shared == 0 }
+  claim is_survey_of(bed, result)
+  claim (result.whole is none) == every tally in tallies { tally.drawn == 0 }
   claim if is_exact { result.whole is none or result.whole == 100 }
   claim if is_lost { result.whole is none or result.whole == 0 }
+  claim every k, percent in result.patches {
+    (percent == 100 or not (tallies[k].drawn > 0 and is_exact))
+      and (percent == 0 or (tallies[k].drawn > 0 and not is_lost))
+  }
 
   var patches = List<Percent>(), drawn = 0, kept = 0
   for k, own in tallies {
     invariant if is_exact { kept == drawn * 100 }
     invariant if is_lost { kept == 0 }
+    invariant drawn == range_list(0, k).sum(done => weight_of(bed, done))
+    invariant kept == range_list(0, k).sum(done => weight_of(bed, done) * figure_of(bed, done))
 
-    percent = if own.drawn > 0 { tally_around(tallies, columns, k).percent() } else { 0 }
+    percent = if own.drawn > 0 { tally_around(bed, tallies, columns, k).percent() } else { 0 }
     patches.push(percent)
     drawn += own.drawn
     kept += own.drawn * percent
@@ -65,6 +200,7 @@ fn Tally.add(edit self, other: Tally) {
 // A furrow has to keep both its depth and its shape, so this is the lesser of the two. One that has
 // grown deeper still counts in full.
 fn Tally.percent(self) -> Percent {
+  claim result == score(@drawn, @now, @shared)
   claim if @is_exact() and @drawn > 0 { result == 100 }
   claim if @shared == 0 { result == 0 }
 
@@ -75,12 +211,31 @@ fn Tally.percent(self) -> Percent {
 }
 
 fn tally_patch(bed: Bed, column: Size, row: Size) -> Tally {
+  proved require column < patches_across(bed) and row < patches_down(bed)
+  claim result.is_of(bed, column, row)
+  claim (result.drawn > 0) == is_drawn_in(bed, column, row)
   claim if is_as_left(bed) { result.is_exact() }
   claim if is_flat(bed) { result.shared == 0 }
 
   var tally = Tally {}
   for y in row * patch_side..min((row + 1) * patch_side, bed.rows) {
+    invariant every product: Product {
+      tally.of(product) == range_list(row * 8, y).sum(done => line_sum(bed, product, column, done))
+    }
+
+    invariant tally.drawn > 0 or every done in row * 8..y {
+      every x in column * 8..min(column * 8 + 8, bed.columns) { not is_marked(bed, x, done) }
+    }
+
+    spec above = tally
     for x in column * patch_side..min((column + 1) * patch_side, bed.columns) {
+      invariant every product: Product {
+        tally.of(product)
+          == above.of(product) + range_list(column * 8, x).sum(done => term(bed, product, done, y))
+      }
+
+      invariant tally.drawn > 0 or every done in column * 8..x { not is_marked(bed, done, y) }
+
       cell = bed.cell(x, y)
       left = bed.drawing[cell] else continue
       (drawn, now) = (Int(left) - sand.level, Int(bed.height(cell)) - sand.level)
@@ -92,18 +247,65 @@ fn tally_patch(bed: Bed, column: Size, row: Size) -> Tally {
 }
 
 // One patch holds less than a ripple, which could match by luck, so it's judged with its neighbors.
-fn tally_around(tallies: [Tally], columns: Size, patch: Size) -> Tally {
+fn tally_around(bed: Bed, tallies: [Tally], columns: Size, patch: Size) -> Tally {
+  proved require are_tallies_of(bed, tallies, columns) and patch < tallies.size
+  claim every product: Product {
+    result.of(product) == block_sum(bed, product, patch % columns, patch / columns)
+  }
+
   claim result.drawn >= tallies[patch].drawn
   claim if every tally in tallies { tally.is_exact() } { result.is_exact() }
   claim if every tally in tallies { tally.shared == 0 } { result.shared == 0 }
 
-  var tally = tallies[patch]
-  column = patch % columns
-  for row_start in [patch - column - columns, patch - column, patch - column + columns] {
-    for x in max(column - 1, 0)..min(column + 2, columns) {
-      if row_start + x != patch and tallies.get(row_start + x) is some(other) { tally.add(other) }
+  (column, row) = (patch % columns, patch / columns)
+  var tally = Tally {}
+  for dy in [-1, 0, 1] {
+    for dx in [-1, 0, 1] {
+      tally.add(tally_at(bed, tallies, columns, column + dx, row + dy))
     }
   }
 
   tally
+}
+
+// Past the edge of the shore, there's nothing to count.
+fn tally_at(bed: Bed, tallies: [Tally], columns: Size, column: Int, row: Int) -> Tally {
+  proved require are_tallies_of(bed, tallies, columns)
+  claim result.is_of(bed, column, row)
+  claim if every tally in tallies { tally.is_exact() } { result.is_exact() }
+  claim if every tally in tallies { tally.shared == 0 } { result.shared == 0 }
+
+  if column < 0 or column >= columns { return Tally {} }
+  tallies.get(row * columns + column) else Tally {}
+}
+
+proof fn patches_cover_the_shore(bed: Bed) {
+  claim is_blank(bed) == every k in 0..patches_across(bed) * patches_down(bed) {
+    not is_drawn_in(bed, k % patches_across(bed), k / patches_across(bed))
+  }
+
+  prove every cell, left in bed.drawing {
+    if left is not none and left != sand.level {
+      (column, row) = (cell % bed.columns / 8, cell / bed.columns / 8)
+      k = row * patches_across(bed) + column
+      0 <= k < patches_across(bed) * patches_down(bed)
+        and is_drawn_in(bed, k % patches_across(bed), k / patches_across(bed))
+    }
+  } by {
+    patch_has_cell(bed, cell)
+  }
+}
+
+proof fn patch_has_cell(bed: Bed, cell: Int) {
+  require 0 <= cell < bed.size()
+    and bed.drawing[cell] is not none
+    and bed.drawing[cell] != sand.level
+
+  spec (x, y) = (cell % bed.columns, cell / bed.columns)
+  spec k = y / 8 * patches_across(bed) + x / 8
+  claim 0 <= k < patches_across(bed) * patches_down(bed)
+  claim is_drawn_in(bed, k % patches_across(bed), k / patches_across(bed))
+
+  prove k % patches_across(bed) == x / 8 and k / patches_across(bed) == y / 8
+  prove is_marked(bed, x, y)
 }
