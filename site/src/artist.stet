@@ -2,7 +2,7 @@
 import shading { Vec2, vec2 }
 import ./design { Figure }
 import ./rake { Rake, Stroke }
-import ./sand { Bed }
+import ./sand { Bed, is_rake_work }
 
 // In cells for each second. A morning is short, so she's quick.
 const speed = 92.0
@@ -37,12 +37,21 @@ pub fn Artist.new(figures: [Figure], exit_row: F32) -> Artist {
 }
 
 fn walk(from: Vec2, to: Vec2) -> List<Waypoint> {
+  claim every waypoint in result { waypoint.rake is none }
+
   design.traced([from, to]).map(at => Waypoint { at, rake: none })
 }
 
 pub fn Artist.is_here(self) -> Bool { @done < @way.size }
 
+pub spec fn Artist.has_more_to_rake(self) -> Bool {
+  any k in @done..@way.size { @way[k].rake is not none }
+}
+
 pub fn Artist.step(edit self, edit bed: Bed, seconds: F32) {
+  claim is_rake_work(old bed, bed)
+  claim if not old @has_more_to_rake() { identical(bed, old bed) and not @has_more_to_rake() }
+
   @partway += seconds * speed
   while @partway >= 1 and @is_here() {
     waypoint = @way[@done]
@@ -61,6 +70,8 @@ pub fn Artist.step(edit self, edit bed: Bed, seconds: F32) {
 
 // She lifts her rake, finishes the stride that she's on, and makes for the land.
 pub fn Artist.leave(edit self) {
+  claim not @has_more_to_rake()
+
   if not @is_here() { return }
   @way.truncate(@done + arm_and_handle + 1)
   for edit waypoint in @way { waypoint.rake = none }

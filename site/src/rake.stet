@@ -2,7 +2,7 @@
 // the middle of the first cell is (0, 0).
 import math { tau }
 import shading { Vec2, cos, saturate, vec2 }
-import ./sand { Bed, Grain }
+import ./sand { Bed, Grain, is_rake_work }
 
 // `spacing` is the width of one furrow with its banks, and `depth` is in grains.
 pub table Rake | tines: Int | spacing: F32 | depth: F32 {
@@ -20,6 +20,8 @@ pub data Stroke { rake: Rake, at: Vec2, heading: Vec2? = none }
 // Pulls the rake toward a place, a cell at a time. Its head swings round gradually, as a real one
 // does, so that a shaky hand still draws a smooth curve.
 pub fn Stroke.pull_to(edit self, edit bed: Bed, goal: Vec2) {
+  claim is_rake_work(old bed, bed)
+
   for _ in 0..(goal - @at).length().to_int_clamped() {
     toward = (goal - @at).normalize_or_zero()
     heading = (@heading else toward).mix(toward, 0.3).normalize() else toward
@@ -42,6 +44,8 @@ data Spot { cell: Size, offset: Vec2 }
 // tine scoops out the pale grains that stand above the furrow's floor, and spills them on the
 // banks.
 fn Tine.dig(self, edit bed: Bed) {
+  claim is_rake_work(old bed, bed)
+
   pile = bed.cell_at(@at) else return
   spots = @spots(bed)
   slipping = spots.map(spot => F32(bed.black[spot.cell]) * bank_share(spot.offset) * @slip_rate())
@@ -67,6 +71,8 @@ fn move_by_pile(
   pile: Size,
   shares: [F32],
 ) {
+  claim is_rake_work(old bed, bed)
+
   var gathered = 0
   for k, spot in spots {
     wanted = min(grains(amounts[k]), bed.count(grain, spot.cell))

@@ -68,9 +68,22 @@ pub inline fn Bed.count(self, grain: Grain, cell: Size) -> u16 {
 
 pub inline fn Bed.height(self, cell: Size) -> i32 { i32(@pale[cell]) + @black[cell] }
 
+// The rule that a rake keeps: each cell is either just as it was, or recorded at its new height.
+pub spec fn is_rake_work(before: Bed, after: Bed) -> Bool {
+  after.columns == before.columns
+    and after.rows == before.rows
+    and every cell, left in after.drawing {
+      left == after.height(cell)
+        or (left == before.drawing[cell]
+          and after.pale[cell] == before.pale[cell]
+          and after.black[cell] == before.black[cell])
+    }
+}
+
 // Rakes up to `wanted` grains from one cell to another, and records the heights that this leaves.
 pub fn Bed.rake(edit self, grain: Grain, from: Size, to: Size, wanted: u16) {
   require from < @size() and to < @size()
+  claim is_rake_work(old self, self)
   claim @drawing[from] == @height(from) and @drawing[to] == @height(to)
   claim every cell in 0..@size() {
     if cell != from and cell != to {
