@@ -3,7 +3,7 @@
 import math { pi, tau }
 import shading { Vec2, cos, floor, fract, mix, sin, smoothstep }
 import ./ripples { Waves }
-import ./sand { Bed, Flow }
+import ./sand { Flow, Side }
 
 // `power` is the strongest flow, and `spacing` is that of the ripples that the waves build.
 pub table Swell | power: F32 | spacing: F32 {
@@ -71,6 +71,9 @@ pub fn Sea.edge(self, x: F32) -> F32 {
 // How many rows of water lie between a place and the water's edge. It's negative on dry sand.
 pub fn Sea.cover(self, at: Vec2) -> F32 { @edge(at.x) - @inland(at) }
 
+// The row at which the water ends in this column.
+fn Sea.last_row(self, x: F32) -> F64 { F64(@edge(x) - @bend(x)) }
+
 // The flow in open water, which runs toward the land under a crest and back under a trough. Less of
 // it reaches the bottom as the water deepens.
 pub fn Sea.surge(self, inland: F32) -> F32 {
@@ -82,21 +85,28 @@ pub const shallows = 24
 
 // The flow over each cell of a bed. The waves take a few seconds to die down to a weaker swell, but
 // the sand feels no more than `swell` from the start.
-pub fn Sea.flows(self, bed: Bed, swell: Swell) -> List<Flow> {
+pub fn Sea.flows(self, columns: Side, rows: Side, swell: Swell) -> List<Flow> {
+  claim result.size == columns * rows
+  claim every flow in result { flow.abs() <= swell.strongest_flow() }
+
+  // No water runs past its edge.
+  claim every cell, flow in result {
+    flow == 0 or F64(cell / columns) < @last_row(F32(cell % columns))
+  }
+
   strongest = swell.strongest_flow()
 
   // A wave is alike all along its crest, so its surge is only worked out once for each row.
-  surges = List.filled_by(bed.rows + 2 * most_bend, row => F64(@surge(F32(row - most_bend))))
-  bends =
-    List.filled_by(bed.columns, x => @bend(F32(x)).round().to_int_clamped(-most_bend, most_bend))
-  edges = List.filled_by(bed.columns, x => F64(@edge(F32(x)) - @bend(F32(x))))
-  var flows = List<Flow>.filled(bed.size(), 0)
-  for y in 0..bed.rows {
-    for x in 0..bed.columns {
-      cover = edges[x] - F64(y)
-      if cover <= 0 { continue }
-      flow = surges[y + bends[x] + most_bend] * min(cover / shallows, 1.0)
-      flows[bed.cell(x, y)] = Flow(flow.to_int_clamped(-strongest, strongest))
+  surges = List.filled_by(rows + 2 * most_bend, row => F64(@surge(F32(row - most_bend))))
+  bends = List.filled_by(columns, x => @bend(F32(x)).round().to_int_clamped(-most_bend, most_bend))
+  edges = List.filled_by(columns, x => @last_row(F32(x)))
+  var flows = List<Flow>.filled(columns * rows, 0)
+  for y in 0..rows {
+    for x in 0..columns {
+      if F64(y) < edges[x] {
+        flow = surges[y + bends[x] + most_bend] * min((edges[x] - F64(y)) / shallows, 1.0)
+        flows[y * columns + x] = Flow(flow.to_int_clamped(-strongest, strongest))
+      }
     }
   }
 

@@ -1,4 +1,5 @@
 import shading { vec2 }
+import ./sand { Bed }
 
 const size = vec2(120, 200)
 
@@ -14,7 +15,7 @@ test "water runs only where it's seen, and as hard as the shaders say" (
   seconds: u8,
 ) {
   (sea, bed) = (settled(F32(flood) / 255, swell, seconds), Bed.flat(120, 200))
-  flows = sea.flows(bed, swell)
+  flows = sea.flows(120, 200, swell)
   for y in 0..200 by 3 {
     for x in 0..120 by 7 {
       (at, flow) = (vec2(F32(x), F32(y)), F32(flows[bed.cell(x, y)]))
@@ -38,7 +39,7 @@ test "each wave rocks the water both ways" {
   bed = Bed.flat(120, 200)
   for _ in 0..32 {
     sea.step(0.1, 1, :gentle, -0.3)
-    flows.push(sea.flows(bed, :gentle)[bed.cell(60, 190)])
+    flows.push(sea.flows(120, 200, :gentle)[bed.cell(60, 190)])
   }
 
   expect flows.any(flow => flow > 65) and flows.any(flow => flow < -65)

@@ -8,9 +8,14 @@ pub const most_stones = 12
 pub data Stone { at: Vec2, radius: F32, seed: F32, rise: F32 = 0, is_going: Bool = false }
 
 // A cell that keeps only `openness` of its flow, from 0.0 to 1.0.
-data Sheltered { cell: Size, openness: F64 }
+data Sheltered { cell: Size, openness: F64 } where 0 <= openness <= 1
 
 pub type Stones { pub readonly all: List<Stone> = [], shelter: List<Sheltered> = [] }
+  claim @shelter.is_empty() or @is_any_down()
+
+pub spec fn Stones.is_any_down(self) -> Bool {
+  any stone in @all { not stone.is_going }
+}
 
 pub fn Stones.new() -> Stones { Stones {} }
 
@@ -19,7 +24,7 @@ pub fn Stones.toggle(edit self, at: Vec2, bed: Bed) {
   touched = @all.find_where(stone => not stone.is_going and (stone.at - at).length() < stone.radius)
   if touched is some(k) {
     @all[k].is_going = true
-    @find_shelter(bed)
+    @shelter = shelter_of(@all, bed)
   } else {
     @place(at, bed)
   }
@@ -33,7 +38,7 @@ pub fn Stones.place(edit self, at: Vec2, bed: Bed) {
     @all[oldest].is_going = true
   }
 
-  @find_shelter(bed)
+  @shelter = shelter_of(@all, bed)
 }
 
 pub fn Stones.clear(edit self) {
@@ -49,8 +54,17 @@ pub fn Stones.step(edit self, seconds: F32) {
   @all.retain(stone => stone.rise > 0 or not stone.is_going)
 }
 
+// No flow is stronger than it is in open water, or runs the other way.
+pub spec fn is_no_stronger(flows: [Flow], open: [Flow]) -> Bool {
+  flows.size == open.size
+    and every cell, flow in flows { min(open[cell], 0) <= flow <= max(open[cell], 0) }
+}
+
 // Weakens the flows that are near a stone.
 pub fn Stones.calm(self, edit flows: [Flow]) {
+  claim is_no_stronger(flows, old flows)
+  claim if not @is_any_down() { flows == old flows }
+
   for spot in @shelter {
     flows[spot.cell] = Flow((F64(flows[spot.cell]) * spot.openness).to_int_clamped(-120, 120))
   }
@@ -62,9 +76,11 @@ pub fn Stone.openness(self, at: Vec2) -> F32 {
   smoothstep(0.35, 1, (away / vec2(4.2, if away.y > 0 { 8 } else { 2.4 })).length())
 }
 
-fn Stones.find_shelter(edit self, bed: Bed) {
+fn shelter_of(stones: [Stone], bed: Bed) -> List<Sheltered> {
+  claim result.is_empty() or any stone in stones { not stone.is_going }
+
   var shelter = List<Sheltered>()
-  for stone in @all.filter(stone => not stone.is_going) {
+  for stone in stones.filter(stone => not stone.is_going) {
     for dy in -30..100 {
       for dx in -52..52 {
         place = stone.at.map(F32.round) + vec2(F32(dx), F32(dy))
@@ -75,5 +91,5 @@ fn Stones.find_shelter(edit self, bed: Bed) {
     }
   }
 
-  @shelter = shelter
+  shelter
 }

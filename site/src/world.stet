@@ -58,7 +58,7 @@ pub fn World.new(columns: sand.Side, rows: sand.Side, seed: u16) -> World {
   bed = Bed.flat(columns, rows)
   sea = Sea.at_low_tide(vec2(F32(columns), F32(rows)))
   var world = World {
-    flows: sea.flows(bed, :gentle),
+    flows: sea.flows(columns, rows, :gentle),
     findings: Findings.of(bed),
     birds: sanderlings.flock(sea),
     specks: specks.scatter(sea.size),
@@ -165,7 +165,7 @@ fn World.move_water(edit self) {
   @damp_line = max(@damp_line - @sea.size.y / 30 * step_seconds, @sea.level + 26)
   if @steps % ripples.steps_per_sweep == 0 or swell != @running_swell {
     @running_swell = swell
-    @flows = @sea.flows(@bed, swell)
+    @flows = @sea.flows(@bed.columns, @bed.rows, swell)
     @stones.calm(edit @flows)
   }
 
