@@ -8,7 +8,15 @@ import ./controls
 import ./panels
 import ./picture
 import ./report { Report }
+import ./sand { Bed }
 import ./world { World }
+
+// Nothing on the page touches the sand or its record but a rake and the world's step, whose claims
+// say what they can do.
+claim never uses Bed.rake except [World.pull_rake, World.give_head_start, World.step]
+claim never uses Bed.carry except [World.step]
+claim never uses Bed.forget_drawing except [World.step]
+claim never uses Bed.flat except [World.new]
 
 var screen: HTMLCanvasElement? = none
 var has_gpu: Bool? = none

@@ -15,10 +15,13 @@ pub type Day {
   pub readonly phase: Phase = :morning,
   pub readonly seconds: F32 = 0,
 }
+  claim @seconds >= 0
 
 pub fn Day.first() -> Day { Day {} }
 
 pub fn Day.step(edit self, seconds: F32) {
+  require seconds >= 0
+
   @seconds += seconds
   if @seconds < @phase.seconds { return }
   @begin(match @phase {

@@ -13,6 +13,9 @@ pub data Report {
 }
 
 pub fn Report.of(world: World) -> Report {
+  claim result.survived == world.findings.survived
+  claim result.pale == world.bed.size() * 1600 and result.black == world.bed.size() * 400
+
   Report {
     day: world.day.number,
     is_low_tide: world.day.is_low_tide(),

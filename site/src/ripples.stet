@@ -12,14 +12,29 @@ pub const sheet_flow = 96
 
 // The rule that the water keeps, whatever it does to the sand.
 pub spec fn is_water_work(before: Bed, after: Bed, flows: [Flow]) -> Bool {
-  after.columns == before.columns
-    and after.rows == before.rows
-    and after.drawing == before.drawing
-    and every cell, flow in flows {
-      (after.pale[cell] >= before.pale[cell] or flow.abs() >= Grain.pale.weight)
-        and (after.black[cell] >= before.black[cell] or flow.abs() >= Grain.black.weight)
-        and (after.height(cell) == before.height(cell) or flow != 0)
-    }
+  after.columns == before.columns and after.rows == before.rows and every cell, flow in flows {
+    (after.pale[cell] >= before.pale[cell] or flow.abs() >= Grain.pale.weight)
+      and (after.black[cell] >= before.black[cell] or flow.abs() >= Grain.black.weight)
+      and (after.height(cell) == before.height(cell) or flow != 0)
+      and after.height(cell) <= max(before.height(cell), sand.highest_heap)
+  }
+}
+
+// If no cell can lose a black grain, then none can gain one either.
+pub proof fn weak_water_leaves_black(before: Bed, after: Bed, flows: [Flow]) {
+  require flows.size == before.size() and is_water_work(before, after, flows)
+  require every flow in flows { flow.abs() < Grain.black.weight }
+  claim after.black == before.black
+
+  same_if_none_is_less(before.black, after.black)
+}
+
+proof fn same_if_none_is_less(before: [u16], after: [u16]) {
+  require after.size == before.size and every k, count in after { count >= before[k] }
+  claim after.sum() >= before.sum()
+  claim if after.sum() == before.sum() { after == before }
+
+  if after.size > 0 { same_if_none_is_less(before[1..], after[1..]) }
 }
 
 // The waves build ripples that are `spacing` cells apart. They run toward `heading`, which is an
@@ -31,8 +46,9 @@ pub fn rock(edit bed: Bed, flows: [Flow], waves: Waves, step: u32) {
   require flows.size == bed.size()
 
   // No cell loses a grain unless the water over it is strong enough for that kind, dry sand stays
-  // as it is, and so does the record of the drawing.
+  // as it is, and so does the record of the drawing. No cell is heaped too high.
   claim is_water_work(old bed, bed, flows)
+  claim bed.drawing == old bed.drawing
 
   eddies = List.filled_by(eddy_count, k => Eddy.new(waves, Int(step) * eddy_count + k))
   var dice = step *% 0x9e37_79b9

@@ -3,7 +3,7 @@
 import math { pi, tau }
 import shading { Vec2, cos, floor, fract, mix, sin, smoothstep }
 import ./ripples { Waves }
-import ./sand { Flow, Side }
+import ./sand { Flow, Grain, Side }
 
 // `power` is the strongest flow, and `spacing` is that of the ripples that the waves build.
 pub table Swell | power: F32 | spacing: F32 {
@@ -13,7 +13,11 @@ pub table Swell | power: F32 | spacing: F32 {
   storm         | 220.0      | 18.0
 }
 
-pub fn Swell.strongest_flow(self) -> Flow { Flow(@power.to_int_clamped(0, 120)) }
+pub fn Swell.strongest_flow(self) -> Flow {
+  claim if self == :calm { result < Grain.black.weight }
+
+  Flow(@power.to_int_clamped(0, 120))
+}
 
 const wave_seconds = 3.2
 const wave_length = 124.0

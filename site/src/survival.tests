@@ -1,5 +1,4 @@
 import random
-import shading { vec2 }
 import ./sea { Swell }
 import ./shores { run_for, run_until }
 import ./world { World }

@@ -17,7 +17,18 @@ pub type Findings {
   rows: sand.Side,
 }
 
+// The figure on the page and the gold in each patch are the survey's.
+pub spec fn Findings.are_of(self, bed: Bed) -> Bool {
+  any survey: survival.Survey {
+    survival.is_survey_of(bed, survey)
+      and @survived == survey.whole
+      and identical(@kept, survey.patches.map(percent => F32(percent) / 100))
+  }
+}
+
 pub fn Findings.of(bed: Bed) -> Findings {
+  claim result.are_of(bed)
+
   survey = survival.survey(bed)
   Findings {
     survived: survey.whole,

@@ -6,12 +6,12 @@ import ./day { Day }
 import ./design
 import ./light { Light }
 import ./rake { Rake, Stroke }
-import ./ripples
-import ./sand { Bed, Flow }
+import ./ripples { is_water_work }
+import ./sand { Bed, Flow, is_rake_work }
 import ./sanderlings { Sanderling }
 import ./sea { Sea, Swell }
 import ./specks { Speck }
-import ./stones { Stones }
+import ./stones { Stones, is_no_stronger }
 import ./traces { Findings }
 
 pub const step_seconds: F32 = 1.0 / 60.0
@@ -47,6 +47,11 @@ pub type World {
   seed: Int,
   steps: u32 = 0,
 }
+  claim @flows.size == @bed.size()
+  claim every flow in @flows { flow.abs() <= @running_swell.strongest_flow() }
+
+  // The artist only rakes in the morning.
+  claim @day.phase == :morning or not @artist.has_more_to_rake()
 
 // A shore that fills a window of this many CSS pixels.
 pub fn World.for_window(window: Vec2, seed: u16) -> World {
@@ -73,6 +78,8 @@ pub fn World.new(columns: sand.Side, rows: sand.Side, seed: u16) -> World {
 
 // Lets the artist get ahead with her work, so that the first picture has something in it.
 pub fn World.give_head_start(edit self) {
+  claim is_rake_work(old @bed, @bed)
+
   @artist.step(edit @bed, min(@sea.size.x, @sea.size.y).powi(2) / 5800)
   @findings = Findings.of(@bed)
 }
@@ -90,6 +97,9 @@ pub fn World.lower_rake(edit self, rake: Rake, at: Vec2) { @hand = Stroke { rake
 
 // Nobody rakes in the storm, so each morning starts with a clean shore.
 pub fn World.pull_rake(edit self, to: Vec2) {
+  claim is_rake_work(old @bed, @bed)
+  claim if @day.phase == :night or old @hand is none { identical(@bed, old @bed) }
+
   if @day.phase == :night { @lift_rake() }
   if edit @hand is some(stroke) { stroke.pull_to(edit @bed, to) }
 }
@@ -124,6 +134,8 @@ pub fn World.invite_artist(edit self, is_invited: Bool) {
 
 // She marks the middle of her labyrinth with a stone.
 fn World.send_for_artist(edit self) {
+  proved require @day.phase == :morning
+
   figures = design.figures(@sea.size, @seed + @day.number - 1)
   @artist = Artist.new(figures, @sea.size.y + 50)
   middle = figures[0].center
@@ -133,8 +145,45 @@ fn World.send_for_artist(edit self) {
 // ## Time
 
 pub fn World.step(edit self) {
-  @pass_time()
+  spec is_raking = old @artist.has_more_to_rake()
+
+  // Only water moves the sand, and only a new morning alters the record, which it clears.
+  claim if not is_raking {
+    is_dawn = old @day.phase == :night and @day.phase == :morning
+    is_cleared = every left in @bed.drawing { left is none }
+    is_water_work(old @bed, @bed, @flows)
+      and if is_dawn { is_cleared } else { @bed.drawing == old @bed.drawing }
+  }
+
+  // That's unless the artist is at work. Then she rakes first, and the water leaves her record
+  // alone.
+  claim if is_raking {
+    any raked: Bed {
+      is_rake_work(old @bed, raked)
+        and is_water_work(raked, @bed, @flows)
+        and @bed.drawing == raked.drawing
+    }
+  }
+
+  // The flows are the sea's, apart from what stones take away. They're renewed for each sweep.
+  claim @running_swell == if @day.phase == :night { Swell.storm } else { old @swell }
+  claim if old @steps % ripples.steps_per_sweep == 0 or @running_swell != old @running_swell {
+    @has_fresh_flows()
+  } else {
+    @flows == old @flows
+  }
+
+  // From the moment that Calm is chosen, only a rake or the storm moves a black grain.
+  claim if old @swell == :calm and @day.phase != :night and not is_raking {
+    @bed.black == old @bed.black
+  }
+
+  claim @steps == old @steps +% 1
+  claim if old @steps % steps_per_survey == 0 { @findings.are_of(@bed) }
+
   @artist.step(edit @bed, step_seconds)
+  spec raked = @bed
+  @pass_time()
   @stones.step(step_seconds)
   @move_water()
   for edit bird in @birds { bird.step(@sea, @hand?.at, step_seconds) }
@@ -142,7 +191,20 @@ pub fn World.step(edit self) {
   @steps = @steps +% 1
 }
 
+spec fn World.has_fresh_flows(self) -> Bool {
+  open_water = @sea.flows(@bed.columns, @bed.rows, @running_swell)
+  is_no_stronger(@flows, open_water) and (@stones.is_any_down() or @flows == open_water)
+}
+
 fn World.pass_time(edit self) {
+  claim @bed.columns == old @bed.columns and @bed.rows == old @bed.rows
+  claim @bed.pale == old @bed.pale and @bed.black == old @bed.black
+  claim if old @day.phase == :night and @day.phase == :morning {
+    every left in @bed.drawing { left is none }
+  } else {
+    @bed.drawing == old @bed.drawing
+  }
+
   if @hand is not none or @artist.is_here() or not @has_artist { @day.hold() }
   yesterday = @day.number
   @day.step(step_seconds)
@@ -154,11 +216,23 @@ fn World.pass_time(edit self) {
 
 // The night's storm has smoothed the shore, so there's no drawing left to measure.
 fn World.begin_morning(edit self) {
+  proved require @day.phase == :morning
+
   @bed.forget_drawing()
   if @has_artist { @send_for_artist() }
 }
 
 fn World.move_water(edit self) {
+  claim is_water_work(old @bed, @bed, @flows) and @bed.drawing == old @bed.drawing
+  claim @running_swell == if @day.phase == :night { Swell.storm } else { @swell }
+  claim if @steps % ripples.steps_per_sweep == 0 or @running_swell != old @running_swell {
+    @has_fresh_flows()
+  } else {
+    @flows == old @flows
+  }
+
+  claim if @running_swell == :calm { @bed.black == old @bed.black }
+
   swell = if @day.phase == :night { Swell.storm } else { @swell }
   slant = (random(@seed + @day.number) - 0.5) * 0.2
   @sea.step(step_seconds, @day.flood(), swell, slant)
@@ -170,6 +244,10 @@ fn World.move_water(edit self) {
   }
 
   ripples.rock(edit @bed, @flows, @sea.waves(), @steps)
+  prove if swell == :calm { @bed.black == old @bed.black } by {
+    ripples.weak_water_leaves_black(old @bed, @bed, @flows)
+  }
+
   along = direction(@sea.waves().heading)
   for edit speck in @specks { speck.step(@bed, @flows, along, step_seconds) }
 }
