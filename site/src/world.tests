@@ -1,3 +1,4 @@
+import ./report { Report }
 import ./shores { bare_shore, rake_line, run_for, run_tide, run_until }
 import ./survival
 
@@ -152,4 +153,123 @@ test "black grains stop as soon as Calm is chosen, at any step of a sweep" {
     calmed.swell = :calm
     expect_calm(edit calmed, 4)
   }
+}
+
+// ## Whatever the viewer does
+
+type Spot = Int where 0 <= it < 12
+type Tenths = Int where 1 <= it <= 40
+
+type Wish =
+  | wait(Tenths)
+  | press(Rake, Spot, Spot)
+  | drag(Spot, Spot)
+  | release
+  | stone(Spot, Spot)
+  | waves(Swell)
+  | artist(Bool)
+  | tide
+  | storm
+
+type Wishes = List<Wish> where it.size <= 12
+
+// Some of these are off the shore.
+fn place_of(x: Spot, y: Spot) -> Vec2 { vec2(F32(x), F32(y)) * 9 - 9 }
+
+// How hard the water that's drawn runs at a place, with room for a wave's bend being rounded to a
+// row.
+fn force_at(sea: Sea, at: Vec2) -> F32 {
+  if sea.cover(at) <= 0 { return 0 }
+  (sea.surge(sea.inland(at)).abs() + sea.power * 0.03) * min(sea.cover(at) / 24, 1)
+}
+
+// Judges a step by the seas that the shaders were given, and not by the world's own flows. Those
+// are renewed every fourth step, so `seas` keeps the last four.
+fn expect_fair_step(edit world: World, edit seas: List<Sea>) {
+  (before, day, was_artist_here) = (copy world.bed, world.day, world.artist.is_here())
+  world.step()
+  seas.push(world.sea)
+  if seas.size > 4 { seas.remove(0) }
+  if seas.size < 4 or (was_artist_here and day.phase == :morning) { return }
+
+  bed = world.bed
+  if world.day.number == day.number { expect bed.drawing == before.drawing }
+  for cell in 0..bed.size() {
+    if bed.pale[cell] == before.pale[cell] and bed.black[cell] == before.black[cell] { continue }
+    at = vec2(F32(cell % bed.columns), F32(cell / bed.columns))
+    is_black_lifted = bed.black[cell] < before.black[cell]
+    needed: F32 = if is_black_lifted {
+      45
+    } else if bed.pale[cell] < before.pale[cell] {
+      20
+    } else {
+      1
+    }
+
+    expect seas.any(sea => force_at(sea, at) >= needed)
+    expect bed.height(cell) <= max(before.height(cell), 4000)
+    if is_black_lifted { expect world.swell != :calm or world.day.phase == :night }
+  }
+}
+
+fn grant(edit world: World, edit seas: List<Sea>, wish: Wish) {
+  before = copy world.bed
+  match wish {
+    :wait(tenths) => {
+      for _ in 0..tenths * 6 { expect_fair_step(edit world, edit seas) }
+      return
+    }
+    :press(rake, x, y) => world.lower_rake(rake, place_of(x, y))
+    :drag(x, y) => world.pull_rake(place_of(x, y))
+    :release => world.lift_rake()
+    :stone(x, y) => world.toggle_stone(place_of(x, y))
+    :waves(swell) => world.swell = swell
+    :artist(is_invited) => world.invite_artist(is_invited)
+    :tide => world.call_tide()
+    :storm => world.call_storm()
+  }
+
+  if wish is not :drag(_, _) or world.day.phase == :night { expect world.bed == before }
+}
+
+test "whatever the viewer does, sand only moves under a rake or the water that's drawn" (
+  start: day.Phase,
+  wishes: Wishes,
+  seed: u16,
+) {
+  set_time_limit(3m)
+  var world = World.new(80, 80, seed), seas = List<Sea>()
+  world.give_head_start()
+  if start == :night { world.call_storm() } else if start != :morning { world.call_tide() }
+  run_until(edit world, start)
+  for wish in wishes {
+    grant(edit world, edit seas, wish)
+    grant(edit world, edit seas, :wait(5))
+  }
+
+  report = Report.of(world)
+  expect (report.pale, report.black) == (80 * 80 * 1600, 80 * 80 * 400)
+}
+
+test "on a tall shore, sand only moves under the water that's drawn, through a tide and a storm" {
+  set_time_limit(3m)
+  var world = bare_shore(24, 376, :lively), seas = List<Sea>()
+  world.call_tide()
+  while world.day.number == 1 {
+    expect_fair_step(edit world, edit seas)
+    if world.day.phase == :evening { world.call_storm() }
+  }
+}
+
+test "the figure on the page is never more than a third of a second old" {
+  var world = bare_shore(80, 80, :lively), surveys = List<survival.Percent?>()
+  rake_line(edit world, :fine, vec2(0, 30), vec2(79, 30))
+  world.call_tide()
+  for _ in 0..1500 {
+    world.step()
+    surveys.push(survival.survey(world.bed).whole)
+    expect surveys[max(surveys.size - 20, 0)..].has(Report.of(world).survived)
+  }
+
+  expect surveys[0] == 100 and (surveys[1499] else 100) < 20
 }
