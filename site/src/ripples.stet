@@ -25,16 +25,6 @@ pub proof fn weak_water_leaves_black(before: Bed, after: Bed, flows: [Flow]) {
   require flows.size == before.size() and is_water_work(before, after, flows)
   require every flow in flows { flow.abs() < Grain.black.weight }
   claim after.black == before.black
-
-  same_if_none_is_less(before.black, after.black)
-}
-
-proof fn same_if_none_is_less(before: [u16], after: [u16]) {
-  require after.size == before.size and every k, count in after { count >= before[k] }
-  claim after.sum() >= before.sum()
-  claim if after.sum() == before.sum() { after == before }
-
-  if after.size > 0 { same_if_none_is_less(before[1..], after[1..]) }
 }
 
 // The waves build ripples that are `spacing` cells apart. They run toward `heading`, which is an

@@ -306,6 +306,5 @@ proof fn patch_has_cell(bed: Bed, cell: Int) {
   claim 0 <= k < patches_across(bed) * patches_down(bed)
   claim is_drawn_in(bed, k % patches_across(bed), k / patches_across(bed))
 
-  prove k % patches_across(bed) == x / 8 and k / patches_across(bed) == y / 8
   prove is_marked(bed, x, y)
 }
