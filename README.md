@@ -6,12 +6,17 @@ A shore seen from above, drawn in the browser by WebGPU. Each morning an artist 
     stet test    # runs the tests
     stet prove   # proves the claims
 
+## Open questions
+- **Should the medium rake dig less deep?** The spec says that suited furrows grow. Fine lines under calm waves, and the hoe's under lively ones, end a tide both deeper and higher. But a medium line starts about as deep as gentle ripples ever get. Its banks grow, while its floors rise from about 450 grains below level to 370. From floor to bank it gains a tenth or more while the water is over it, and ends the tide about as it began.
+- **Should a line count again once it has been lost?** Survival only compares heights, and ripples creep a little with each tide. So over several tides the figure can fall to 0% and then rise, when the next ripple arrives where the line was. One medium line scored 57, 7, 0, 0, 32 and 12% over six gentle tides. After the first tide or two, gold may be such a match and not a survivor.
+
+## Playing
 | You can | Key | |
 |-|-|-|
-| Drag a rake | 1, 2, 3 | Fine, medium or broad, on dry sand or under the waves. Lines along the shore last best. |
-| Set down a stone, or lift one | 4 | The water is weak behind it. There can be twelve, and the storm takes them. |
-| Choose the waves | C, G, L | Calm waves suit the fine rake, gentle ones the medium rake, and lively ones the hoe. Calm water can't lift black grains, so it leaves a dark ghost of the drawing. |
-| Call the tide | T | At low tide, as often as you like on one drawing. |
+| Drag a rake | 1, 2, 3 | Fine, medium or broad, on dry sand or under the waves. Under the waves that suit the rake, lines along the shore last best. Under finer waves, lines that run toward the sea do. |
+| Set down a stone, or lift one | 4 | The water is weak behind it, and over several tides leaves a bank around that shelter. There can be twelve, and the storm takes them. |
+| Choose the waves | C, G, L | Calm waves suit the fine rake, gentle ones the medium rake, and lively ones the hoe. Calm water can't lift black grains, so it leaves a dark ghost of the drawing. The sand feels weaker waves at once, though the picture takes a few seconds to settle. The night's storm ignores your choice. |
+| Call the tide | T | At low tide, as often as you like on one drawing. The figure can rise as well as fall (see above). |
 | Smooth the sand | S | At low tide, this brings on the storm. Nobody can rake during it. |
 | Send the artist away | A | The sea then waits until you call it. |
 | Show the outline | O | The lines as they were raked: gold where they survive, and blue where they don't. |
@@ -21,16 +26,27 @@ The shore takes its shape from the window when the page loads, and is cropped if
 ## The rules that it keeps
 
 ### Proved
-- **Pale and black grains are each conserved.** The shore always has exactly the number of each that it began with, whatever the rakes, tides and storms do. Other modules can't write the sand's fields, so this covers code that's added later. (sand.stet)
-- **Water only moves grains that it's strong enough to lift.** In a step of the waves, no cell loses pale grains under a flow of less than 20, or black ones under less than 45, and a cell with no flow doesn't change at all. This is proved for whatever flows the step is given. That the flows are those of the water you see is only tested. (ripples.stet)
-- **The record of a drawing is of the heights that the rake really left.** Each time a rake moves grains, the two cells' new heights are recorded, and no other cell's height or record changes. A step of the waves never alters the record. (sand.stet, ripples.stet)
-- **Survival is right at its two extremes.** If every raked cell is at its recorded height, any figure that the survey gives is 100%. If the shore is flat, any figure is 0%. That it gives a figure at all, and the figures in between, are only tested. (survival.stet)
+- **Pale and black grains are each conserved.** The shore always has exactly the number of each that it began with, whatever the rakes, tides and storms do, and those are the totals that the page is given to show. Other modules can't write the sand's fields, so this covers code that's added later. (sand.stet, report.stet)
+- **Only rakes and water move sand.** In a step of the whole world, the artist may rake, and then the water does its work. She only rakes in the morning, and the viewer can't at night. The compiler checks that nothing else on the page calls the methods that change the sand. (world.stet, app.stet)
+- **Water only moves grains that it's strong enough to lift.** No cell loses pale grains to a flow of less than 20, or black ones to less than 45, and a cell with no flow keeps its height and its grains. From the first step after Calm is chosen, no water but the night's storm moves a black grain. (ripples.stet, world.stet)
+- **Water heaps no cell above 4,000 grains,** which is twice the level. A rake can. (ripples.stet)
+- **The flows are the sea's, and a stone never strengthens or reverses one.** They're renewed every fourth step, and whenever the swell changes. They're never stronger than the swell, and there's none past the water's edge as it was then. With no stone down, they're renewed at their full strength. That this edge and these strengths are those of the water you see is only tested. (sea.stet, stones.stet, world.stet)
+- **The record of a drawing is of the heights that the rake really left.** After any stroke, the artist's or the viewer's, each cell is either just as it was or recorded at its new height. Nothing else alters the record but a new morning, which clears it. (sand.stet, rake.stet, artist.stet, world.stet)
+- **Survival is measured against that record.** The whole figure, and each patch's, are exactly those described below, for any sand. There's a figure whenever a rake has left some cell above or below level. If every raked cell is at its recorded height, the whole and every drawn patch score 100%, and on a flat shore they score 0%. A patch with nothing drawn in it always scores 0%. Every twentieth step, the world takes its figure and each patch's share of gold from a new survey. Drawing the gold from those shares is only tested. (survival.stet, traces.stet, world.stet)
 
-Survival compares recorded heights with present ones, a small patch at a time. A patch scores for keeping both the depth and the shape of its furrows, so new ripples that cross the old lines don't count, and nor does a stain of black grains. Sand that's raked again is measured against its new heights, and the record is cleared each morning.
+The rules about moving sand say what can't happen, so a rake or a sea that did nothing would keep them. They also say nothing of a step that panics.
+
+Survival compares recorded heights with present ones, measured from level, over the raked cells in a patch of 8 by 8 and the eight patches around it. Depth is the slope of the line that best fits the new heights to the old, and shape is the square of their correlation. A patch scores the lesser of the two, rounded down and kept from 0 to 100%. So new ripples that cross the old lines don't count, and nor does a stain of black grains. The whole figure is the patches' average, weighted by the squares of the heights that were drawn in each. Sand that's raked again is measured against its new heights.
+
+### Checked as it runs
+Indexes and sums that the compiler couldn't prove safe have guards, which stop the world if they fail.
 
 ### Only tested
-- That grains move at all, and what they form: flat sand grows ripples of about the waves' spacing, suited furrows grow, fine ones fade, broad ones fork, black grains gather in the troughs, and a storm flattens the shore.
-- The rakes' furrows, the stones' shelter, the round of the day, and the birds.
+- That grains move at all, and what they form: flat sand grows ripples of about the waves' spacing, suited furrows grow, fine ones fade, broad ones fork, lines that nearly meet join, black grains gather in the troughs, and a storm flattens the shore. site/src/tides.tests follows lines through whole tides on a narrow strip of shore, six tides on one drawing, and eight round a stone.
+- Which way a line lasts best, under the waves that suit each rake and under finer ones.
+- That sand only moves under the water that's drawn, whatever the viewer does. A flow can be three steps old, so a storm's ebb can move sand a few cells beyond its edge for a twentieth of a second.
+- That the survey agrees with a plain model, on random sand and on the artist's work through real tides. That checks the formula in the proof, too.
+- The rakes' furrows, that a stone shelters the sand and where, the round of the day, and the birds.
 - That a labyrinth is one path, which visits every part of every ring and never crosses itself.
 - The page and its picture. site/src/app.tests plays it on a software GPU, reads its text, and looks in the picture for the furrows, ripples, water, foam, moving grains, stones, birds, artist, shadows and gold. It hasn't been tried on a real GPU.
 
