@@ -7,7 +7,7 @@ A shore seen from above, drawn in the browser by WebGPU. Each morning an artist 
     stet prove   # proves the claims
 
 ## Open questions
-- **Should the medium rake dig less deep?** The spec says that suited furrows grow. Fine lines under calm waves, and the hoe's under lively ones, end a tide both deeper and higher. But a medium line starts about as deep as gentle ripples ever get. Its banks grow, while its floors rise from about 450 grains below level to 370. From floor to bank it gains a tenth or more while the water is over it, and ends the tide about as it began.
+- **Should the medium rake dig less deep?** The spec says that suited furrows grow. Fine lines under calm waves, and the hoe's under lively ones, end a tide both deeper and higher. But a medium line starts about as deep as gentle ripples ever get. Its banks grow, while its floors rise from about 450 grains below level to 370. From floor to bank it gains about a tenth while the water is over it, and ends the tide about as it began.
 - **Should a line count again once it has been lost?** Survival only compares heights, and ripples creep a little with each tide. So over several tides the figure can fall to 0% and then rise, when the next ripple arrives where the line was. One medium line scored 57, 7, 0, 0, 32 and 12% over six gentle tides. After the first tide or two, gold may be such a match and not a survivor.
 
 ## Playing
