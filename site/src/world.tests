@@ -155,6 +155,22 @@ test "black grains stop as soon as Calm is chosen, at any step of a sweep" {
   }
 }
 
+test "a storm's ebb moves no sand that it has already left dry" {
+  var world = bare_shore(24, 376, :gentle)
+  world.call_storm()
+  run_for(edit world, 14)
+  for _ in 0..120 {
+    before = copy world.bed
+    world.step()
+    for y in 0..376 {
+      cell = before.cell(12, y)
+      if world.sea.cover(vec2(12, F32(y))) <= 0 {
+        expect world.bed.height(cell) == before.height(cell)
+      }
+    }
+  }
+}
+
 // ## Whatever the viewer does
 
 type Spot = Int where 0 <= it < 12
