@@ -165,13 +165,9 @@ pub fn World.step(edit self) {
     }
   }
 
-  // The flows are the sea's, apart from what stones take away. They're renewed for each sweep.
+  // The flows are those of the sea as it now is, apart from what stones take away.
   claim @running_swell == if @day.phase == :night { Swell.storm } else { old @swell }
-  claim if old @steps % ripples.steps_per_sweep == 0 or @running_swell != old @running_swell {
-    @has_fresh_flows()
-  } else {
-    @flows == old @flows
-  }
+  claim @has_fresh_flows()
 
   // From the moment that Calm is chosen, only a rake or the storm moves a black grain.
   claim if old @swell == :calm and @day.phase != :night and not is_raking {

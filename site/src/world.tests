@@ -199,14 +199,11 @@ fn force_at(sea: Sea, at: Vec2) -> F32 {
   (sea.surge(sea.inland(at)).abs() + sea.power * 0.03) * min(sea.cover(at) / 24, 1)
 }
 
-// Judges a step by the seas that the shaders were given, and not by the world's own flows. Those
-// are renewed every fourth step, so `seas` keeps the last four.
-fn expect_fair_step(edit world: World, edit seas: List<Sea>) {
+// Judges a step by the sea that the shaders are given, and not by the world's own flows.
+fn expect_fair_step(edit world: World) {
   (before, day, was_artist_here) = (copy world.bed, world.day, world.artist.is_here())
   world.step()
-  seas.push(world.sea)
-  if seas.size > 4 { seas.remove(0) }
-  if seas.size < 4 or (was_artist_here and day.phase == :morning) { return }
+  if was_artist_here and day.phase == :morning { return }
 
   bed = world.bed
   if world.day.number == day.number { expect bed.drawing == before.drawing }
@@ -222,17 +219,17 @@ fn expect_fair_step(edit world: World, edit seas: List<Sea>) {
       1
     }
 
-    expect seas.any(sea => force_at(sea, at) >= needed)
+    expect force_at(world.sea, at) >= needed
     expect bed.height(cell) <= max(before.height(cell), 4000)
     if is_black_lifted { expect world.swell != :calm or world.day.phase == :night }
   }
 }
 
-fn grant(edit world: World, edit seas: List<Sea>, wish: Wish) {
+fn grant(edit world: World, wish: Wish) {
   before = copy world.bed
   match wish {
     :wait(tenths) => {
-      for _ in 0..tenths * 6 { expect_fair_step(edit world, edit seas) }
+      for _ in 0..tenths * 6 { expect_fair_step(edit world) }
       return
     }
     :press(rake, x, y) => world.lower_rake(rake, place_of(x, y))
@@ -254,13 +251,13 @@ test "whatever the viewer does, sand only moves under a rake or the water that's
   seed: u16,
 ) {
   set_time_limit(3m)
-  var world = World.new(80, 80, seed), seas = List<Sea>()
+  var world = World.new(80, 80, seed)
   world.give_head_start()
   if start == :night { world.call_storm() } else if start != :morning { world.call_tide() }
   run_until(edit world, start)
   for wish in wishes {
-    grant(edit world, edit seas, wish)
-    grant(edit world, edit seas, :wait(5))
+    grant(edit world, wish)
+    grant(edit world, :wait(5))
   }
 
   report = Report.of(world)
@@ -269,10 +266,10 @@ test "whatever the viewer does, sand only moves under a rake or the water that's
 
 test "on a tall shore, sand only moves under the water that's drawn, through a tide and a storm" {
   set_time_limit(3m)
-  var world = bare_shore(24, 376, :lively), seas = List<Sea>()
+  var world = bare_shore(24, 376, :lively)
   world.call_tide()
   while world.day.number == 1 {
-    expect_fair_step(edit world, edit seas)
+    expect_fair_step(edit world)
     if world.day.phase == :evening { world.call_storm() }
   }
 }
