@@ -8,7 +8,7 @@ A shore seen from above, drawn in the browser by WebGPU. Each morning an artist 
 
 ## Open questions
 - **Should the medium rake dig less deep?** The spec says that suited furrows grow. Fine lines under calm waves, and the hoe's under lively ones, end a tide both deeper and higher. But a medium line starts about as deep as gentle ripples ever get. Its banks grow, while its floors rise from about 450 grains below level to 370. From floor to bank it gains about a tenth while the water is over it, and ends the tide about as it began.
-- **Should a line count again once it has been lost?** Survival only compares heights, and ripples creep a little with each tide. So over several tides the figure can fall to 0% and then rise, when the next ripple arrives where the line was. One medium line scored 57, 7, 0, 0, 32 and 12% over six gentle tides. After the first tide or two, gold may be such a match and not a survivor.
+- **Should a line count again once it has been lost?** Survival only compares heights, and ripples creep a little with each tide. So over several tides the figure can fall to 0% and then rise, when the next ripple arrives where the line was. One medium line scored 68, 10, 0, 0, 40 and 7% over six gentle tides. After the first tide or two, gold may be such a match and not a survivor.
 
 ## Playing
 | You can | Key | |
@@ -30,7 +30,7 @@ The shore takes its shape from the window when the page loads, and is cropped if
 - **Only rakes and water move sand.** In a step of the whole world, the artist may rake, and then the water does its work. She only rakes in the morning, and the viewer can't at night. The compiler checks that nothing else on the page calls the methods that change the sand. (world.stet, app.stet)
 - **Water only moves grains that it's strong enough to lift.** No cell loses pale grains to a flow of less than 20, or black ones to less than 45, and a cell with no flow keeps its height and its grains. From the first step after Calm is chosen, no water but the night's storm moves a black grain. (ripples.stet, world.stet)
 - **Water heaps no cell above 4,000 grains,** which is twice the level. A rake can. (ripples.stet)
-- **The flows are the sea's, and a stone never strengthens or reverses one.** They're renewed every fourth step, and whenever the swell changes. They're never stronger than the swell, and there's none past the water's edge as it was then. With no stone down, they're renewed at their full strength. That this edge and these strengths are those of the water you see is only tested. (sea.stet, stones.stet, world.stet)
+- **The flows are the sea's, and a stone never strengthens or reverses one.** They're worked out afresh for every step. They're never stronger than the swell, and there's none past the water's edge. With no stone down, they have their full strength. That this edge and these strengths are those of the water you see is only tested. (sea.stet, stones.stet, world.stet)
 - **The record of a drawing is of the heights that the rake really left.** After any stroke, the artist's or the viewer's, each cell is either just as it was or recorded at its new height. Nothing else alters the record but a new morning, which clears it. (sand.stet, rake.stet, artist.stet, world.stet)
 - **Survival is measured against that record.** The whole figure, and each patch's, are exactly those described below, for any sand. There's a figure whenever a rake has left some cell above or below level. If every raked cell is at its recorded height, the whole and every drawn patch score 100%, and on a flat shore they score 0%. A patch with nothing drawn in it always scores 0%. Every twentieth step, the world takes its figure and each patch's share of gold from a new survey. Drawing the gold from those shares is only tested. (survival.stet, traces.stet, world.stet)
 
@@ -44,7 +44,7 @@ Indexes and sums that the compiler couldn't prove safe have guards, which stop t
 ### Only tested
 - That grains move at all, and what they form: flat sand grows ripples of about the waves' spacing, suited furrows grow, fine ones fade, broad ones fork, lines that nearly meet join, black grains gather in the troughs, and a storm flattens the shore. site/src/tides.tests follows lines through whole tides on a narrow strip of shore, six tides on one drawing, and eight round a stone.
 - Which way a line lasts best, under the waves that suit each rake and under finer ones.
-- That sand only moves under the water that's drawn, whatever the viewer does. A flow can be three steps old, so a storm's ebb can move sand a few cells beyond its edge for a twentieth of a second.
+- That sand only moves under the water that's drawn, whatever the viewer does.
 - That the survey agrees with a plain model, on random sand and on the artist's work through real tides. That checks the formula in the proof, too.
 - The rakes' furrows, that a stone shelters the sand and where, the round of the day, and the birds.
 - That a labyrinth is one path, which visits every part of every ring and never crosses itself.

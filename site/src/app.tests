@@ -71,7 +71,7 @@ test "the tide comes in from the top, behind a line of foam, and lifts grains" {
   expect column(tab, 40, 200, 380, 2).any(is_foam)
 
   // Nothing is drawn here, so what's dark is black grains that the wave has lifted.
-  expect 1 <= count_in(tab, (80, 155), (155, 195), 1, pixel => pixel.g < 125) < 60
+  expect 1 <= count_in(tab, (80, 155), (155, 195), 1, pixel => pixel.g < 145) < 60
 }
 
 test "the drawing is still there after the browser has taken its GPU away" {

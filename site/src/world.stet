@@ -26,7 +26,7 @@ const hidden_border = 5
 
 // `damp_line` is how far inland the sand is still dark from the sea. `gilding` is how strongly the
 // evening light picks out what has survived. `hand` is the viewer's rake, while it's in the sand.
-// `flows` were worked out for `running_swell`, which is the viewer's `swell` except in a storm.
+// `flows` are those that moved the sand in the latest step.
 pub type World {
   pub readonly bed: Bed,
   pub readonly sea: Sea,
@@ -42,13 +42,11 @@ pub type World {
   pub readonly has_artist: Bool = true,
   pub swell: Swell = :gentle,
   flows: List<Flow>,
-  running_swell: Swell = :gentle,
   hand: Stroke? = none,
   seed: Int,
   steps: u32 = 0,
 }
   claim @flows.size == @bed.size()
-  claim every flow in @flows { flow.abs() <= @running_swell.strongest_flow() }
 
   // The artist only rakes in the morning.
   claim @day.phase == :morning or not @artist.has_more_to_rake()
@@ -166,8 +164,8 @@ pub fn World.step(edit self) {
   }
 
   // The flows are those of the sea as it now is, apart from what stones take away.
-  claim @running_swell == if @day.phase == :night { Swell.storm } else { old @swell }
-  claim @has_fresh_flows()
+  claim @has_fresh_flows() and @swell == old @swell
+  claim every flow in @flows { flow.abs() <= @running_swell().strongest_flow() }
 
   // From the moment that Calm is chosen, only a rake or the storm moves a black grain.
   claim if old @swell == :calm and @day.phase != :night and not is_raking {
@@ -187,8 +185,12 @@ pub fn World.step(edit self) {
   @steps = @steps +% 1
 }
 
+spec fn World.running_swell(self) -> Swell {
+  if @day.phase == :night { :storm } else { @swell }
+}
+
 spec fn World.has_fresh_flows(self) -> Bool {
-  open_water = @sea.flows(@bed.columns, @bed.rows, @running_swell)
+  open_water = @sea.flows(@bed.columns, @bed.rows, @running_swell())
   is_no_stronger(@flows, open_water) and (@stones.is_any_down() or @flows == open_water)
 }
 
@@ -220,25 +222,16 @@ fn World.begin_morning(edit self) {
 
 fn World.move_water(edit self) {
   claim is_water_work(old @bed, @bed, @flows) and @bed.drawing == old @bed.drawing
-  claim @running_swell == if @day.phase == :night { Swell.storm } else { @swell }
-  claim if @steps % ripples.steps_per_sweep == 0 or @running_swell != old @running_swell {
-    @has_fresh_flows()
-  } else {
-    @flows == old @flows
-  }
-
-  claim if @running_swell == :calm { @bed.black == old @bed.black }
+  claim @has_fresh_flows()
+  claim every flow in @flows { flow.abs() <= @running_swell().strongest_flow() }
+  claim if @running_swell() == :calm { @bed.black == old @bed.black }
 
   swell = if @day.phase == :night { Swell.storm } else { @swell }
   slant = (random(@seed + @day.number) - 0.5) * 0.2
   @sea.step(step_seconds, @day.flood(), swell, slant)
   @damp_line = max(@damp_line - @sea.size.y / 30 * step_seconds, @sea.level + 26)
-  if @steps % ripples.steps_per_sweep == 0 or swell != @running_swell {
-    @running_swell = swell
-    @flows = @sea.flows(@bed.columns, @bed.rows, swell)
-    @stones.calm(edit @flows)
-  }
-
+  @flows = @sea.flows(@bed.columns, @bed.rows, swell)
+  @stones.calm(edit @flows)
   ripples.rock(edit @bed, @flows, @sea.waves(), @steps)
   prove if swell == :calm { @bed.black == old @bed.black } by {
     ripples.weak_water_leaves_black(old @bed, @bed, @flows)
