@@ -28,15 +28,18 @@ pub data Water {
 
 pub fn Water.color_at(self, at: Vec2) -> Rgb {
   sand = @ground.at(at)
-
-  // Water runs ahead along the furrows, and frays at its edge.
-  cover = @sea.cover(at) + noise(at * 0.11 + vec2(0, @sea.time * 0.3)) * 3.5 - sand.height * 2.5
+  cover = drawn_cover(@sea, at, sand.height)
   beach = @beach(at, sand)
   if cover < -3 { return beach }
 
   // The lip of a wave casts a thin shadow on the sand in front of it.
   lip_shadow = 1 - smoothstep(-3, 0, cover) * 0.22
   (beach * lip_shadow).mix(@under_water(at, max(cover, 0)), smoothstep(-0.3, 0.3, cover))
+}
+
+// Water runs ahead along the furrows, and frays at its edge. `height` is the sand's.
+fn drawn_cover(sea: Sea, at: Vec2, height: F32) -> F32 {
+  sea.cover(at) + noise(at * 0.11 + vec2(0, sea.time * 0.3)) * 3.5 - height * 2.5
 }
 
 fn Water.bottom_at(self, at: Vec2) -> Rgb {
