@@ -37,9 +37,10 @@ pub fn Water.color_at(self, at: Vec2) -> Rgb {
   (beach * lip_shadow).mix(@under_water(at, max(cover, 0)), smoothstep(-0.3, 0.3, cover))
 }
 
-// Water runs ahead along the furrows, and frays at its edge. `height` is the sand's.
+// Water runs ahead along the furrows, and frays at its edge, but never falls short of the sea that
+// moves the sand. `height` is the sand's.
 fn drawn_cover(sea: Sea, at: Vec2, height: F32) -> F32 {
-  sea.cover(at) + noise(at * 0.11 + vec2(0, sea.time * 0.3)) * 3.5 - height * 2.5
+  sea.cover(at) + max(noise(at * 0.11 + vec2(0, sea.time * 0.3)) * 3.5 - height * 2.5, 0)
 }
 
 fn Water.bottom_at(self, at: Vec2) -> Rgb {
