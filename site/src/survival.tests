@@ -178,6 +178,13 @@ test "a rake that moved nothing has drawn nothing" {
   expect survey(bed) == Survey { columns: 1, patches: [0], whole: none }
 }
 
+test "a rake that moved nothing doesn't bring a lost drawing back" {
+  var bed = furrowed()
+  fill_in(edit bed, 800)
+  for cell in 0..bed.size() { bed.rake(:pale, 0, cell, 0) }
+  expect survey(bed).whole == 0
+}
+
 test "the tallest heap that a rake could leave is surveyed like any other" {
   var bed = Bed.flat(24, 24)
   for cell in 1..bed.size() {
