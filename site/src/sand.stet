@@ -81,13 +81,15 @@ pub spec fn is_rake_work(before: Bed, after: Bed) -> Bool {
 }
 
 // Rakes up to `wanted` grains from one cell to another, and records the heights that this leaves.
+// If no grain moves it records nothing, since those heights may be the waves' work.
 pub fn Bed.rake(edit self, grain: Grain, from: Size, to: Size, wanted: u16) {
   require from < @size() and to < @size()
   claim is_rake_work(old self, self)
-  claim @drawing[from] == @height(from) and @drawing[to] == @height(to)
   claim every cell in 0..@size() {
-    if cell != from and cell != to {
-      @height(cell) == (old self).height(cell) and @drawing[cell] == (old @drawing)[cell]
+    if @height(cell) == (old self).height(cell) {
+      @drawing[cell] == (old @drawing)[cell]
+    } else {
+      (cell == from or cell == to) and @drawing[cell] == @height(cell)
     }
   }
 
