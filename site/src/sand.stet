@@ -93,7 +93,9 @@ pub fn Bed.rake(edit self, grain: Grain, from: Size, to: Size, wanted: u16) {
     }
   }
 
+  before = @height(from)
   @shift(grain, from, to, wanted)
+  if @height(from) == before { return }
   @drawing[from] = @height(from)
   @drawing[to] = @height(to)
 }
