@@ -12,9 +12,13 @@ pub data Report {
   black: Int,
 }
 
+const gold_caption = "Low tide. What survived is lit in gold."
+
 pub fn Report.of(world: World) -> Report {
   claim result.survived == world.findings.survived
   claim result.pale == world.bed.size() * 1600 and result.black == world.bed.size() * 400
+  claim (result.caption == gold_caption)
+    == (world.day.phase == :evening and world.findings.shows_gold())
 
   Report {
     day: world.day.number,
@@ -34,7 +38,7 @@ fn caption(world: World) -> Text {
     :tide if world.day.progress() < 0.3 => "The tide is rising."
     :tide if world.day.progress() < 0.72 => "The waves rock the grains to and fro."
     :tide => "The tide is going out."
-    :evening if (world.findings.survived else 0) > 0 => "Low tide. What survived is lit in gold."
+    :evening if (world.findings.survived else 0) > 0 => gold_caption
     :evening => "Low tide. There are only ripples."
     :night => "A storm smooths the shore for tomorrow."
   }

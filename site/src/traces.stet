@@ -39,6 +39,10 @@ pub fn Findings.of(bed: Bed) -> Findings {
   }
 }
 
+// A patch that has kept a quarter gets a fifth of the full gold, which is about the least that
+// shows.
+pub fn Findings.shows_gold(self) -> Bool { @kept.any(share => share >= 0.25) }
+
 pub type Traces { relief: Texture, kept: Texture, size: Vec2 }
 
 pub fn Traces.of(edit frame: Frame, findings: Findings) -> Traces {
