@@ -32,7 +32,7 @@ The shore takes its shape from the window when the page loads, and is cropped if
 - **Water heaps no cell above 4,000 grains,** which is twice the level. A rake can. (ripples.stet)
 - **The flows are the sea's, and a stone never strengthens or reverses one.** They're worked out afresh for every step. They're never stronger than the swell, and there's none past the water's edge. With no stone down, they have their full strength. That this edge and these strengths are those of the water you see is only tested. (sea.stet, stones.stet, world.stet)
 - **The record of a drawing is of the heights that the rake really left.** After any stroke, the artist's or the viewer's, each cell is either just as it was or recorded at its new height. A cell is only recorded when a rake moves a grain into it or out of it. Nothing else alters the record but a new morning, which clears it. (sand.stet, rake.stet, artist.stet, world.stet)
-- **Survival is measured against that record.** The whole figure, and each patch's, are exactly those described below, for any sand. There's a figure whenever a rake has left some cell above or below level. If every raked cell is at its recorded height, the whole and every drawn patch score 100%, and on a flat shore they score 0%. A patch with nothing drawn in it always scores 0%. Every twentieth step, the world takes its figure and each patch's share of gold from a new survey. Drawing the gold from those shares is only tested. (survival.stet, traces.stet, world.stet)
+- **Survival is measured against that record.** The whole figure, and each patch's, are exactly those described below, for any sand. There's a figure whenever a rake has left some cell above or below level. If every raked cell is at its recorded height, the whole and every drawn patch score 100%, and on a flat shore they score 0%. A patch with nothing drawn in it always scores 0%. Every twentieth step, the world takes its figure and each patch's share of gold from a new survey. The evening's caption speaks of gold exactly when some patch's share is a quarter or more. Drawing the gold from those shares is only tested. (survival.stet, traces.stet, world.stet, report.stet)
 
 The rules about moving sand say what can't happen, so a rake or a sea that did nothing would keep them. They also say nothing of a step that panics.
 

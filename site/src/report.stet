@@ -38,7 +38,8 @@ fn caption(world: World) -> Text {
     :tide if world.day.progress() < 0.3 => "The tide is rising."
     :tide if world.day.progress() < 0.72 => "The waves rock the grains to and fro."
     :tide => "The tide is going out."
-    :evening if (world.findings.survived else 0) > 0 => gold_caption
+    :evening if world.findings.shows_gold() => gold_caption
+    :evening if (world.findings.survived else 0) > 0 => "Low tide. Only faint traces are left."
     :evening => "Low tide. There are only ripples."
     :night => "A storm smooths the shore for tomorrow."
   }
