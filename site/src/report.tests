@@ -25,3 +25,10 @@ test "the evening's caption points out the gold behind a stone, though the figur
   expect world.findings.survived == 0 and best_patch(world) > 90
   expect Report.of(world).caption == "Low tide. What survived is lit in gold."
 }
+
+test "the artist isn't said to be raking once she has been sent away" {
+  var world = World.new(150, 150, 1)
+  world.invite_artist(false)
+  expect world.artist.is_here()
+  expect Report.of(world).caption == "Drag to rake the sand, and then call the tide."
+}

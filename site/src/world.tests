@@ -66,6 +66,17 @@ test "without the artist, the sea waits to be called" {
   expect world.artist.is_here()
 }
 
+test "the artist comes back if she's asked while she's still walking away" {
+  var world = World.new(150, 150, 1)
+  run_for(edit world, 2)
+  world.invite_artist(false)
+  world.step()
+  world.invite_artist(true)
+  drawing = copy world.bed.drawing
+  run_until(edit world, :tide)
+  expect world.bed.drawing != drawing
+}
+
 // How much survives of some lines along the shore, after one tide.
 fn survival_of(rake: Rake, swell: Swell) -> Int {
   var world = World.new(80, 160, 1)
