@@ -24,16 +24,24 @@ pub type Artist {
 
 // She comes from the land, which is below `exit_row`, and goes back there when she has finished.
 pub fn Artist.new(figures: [Figure], exit_row: F32) -> Artist {
-  var way = List<Waypoint>()
+  var artist = Artist { way: [], exit_row }
+  artist.turn_to(figures)
+  artist
+}
+
+// She lifts her rake, finishes the stride that she's on, rakes these, and makes for the land.
+pub fn Artist.turn_to(edit self, figures: [Figure]) {
+  claim if figures.is_empty() { not @has_more_to_rake() }
+
+  @way.truncate(@done + arm_and_handle + 1)
+  for edit waypoint in @way { waypoint.rake = none }
   for figure in figures {
     start = figure.points.first() else continue
-    way.append(walk(way.last()?.at else vec2(start.x, exit_row), start))
-    way.append(figure.points.map(at => Waypoint { at, rake: figure.rake }))
+    @way.append(walk(@way.last()?.at else vec2(start.x, @exit_row), start))
+    @way.append(figure.points.map(at => Waypoint { at, rake: figure.rake }))
   }
 
-  if way.last()?.at is some(end) { way.append(walk(end, vec2(end.x, exit_row))) }
-
-  Artist { way, exit_row }
+  if @way.last()?.at is some(end) { @way.append(walk(end, vec2(end.x, @exit_row))) }
 }
 
 fn walk(from: Vec2, to: Vec2) -> List<Waypoint> {
@@ -68,15 +76,10 @@ pub fn Artist.step(edit self, edit bed: Bed, seconds: F32) {
   }
 }
 
-// She lifts her rake, finishes the stride that she's on, and makes for the land.
 pub fn Artist.leave(edit self) {
   claim not @has_more_to_rake()
 
-  if not @is_here() { return }
-  @way.truncate(@done + arm_and_handle + 1)
-  for edit waypoint in @way { waypoint.rake = none }
-  end = @way[@way.size - 1].at
-  @way.append(walk(end, vec2(end.x, @exit_row)))
+  if @is_here() { @turn_to([]) }
 }
 
 // `stride` is the angle that her legs have reached in their cycle.

@@ -32,8 +32,8 @@ pub fn Report.of(world: World) -> Report {
 
 fn caption(world: World) -> Text {
   match world.day.phase {
-    :morning if world.artist.is_here() => "The artist is raking. Drag to add lines of your own."
     :morning if not world.has_artist => "Drag to rake the sand, and then call the tide."
+    :morning if world.artist.is_here() => "The artist is raking. Drag to add lines of your own."
     :morning => "Drag to rake the sand before the tide turns."
     :tide if world.day.progress() < 0.3 => "The tide is rising."
     :tide if world.day.progress() < 0.72 => "The waves rock the grains to and fro."

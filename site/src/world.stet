@@ -123,11 +123,7 @@ pub fn World.call_storm(edit self) {
 
 pub fn World.invite_artist(edit self, is_invited: Bool) {
   if is_invited == replace(edit @has_artist, is_invited) { return }
-  if not is_invited {
-    @artist.leave()
-  } else if @day.phase == :morning and not @artist.is_here() {
-    @send_for_artist()
-  }
+  if not is_invited { @artist.leave() } else if @day.phase == :morning { @send_for_artist() }
 }
 
 // She marks the middle of her labyrinth with a stone.
@@ -135,7 +131,12 @@ fn World.send_for_artist(edit self) {
   proved require @day.phase == :morning
 
   figures = design.figures(@sea.size, @seed + @day.number - 1)
-  @artist = Artist.new(figures, @sea.size.y + 50)
+  if @artist.is_here() {
+    @artist.turn_to(figures)
+  } else {
+    @artist = Artist.new(figures, @sea.size.y + 50)
+  }
+
   middle = figures[0].center
   if not @stones.all.any(stone => stone.at == middle) { @stones.place(middle, @bed) }
 }
