@@ -16,6 +16,12 @@ test "a window of any shape shows only the shore, and doesn't stretch it" (width
   expect (camera.size.x / window.x).is_near(camera.size.y / window.y, 0.001)
 }
 
+test "a phone that's turned on its side still shows the middle of the labyrinth" {
+  world = World.for_window(vec2(390, 750), 1)
+  camera = world.camera(vec2(800, 340))
+  expect camera.top_left.y < world.stones.all[0].at.y < camera.top_left.y + camera.size.y
+}
+
 test "the rake only digs while it's lowered" {
   var world = World.new(80, 80, 1)
   world.lower_rake(:medium, vec2(10, 40))
