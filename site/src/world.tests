@@ -22,6 +22,20 @@ test "a phone that's turned on its side still shows the middle of the labyrinth"
   expect camera.top_left.y < world.stones.all[0].at.y < camera.top_left.y + camera.size.y
 }
 
+test "however the window changes shape, the labyrinth's middle stays near the middle of it" (
+  shore: (u8, u8),
+  window: (u8, u8),
+) {
+  world = World.new(80 + Int(shore.0), 80 + Int(shore.1), 1)
+  camera = world.camera(vec2(F32(window.0), F32(window.1)) * 10 + 1)
+  middle = (world.stones.all[0].at - camera.top_left) / camera.size
+  expect middle.x.is_near(0.5, 0.01) and 0.4 < middle.y < 0.7
+  expect camera.top_left.y >= 5 and camera.top_left.y + camera.size.y < world.sea.size.y - 4.9
+
+  // A window that's only a little lower than it was still shows the sea.
+  expect world.camera((world.sea.size - 10) * vec2(1, 0.85)).top_left.y == 5
+}
+
 test "the rake only digs while it's lowered" {
   var world = World.new(80, 80, 1)
   world.lower_rake(:medium, vec2(10, 40))
