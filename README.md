@@ -21,7 +21,7 @@ A shore seen from above, drawn in the browser by WebGPU. Each morning an artist 
 | Send the artist away | A | The sea then waits until you call it. |
 | Show the outline | O | The lines as they were raked: gold where they survive, and blue where they don't. |
 
-The shore takes its shape from the window when the page loads, and is cropped if the window changes shape later. Nothing is saved.
+The shore takes its shape from the window when the page loads, and is cropped around the labyrinth if the window changes shape later. Nothing is saved.
 
 ## The rules that it keeps
 

@@ -9,10 +9,12 @@ import ./rake { Rake }
 // One pull of a rake, through points that are about a cell apart.
 pub data Figure { rake: Rake, center: Vec2, points: List<Vec2> }
 
-// `size` is the shore's, in cells.
+// Here and below, `size` is the shore's, in cells.
+pub fn labyrinth_center(size: Vec2) -> Vec2 { size * vec2(0.5, 0.53) }
+
 pub fn figures(size: Vec2, seed: Int) -> List<Figure> {
   var rng = random.new(seed)
-  center = size * vec2(0.5, 0.53)
+  center = labyrinth_center(size)
   room = min(size.x * 0.5 - 8, size.y * 0.39) - labyrinth.pitch / 2
   rings = Rings((room / labyrinth.pitch - 0.25).to_int_clamped(1, 5))
   corners = labyrinth.path(rings, Outline.all[seed.floor_mod(3)], edit rng)

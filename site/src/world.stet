@@ -82,11 +82,13 @@ pub fn World.give_head_start(edit self) {
   @findings = Findings.of(@bed)
 }
 
-// The part of the shore that fills a window. The sea's side is kept if the window changes shape.
+// The part of the shore that fills a window. If the window changes shape, the sea's side is kept
+// for as long as that leaves the labyrinth in view.
 pub fn World.camera(self, window: Vec2) -> Camera2d {
   shown = @sea.size - hidden_border * 2
   size = window * min(shown.x / window.x, shown.y / window.y)
-  Camera2d { top_left: vec2((@sea.size.x - size.x) / 2, hidden_border), size }
+  top = max(design.labyrinth_center(@sea.size).y - size.y * 0.65, hidden_border)
+  Camera2d { top_left: vec2((@sea.size.x - size.x) / 2, top), size }
 }
 
 // ## What the viewer does
