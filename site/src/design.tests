@@ -31,3 +31,8 @@ test "the labyrinth's path never crosses or crowds itself, and it ends in the mi
     }
   }
 }
+
+test "on a phone, the lower spiral keeps clear of the labyrinth's entrance" {
+  [maze, fine, broad] = figures(vec2(239, 451), 4) else panic("a phone has room for all three")
+  expect (fine.points + broad.points).all(point => (point - maze.points[0]).length() > 17)
+}
