@@ -36,3 +36,18 @@ test "on a phone, the lower spiral keeps clear of the labyrinth's entrance" {
   [maze, fine, broad] = figures(vec2(239, 451), 4) else panic("a phone has room for all three")
   expect (fine.points + broad.points).all(point => (point - maze.points[0]).length() > 17)
 }
+
+fn half_width(figure: Figure) -> F32 { F32(figure.rake.tines) * figure.rake.spacing / 2 }
+
+test "no figure is raked over another, on a shore of any shape" (seed: u16, columns: u8, rows: u8) {
+  set_time_limit(2m)
+  found = figures(vec2(F32(columns), F32(rows)) * 2 + 140, seed)
+  for k, figure in found {
+    for other in found[..k] {
+      clearance = half_width(figure) + half_width(other)
+      for at in 0..figure.points.size by 4 {
+        expect other.points.all(point => (point - figure.points[at]).length() > clearance)
+      }
+    }
+  }
+}
