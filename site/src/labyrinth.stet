@@ -60,7 +60,9 @@ pub fn path(rings: Rings, outline: Outline, edit rng: Rng) -> List<Vec2> {
   route = choose_route(rings, sectors, edit rng)
   (entry_angle, _) = route[0].angles(sectors)
   entry = place(outline, radius_of(rings - 1), entry_angle)
-  var corners: List<Vec2> = [entry + direction(pi / 2) * pitch]
+
+  // The way in is short, to leave room for a spiral below it.
+  var corners: List<Vec2> = [entry + direction(pi / 2) * (pitch * 0.6)]
   for arc in route {
     (from, to) = arc.angles(sectors)
     for k in 0..=40 {
