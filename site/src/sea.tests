@@ -49,3 +49,18 @@ test "a calm sea can't lift black grains, and only a storm planes the sand" {
   expect Swell.calm.power < F32(sand.Grain.black.weight) < Swell.gentle.power
   expect Swell.all.filter(swell => swell.power > ripples.sheet_flow) == [:storm]
 }
+
+// Steps the sea for some seconds, in which its edge mustn't move more than a wave's run-up does.
+fn expect_no_jump(take sea: Sea, swell: Swell, seconds: Int) {
+  for _ in 0..seconds * 60 {
+    before = sea
+    sea.step(1.0 / 60, 0, swell, 0.1)
+    for x in 0..120 by 20 {
+      expect sea.cover(vec2(F32(x), 0)).is_near(before.cover(vec2(F32(x), 0)), 3)
+    }
+  }
+}
+
+test "the water's edge doesn't jump when the sea's clock starts again" {
+  expect_no_jump(Sea { ..Sea.at_low_tide(size), time: 6399.5 }, :gentle, 1)
+}
