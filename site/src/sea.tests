@@ -64,3 +64,8 @@ fn expect_no_jump(take sea: Sea, swell: Swell, seconds: Int) {
 test "the water's edge doesn't jump when the sea's clock starts again" {
   expect_no_jump(Sea { ..Sea.at_low_tide(size), time: 6399.5 }, :gentle, 1)
 }
+
+test "the water's edge never jumps in two hours, under any swell" {
+  set_time_limit(2m)
+  for swell in Swell.all { expect_no_jump(Sea.at_low_tide(size), swell, 7200) }
+}
