@@ -22,6 +22,10 @@ pub fn Swell.strongest_flow(self) -> Flow {
 const wave_seconds = 3.2
 const wave_length = 124.0
 
+// The sea's clock starts again after this many waves, before an F32 gets too coarse for it.
+const waves_per_round = 2000.0
+const round_seconds = wave_seconds * waves_per_round
+
 // `level` is the row that still water would reach. `slant` is how far the waves are turned from
 // running straight in, as columns for each row.
 pub data Sea {
@@ -40,7 +44,7 @@ fn level_for(size: Vec2, flood: F32) -> F32 { mix(size.y * 0.065, size.y + 110, 
 
 // The waves change gradually, so that a new swell doesn't make the picture jump.
 pub fn Sea.step(edit self, seconds: F32, flood: F32, swell: Swell, slant: F32) {
-  @time = (@time + seconds).floor_mod(wave_seconds * 2000)
+  @time = (@time + seconds).floor_mod(round_seconds)
   @level = level_for(@size, flood)
   @power = mix(@power, swell.power, seconds * 1.5)
   @spacing = mix(@spacing, swell.spacing, seconds * 1.5)
@@ -52,8 +56,10 @@ pub fn Sea.waves(self) -> Waves { Waves { spacing: @spacing, heading: F32(1).ata
 // How far a place is toward the land, in rows. It's the same all along a wave's crest.
 pub fn Sea.inland(self, at: Vec2) -> F32 { at.y + @bend(at.x) }
 
+// Here and in `reach`, each sine makes whole turns in a round of the clock, so that it never jumps.
 fn Sea.bend(self, x: F32) -> F32 {
-  (x - @size.x / 2) * @slant + sin(x * 0.017 + @time * 0.13) * 5 + sin(x * 0.043 - @time * 0.21) * 2
+  turn = @time / round_seconds * tau
+  (x - @size.x / 2) * @slant + sin(x * 0.017 + turn * 132) * 5 + sin(x * 0.043 - turn * 214) * 2
 }
 
 // This goes up by 1.0 with each wave, and is a whole number as a crest passes.
@@ -61,8 +67,8 @@ pub fn Sea.phase(self, inland: F32) -> F32 { @time / wave_seconds - inland / wav
 
 // How far past the sea's level the latest wave will run, in this column. No two run alike.
 pub fn Sea.reach(self, x: F32) -> F32 {
-  wave = floor(@phase(@level))
-  lobes = sin(x * 0.023 + wave * 2.4) * 0.24 + sin(x * 0.071 - wave * 1.7) * 0.1
+  turn = floor(@phase(@level)) / waves_per_round * tau
+  lobes = sin(x * 0.023 + turn * 764) * 0.24 + sin(x * 0.071 - turn * 541) * 0.1
   (9 + min(@power, 110) * 0.16) * (1 + lobes)
 }
 
