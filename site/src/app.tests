@@ -206,6 +206,14 @@ test "keys work the controls, and a second finger doesn't take the rake from the
   expect brightness(tab, 60, 300) < 130 and brightness(tab, 60, 200) > 150
 }
 
+test "holding A down sends the artist away, and doesn't ask her back" {
+  set_time_limit(3m)
+  tab = open_shore()
+  tab.key_down("a")
+  tab.key_repeat("a")
+  expect tab.attribute("Artist", "aria-pressed") == "false"
+}
+
 test "the panels fit a phone, and don't overlap" {
   set_time_limit(3m)
   tab = open_shore()
