@@ -214,6 +214,18 @@ test "holding A down sends the artist away, and doesn't ask her back" {
   expect tab.attribute("Artist", "aria-pressed") == "false"
 }
 
+test "no shortcut does more when it's held than when it's pressed" {
+  set_time_limit(3m)
+  tab = open_shore()
+  for key in ["1", "2", "3", "4", "c", "g", "l", "o", "a", "t", "s"] {
+    tab.key_down(key)
+    pressed = tab.screen()
+    tab.key_repeat(key)
+    tab.key_up(key)
+    expect tab.screen() == pressed
+  }
+}
+
 test "the panels fit a phone, and don't overlap" {
   set_time_limit(3m)
   tab = open_shore()
