@@ -104,7 +104,7 @@ var listener = shortcuts.Listener()
 pub fn press_key(event: KeyEvent) {
   commands =
     Choice.all.map(choice => Command { id: choice, label: choice.label, keys: choice.keys })
-  if @listener.press(event, commands) is some(choice) { choose(choice) }
+  if @listener.press(event, commands) is some(choice) and not event.repeat { choose(choice) }
 }
 
 pub view Toolbar(is_low_tide: Bool) {
