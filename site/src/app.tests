@@ -269,3 +269,27 @@ test "lively waves leave broad ripples, whose crests cast shadows in the evening
   expect 8 <= crests <= 11  // The column is 141 cells long, and gentle waves would leave 17.
   expect is_shaded.count(shaded => shaded) >= 40  // Slopes that face away only come to 31.
 }
+
+// ## With only a keyboard
+
+fn press_times(tab: BrowserTab, key: Str, times: Int) {
+  for _ in 0..times { tab.press(key) }
+}
+
+// The ring starts in the middle of the window, at (320, 220), and a press moves it ten pixels.
+fn drag_by_keys(tab: BrowserTab) {
+  press_times(tab, "left", 26)
+  press_times(tab, "down", 8)
+  tab.press("space")
+  press_times(tab, "right", 4)
+  tab.press("space")
+}
+
+test "the arrow keys and Space rake a line" {
+  set_time_limit(3m)
+  tab = open_shore()
+  drag_by_keys(tab)
+  press_times(tab, "right", 4)
+  draw_a_frame(tab)
+  expect [30, 80, 130].map(x => furrows_in(tab, x, 278, 322)) == [0, 2, 0]
+}
