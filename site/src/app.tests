@@ -293,3 +293,23 @@ test "the arrow keys and Space rake a line" {
   draw_a_frame(tab)
   expect [30, 80, 130].map(x => furrows_in(tab, x, 278, 322)) == [0, 2, 0]
 }
+
+// What a drag from (60, 300) to (100, 300) leaves, as whether each point down a column went dark.
+fn marks_of(tool: Str, by_keys: Bool) -> List<Bool> {
+  tab = open_shore()
+  tab.click(tool)
+  if by_keys { drag_by_keys(tab) } else { drag(tab, (60, 300), (100, 300)) }
+  wait(300ms)
+  draw_a_frame(tab)
+  marks = column(tab, 68, 280, 320, 1).map(pixel => pixel.g < 150)
+  tab.close()
+  marks
+}
+
+test "each tool leaves the same marks by the keys as by the pointer" {
+  set_time_limit(5m)
+  for tool in ["Fine rake", "Medium rake", "Broad hoe", "Stone"] {
+    marks = marks_of(tool, false)
+    expect marks.has(true) and marks_of(tool, true) == marks
+  }
+}
