@@ -21,6 +21,8 @@ A shore seen from above, drawn in the browser by WebGPU. Each morning an artist 
 | Send the artist away | A | The sea then waits until you call it. |
 | Show the outline | O | The lines as they were raked: gold where they survive, and blue where they don't. |
 
+With only a keyboard, the arrow keys move a ring over the shore, and two at once move it diagonally. Space lowers or lifts the rake there, or a stone.
+
 The shore takes its shape from the window when the page loads, and is cropped around the labyrinth if the window changes shape later. Nothing is saved.
 
 ## The rules that it keeps

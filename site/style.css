@@ -5,6 +5,19 @@
 :root { color-scheme: dark; --font-heading: "Iowan Old Style", Palatino, Georgia, serif; }
 html, body { margin: 0; height: 100%; overflow: hidden; background: #1d2528; }
 canvas { position: fixed; inset: 0; width: 100%; height: 100%; touch-action: none; cursor: crosshair; }
+canvas:focus-visible { outline-offset: -3px; }
+
+.ring {
+  position: fixed;
+  width: 1.5rem;
+  height: 1.5rem;
+  translate: -50% -50%;
+  border: 2px solid #f8f0e0;
+  border-radius: 50%;
+  box-shadow: 0 0 0 2px #121e24;
+  pointer-events: none;
+}
+.ring.down { background: rgb(18 30 36 / 0.68); }
 
 .bar {
   position: fixed;

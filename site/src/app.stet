@@ -72,16 +72,21 @@ task play {
 }
 
 view Page() {
-  <main on.keydown={controls.press_key(event)}>
+  <main on.keydown={controls.press_key(event)} on.keyup={controls.release_key(event)}>
     <canvas
-      role="img"
-      aria-label="A sandy shore from above, with the sea at the top. Drag to rake it."
+      id="shore"
+      role="application"
+      tabindex="0"
+      aria-label="A sandy shore from above, with the sea at the top. Drag to rake it, or use the arrow keys and Space."
       on.mount={@screen = element}
       on.pointerdown={controls.press(event)}
       on.pointermove={controls.drag(event)}
       on.pointerup={controls.release(event)}
       on.pointercancel={controls.release(event)}
+      on.keydown.space.prevent={controls.press_space(event)}
+      on.blur={controls.put_ring_away()}
     ></canvas>
+    <controls.Ring/>
     if @latest is some(latest) {
       <div class="bar top"><panels.Heading report={latest}/><panels.Tally report={latest}/></div>
       <controls.Toolbar is_low_tide={latest.is_low_tide}/>

@@ -313,3 +313,28 @@ test "each tool leaves the same marks by the keys as by the pointer" {
     expect marks.has(true) and marks_of(tool, true) == marks
   }
 }
+
+test "the keys give the rake up to a pointer, to a move of the focus, and to the storm" {
+  set_time_limit(3m)
+  tab = open_shore()
+  for cause in ["pointer", "tab", "s"] {
+    tab.press("left")
+    tab.key_down("space")
+    tab.key_repeat("space")
+    tab.key_up("space")
+    expect tab.count(css(".ring.down")) == 1
+    if cause == "pointer" { drag(tab, (20, 300), (100, 300)) } else { tab.press(cause) }
+    wait(200ms)
+    expect tab.count(css(".ring.down")) == 0
+  }
+}
+
+test "two arrows move the ring diagonally, and it stops at the window's edge" {
+  set_time_limit(3m)
+  tab = open_shore()
+  tab.key_down("left")
+  tab.key_down("up")
+  for _ in 0..60 { tab.key_repeat("up") }
+  ring = tab.bounding_box(css(".ring"))
+  expect (ring.x + ring.width / 2, ring.y + ring.height / 2) == (0, 0)
+}

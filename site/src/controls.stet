@@ -1,6 +1,6 @@
 // What the viewer has chosen and done, and the buttons and keys for it.
 import icons { Icon }
-import shading { Vec2, vec2 }
+import shading { Vec2, saturate, vec2 }
 import widgets/shortcuts { Command, Keys }
 import ./rake { Rake }
 import ./sea { Swell }
@@ -23,6 +23,7 @@ var inputs: List<Input> = []
 pub fn apply(edit world: World, window: Vec2) {
   world.swell = @swell
   world.invite_artist(@has_artist)
+  if world.day.phase == :night { let_go(:keys) }
   camera = world.camera(window)
   for input in replace(edit @inputs, []) {
     match input {
@@ -44,27 +45,102 @@ fn use_tool(edit world: World, at: Vec2) {
 
 // ## The pointer
 
-// There's one rake, and the first finger down has it.
-var holder: Int? = none
+// There's one rake. The first finger down has it, and can take it from the keys.
+type Holder = pointer(Int) | keys
 
-pub fn press(event: PointerEvent) {
-  if @holder is not none or event.button != 0 { return }
-  @holder = event.id
-  @inputs.push(:press(place_of(event)))
+var holder: Holder? = none
+
+fn take_hold(who: Holder, at: Vec2) {
+  if @holder is not none { return }
+  @holder = who
+  @inputs.push(:press(at))
 }
 
-pub fn drag(event: PointerEvent) {
-  if @holder == event.id { @inputs.push(:drag(place_of(event))) }
+fn pull(who: Holder, to: Vec2) {
+  if @holder == who { @inputs.push(:drag(to)) }
 }
 
-pub fn release(event: PointerEvent) {
-  if @holder != event.id { return }
+fn let_go(who: Holder) {
+  if @holder != who { return }
   @holder = none
   @inputs.push(:release)
 }
 
+pub fn press(event: PointerEvent) {
+  if event.button != 0 { return }
+  put_ring_away()
+  take_hold(:pointer(event.id), place_of(event))
+}
+
+pub fn drag(event: PointerEvent) { pull(:pointer(event.id), place_of(event)) }
+
+pub fn release(event: PointerEvent) { let_go(:pointer(event.id)) }
+
 fn place_of(event: PointerEvent) -> Vec2 {
   vec2(F32(event.x / max(event.width, 1.0)), F32(event.y / max(event.height, 1.0)))
+}
+
+// ## The ring, which is the keyboard's pointer
+
+const pixels_per_press = 10
+
+var ring: Vec2 = vec2(0.5, 0.5)
+var shows_ring = false
+
+// Only the last key to go down repeats, so a diagonal needs to know of the others.
+var held_arrows = Set<Text>()
+
+fn way_of(key: Str) -> Vec2? {
+  match key {
+    "ArrowLeft" => vec2(-1, 0)
+    "ArrowRight" => vec2(1, 0)
+    "ArrowUp" => vec2(0, -1)
+    "ArrowDown" => vec2(0, 1)
+    else => none
+  }
+}
+
+fn press_arrow(key: Str) {
+  Window.focus("shore")
+  @held_arrows.add(key)
+  var way = Vec2.zero()
+  for arrow in @held_arrows { way += way_of(arrow) else panic("only arrows are kept") }
+  (width, height) = Window.size()
+  window = vec2(F32(max(width, 1)), F32(max(height, 1)))
+  @ring = (@ring + way.normalize_or_zero() * pixels_per_press / window).map(saturate)
+  @shows_ring = true
+  pull(:keys, @ring)
+}
+
+pub fn release_key(event: KeyEvent) { _ = @held_arrows.swap_remove(event.key) }
+
+// Lowers or lifts the rake at the ring, or a stone.
+pub fn press_space(event: KeyEvent) {
+  if event.repeat { return }
+  @shows_ring = true
+  if @holder == :keys {
+    let_go(:keys)
+  } else {
+    take_hold(:keys, @ring)
+    if @tool == :stone { let_go(:keys) }
+  }
+}
+
+pub fn put_ring_away() {
+  @shows_ring = false
+  @held_arrows.clear()
+  let_go(:keys)
+}
+
+pub view Ring() {
+  if @shows_ring {
+    <div
+      class="ring"
+      class.down={@holder == :keys}
+      style.left="{@ring.x * 100}%"
+      style.top="{@ring.y * 100}%"
+    ></div>
+  }
 }
 
 // ## Buttons and keys
@@ -102,6 +178,12 @@ fn choose(choice: Choice) {
 var listener = shortcuts.Listener()
 
 pub fn press_key(event: KeyEvent) {
+  if way_of(event.key) is not none and not (event.alt or event.ctrl or event.meta) {
+    event.prevent_default()
+    press_arrow(event.key)
+    return
+  }
+
   commands =
     Choice.all.map(choice => Command { id: choice, label: choice.label, keys: choice.keys })
   if @listener.press(event, commands) is some(choice) and not event.repeat { choose(choice) }
