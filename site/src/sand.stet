@@ -11,6 +11,11 @@ pub table Grain | weight: Flow | per_cell: u16 {
 // A cell's height is the number of grains in it, and this is the height of a flat shore.
 pub const level = 2000
 
+claim level == Grain.pale.per_cell + Grain.black.per_cell
+
+// Still water moves nothing, and black grains are the heavy ones.
+claim 0 < Grain.pale.weight < Grain.black.weight
+
 // Water heaps no cell higher than this. Ripples seldom come near it, but the bank at the edge of a
 // stone's shelter would otherwise grow with every tide.
 pub const highest_heap = 2 * level
@@ -66,7 +71,11 @@ pub inline fn Bed.count(self, grain: Grain, cell: Size) -> u16 {
   }
 }
 
-pub inline fn Bed.height(self, cell: Size) -> i32 { i32(@pale[cell]) + @black[cell] }
+pub inline fn Bed.height(self, cell: Size) -> i32 {
+  claim result == @count(:pale, cell) + @count(:black, cell)
+
+  i32(@pale[cell]) + @black[cell]
+}
 
 // The rule that a rake keeps: each cell is either just as it was, or recorded at its new height.
 pub spec fn is_rake_work(before: Bed, after: Bed) -> Bool {

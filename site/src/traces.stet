@@ -29,6 +29,11 @@ pub spec fn Findings.are_of(self, bed: Bed) -> Bool {
 pub fn Findings.of(bed: Bed) -> Findings {
   claim result.are_of(bed)
 
+  // The gold and the outline follow the record, and not the sand as it is now.
+  claim result.relief.size == bed.size() and every cell, left in bed.drawing {
+    result.relief[cell] + sand.level == min(left else sand.level, sand.level + 9999)
+  }
+
   survey = survival.survey(bed)
   Findings {
     survived: survey.whole,

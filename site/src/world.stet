@@ -176,7 +176,11 @@ pub fn World.step(edit self) {
   }
 
   claim @steps == old @steps +% 1
-  claim if old @steps % steps_per_survey == 0 { @findings.are_of(@bed) }
+  claim if old @steps % steps_per_survey == 0 {
+    @findings.are_of(@bed)
+  } else {
+    identical(@findings, old @findings)
+  }
 
   @artist.step(edit @bed, step_seconds)
   spec raked = @bed
