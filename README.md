@@ -7,8 +7,12 @@ A shore seen from above, drawn in the browser by WebGPU. Each morning an artist 
     stet prove   # proves the claims
 
 ## Open questions
-- **Should the medium rake dig less deep?** The spec says that suited furrows grow. Fine lines under calm waves, and the hoe's under lively ones, end a tide both deeper and higher. But a medium line starts about as deep as gentle ripples ever get. Its banks grow, while its floors rise from about 450 grains below level to 370. From floor to bank it gains about a tenth while the water is over it, and ends the tide about as it began.
-- **Should a line count again once it has been lost?** Survival only compares heights, and ripples creep a little with each tide. So over several tides the figure can fall to 0% and then rise, when the next ripple arrives where the line was. One medium line scored 68, 10, 0, 0, 40 and 7% over six gentle tides. After the first tide or two, gold may be such a match and not a survivor.
+- **Should the medium rake dig less deep?** The spec says that suited furrows grow. Fine lines under calm waves, and the hoe's under lively ones, end a tide both deeper and higher. But a medium line starts about as deep as gentle ripples ever get. Its banks grow, while its floors rise from about 450 grains below level to 360. From floor to bank it gains about a tenth while the water is over it, and ends the tide about as it began.
+- **Should a line that has slid still count?** Survival compares each cell with its own record, and ripples creep. A medium line along the shore comes through a gentle tide as deep as it went in, but scores from 7 to 68%, depending on the moment in a wave at which the tide is called. At 7% it has slid by two cells. Trying each patch a few cells either way would count it, but would also count more ripples that match by chance.
+- **Should a line count again once it has been lost?** Over several tides the figure can fall to 0% and then rise, when the next ripple arrives where the line was. One medium line scored 45, 0, 0, 67, 28 and 0% over six gentle tides. So after the first tide, gold may be such a match and not a survivor. The alternative is to keep each patch's lowest figure at low tide, until it's raked again.
+- **Is the viewer an artist too?** The spec measures survival against the heights that the artist left. Here the viewer's strokes go in the same record and overwrite hers, even after the tide. Seven strokes of the hoe one evening took the figure from 28 to 90%, and they're gilded though no wave has touched them. The alternative is to leave a stroke out until a tide has been over it.
+- **Should a drawing be harder to lose?** A reload loses it, S starts the storm without asking, and unless the artist is away, the storm comes by itself 26 seconds after the tide. The page could save the sand, or wait whenever the viewer has drawn.
+- **Should a turned phone show the whole shore?** It shows a band through the middle of the labyrinth, and the figure still counts what's out of view. The alternatives are bars at the sides, or a shore of the new shape each morning, with new totals of grains.
 
 ## Playing
 | You can | Key | |
@@ -36,7 +40,7 @@ The shore takes its shape from the window when the page loads, and is cropped ar
 - **The record of a drawing is of the heights that the rake really left.** After any stroke, the artist's or the viewer's, each cell is either just as it was or recorded at its new height. A cell is only recorded when a rake moves a grain into it or out of it. Nothing else alters the record but a new morning, which clears it. (sand.stet, rake.stet, artist.stet, world.stet)
 - **Survival is measured against that record.** The whole figure, and each patch's, are exactly those described below, for any sand. There's a figure whenever a rake has left some cell above or below level. If every raked cell is at its recorded height, the whole and every drawn patch score 100%, and on a flat shore they score 0%. A patch with nothing drawn in it always scores 0%. Every twentieth step, the world takes its figure and each patch's share of gold from a new survey. The evening's caption speaks of gold exactly when some patch's share is a quarter or more. Drawing the gold from those shares is only tested. (survival.stet, traces.stet, world.stet, report.stet)
 
-The rules about moving sand say what can't happen, so a rake or a sea that did nothing would keep them. They also say nothing of a step that panics.
+The rules about moving sand say what can't happen, so a rake or a sea that did nothing would keep them. They don't say where a rake may dig, or how far water may carry a grain, and they say nothing of a step that panics. The figures 20, 45 and 4,000 and each swell's strength are the code's own, so only tests would notice if one changed.
 
 Survival compares recorded heights with present ones, measured from level, over the raked cells in a patch of 8 by 8 and the eight patches around it. Depth is the slope of the line that best fits the new heights to the old, and shape is the square of their correlation. A patch scores the lesser of the two, rounded down and kept from 0 to 100%. So new ripples that cross the old lines don't count, and nor does a stain of black grains. The whole figure is the patches' average, weighted by the squares of the heights that were drawn in each. Sand that's raked again is measured against its new heights.
 
@@ -46,10 +50,11 @@ Indexes and sums that the compiler couldn't prove safe have guards, which stop t
 ### Only tested
 - That grains move at all, and what they form: flat sand grows ripples of about the waves' spacing, suited furrows grow, fine ones fade, broad ones fork, lines that nearly meet join, black grains gather in the troughs, and a storm flattens the shore. site/src/tides.tests follows lines through whole tides on a narrow strip of shore, six tides on one drawing, and eight round a stone.
 - Which way a line lasts best, under the waves that suit each rake and under finer ones.
-- That sand only moves under the water that's drawn, whatever the viewer does.
+- That sand only moves under the water that's drawn, whatever the viewer does, and that no sand is drawn dry while water runs over it.
 - That the survey agrees with a plain model, on random sand and on the artist's work through real tides. That checks the formula in the proof, too.
 - The rakes' furrows, that a stone shelters the sand and where, the round of the day, and the birds.
-- That a labyrinth is one path, which visits every part of every ring and never crosses itself.
+- That a labyrinth is one path, which visits every part of every ring and never crosses itself, and that no spiral is raked over it.
+- That each tool leaves the same marks by the keys as by a pointer.
 - The page and its picture. site/src/app.tests plays it on a software GPU, reads its text, and looks in the picture for the furrows, ripples, water, foam, moving grains, stones, birds, artist, shadows and gold. It hasn't been tried on a real GPU.
 
 The specks that drift under the waves are only for show, and aren't counted as sand. The artist and the birds leave no footprints.
