@@ -20,6 +20,12 @@ test "the spirals fit a long, low shore" {
   for figure in figures(vec2(402, 140), 0) { expect figure.points.all(point => 0 < point.y < 140) }
 }
 
+test "the spirals fit a large square shore" {
+  for figure in figures(vec2(574, 574), 40_928) {
+    expect figure.points.all(point => 0 < point.y < 574)
+  }
+}
+
 test "the labyrinth's path never crosses or crowds itself, and it ends in the middle" {
   for seed in 0..12 {
     maze = figures(laptop, seed)[0]
