@@ -6,14 +6,26 @@ test "a wide or a tall shore has room for all three rakes, and a square one for 
   expect figures(vec2(380, 380), 1).map(figure => figure.rake) == [:medium]
 }
 
-test "every line is unbroken, and lies on the shore" (seed: u16, columns: u8, rows: u8) {
-  size = vec2(F32(columns), F32(rows)) * 2 + 140
+fn half_width(figure: Figure) -> F32 { F32(figure.rake.tines) * figure.rake.spacing / 2 }
+
+fn expect_on_shore(size: Vec2, seed: u16) {
   for figure in figures(size, seed) {
+    margin = half_width(figure)
     for k, point in figure.points {
-      expect 0 < point.x < size.x and 0 < point.y < size.y
+      expect margin < point.x < size.x - margin and margin < point.y < size.y - margin
       expect k == 0 or (point - figure.points[k - 1]).length() < 1.01
     }
   }
+}
+
+test "every line is unbroken, and its whole width lies on the shore" (
+  seed: u16,
+  columns: u8,
+  rows: u8,
+) {
+  size = vec2(F32(columns), F32(rows)) * 2 + 140
+  expect_on_shore(size, seed)
+  expect_on_shore(vec2(size.y, size.y), seed)
 }
 
 test "the spirals fit a long, low shore" {
@@ -42,8 +54,6 @@ test "on a phone, the lower spiral keeps clear of the labyrinth's entrance" {
   [maze, fine, broad] = figures(vec2(239, 451), 4) else panic("a phone has room for all three")
   expect (fine.points + broad.points).all(point => (point - maze.points[0]).length() > 17)
 }
-
-fn half_width(figure: Figure) -> F32 { F32(figure.rake.tines) * figure.rake.spacing / 2 }
 
 test "no figure is raked over another, on a shore of any shape" (seed: u16, columns: u8, rows: u8) {
   set_time_limit(2m)
