@@ -15,16 +15,17 @@ pub fn labyrinth_center(size: Vec2) -> Vec2 { size * vec2(0.5, 0.53) }
 pub fn figures(size: Vec2, seed: Int) -> List<Figure> {
   var rng = random.new(seed)
   center = labyrinth_center(size)
-  room = min(size.x * 0.5 - 8, size.y * 0.39) - labyrinth.pitch / 2
+  (room_beside, room_below) = (size.x * 0.5 - 8, size.y * 0.39)
+  room = min(room_beside, room_below) - labyrinth.pitch / 2
   rings = Rings((room / labyrinth.pitch - 0.25).to_int_clamped(1, 5))
   corners = labyrinth.path(rings, Outline.all[seed.floor_mod(3)], edit rng)
   points = rounded(traced(corners.map(corner => center + corner)))
   var found: List<Figure> = [Figure { rake: :medium, center, points }]
 
-  // The spirals go beside the labyrinth in a wide window, and above and below it in a tall one.
-  outward = if size.x > size.y { vec2(1, 0) } else { vec2(0, 1) }
+  // The spirals go beside the labyrinth or above and below it, wherever there's more room.
+  outward = if room_beside > room_below { vec2(1, 0) } else { vec2(0, 1) }
   taken = labyrinth.radius_of(rings - 1) + labyrinth.pitch
-  spare = max(size.x * 0.5 - 8, size.y * 0.39) - taken
+  spare = max(room_beside, room_below) - taken
   if spare < 60 { return found }
   radius = min(min(spare / 2, 72), min(size.x, size.y) * 0.3)
   var side: F32 = if rng.chance(0.5) { 1 } else { -1 }
