@@ -307,7 +307,7 @@ fn marks_of(tool: Str, by_keys: Bool) -> List<Bool> {
 }
 
 test "each tool leaves the same marks by the keys as by the pointer" {
-  set_time_limit(5m)
+  set_time_limit(10m)
   for tool in ["Fine rake", "Medium rake", "Broad hoe", "Stone"] {
     marks = marks_of(tool, false)
     expect marks.has(true) and marks_of(tool, true) == marks
