@@ -1,5 +1,5 @@
 // Helpers for the tests that play a whole world. They only do what a viewer could.
-import shading { Vec2 }
+import shading { Vec2, vec2 }
 import ./day { Phase }
 import ./rake { Rake }
 import ./sea { Swell }
@@ -13,6 +13,18 @@ pub fn bare_shore(columns: sand.Side, rows: sand.Side, swell: Swell, seed: u16 =
   world.toggle_stone(world.stones.all[0].at)
   world.swell = swell
   world
+}
+
+// A strip of a laptop's shore, whose waves have had time to settle.
+pub fn strip(swell: Swell, seed: u16 = 1) -> World {
+  var world = bare_shore(120, 376, swell, seed: seed)
+  run_for(edit world, 5)
+  world
+}
+
+// Rakes a line along a strip.
+pub fn rake_row(edit world: World, rake: Rake, row: Int) {
+  rake_line(edit world, rake, vec2(10, F32(row)), vec2(110, F32(row)))
 }
 
 pub fn rake_line(edit world: World, rake: Rake, from: Vec2, to: Vec2) {

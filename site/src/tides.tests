@@ -3,7 +3,7 @@ import shading { vec2 }
 import ./rake { Rake }
 import ./sand { Bed }
 import ./sea { Swell }
-import ./shores { bare_shore, rake_line, run_for, run_tide, run_until }
+import ./shores { bare_shore, rake_line, rake_row, run_for, run_tide, run_until, strip }
 import ./world { World }
 
 fn heights(bed: Bed) -> List<Int> { List.filled_by(bed.size(), cell => Int(bed.height(cell))) }
@@ -143,6 +143,44 @@ test "under waves that are too fine for a rake, its lines last best across the s
     (along, across) = along_and_across(rake, swell)
     expect across > along + 10
   }
+}
+
+// A strip after one tide, which was called some steps into a wave. A wave takes 192.
+fn after_first_tide(rake: Rake, row: Int, steps: Int, seed: u16 = 1) -> World {
+  var world = strip(suited_swell(rake), seed: seed)
+  for _ in 0..steps { world.step() }
+  rake_row(edit world, rake, row)
+  run_tide(edit world)
+  world
+}
+
+table suited_swell(rake: Rake) -> Swell {
+  :fine   => :calm
+  :medium => :gentle
+  :broad  => :lively
+}
+
+fn expect_steady_figures(rake: Rake) {
+  for row in [100, 190, 300] {
+    figures = List.filled_by(12, k => after_first_tide(rake, row, k * 16).findings.survived else 0)
+    (least, most) = (figures.min() else 0, figures.max() else 0)
+    expect least >= 45 and most - least <= 20
+  }
+}
+
+test "a fine line scores about the same at twelve moments for calling a calm tide" {
+  set_time_limit(10m)
+  expect_steady_figures(:fine)
+}
+
+test "a medium line scores about the same at twelve moments for calling a gentle tide" {
+  set_time_limit(10m)
+  expect_steady_figures(:medium)
+}
+
+test "a hoe's line scores about the same at twelve moments for calling a lively tide" {
+  set_time_limit(10m)
+  expect_steady_figures(:broad)
 }
 
 test "over six gentle tides a line's figure falls to nothing, and then rises again" {
