@@ -183,6 +183,33 @@ test "a hoe's line scores about the same at twelve moments for calling a lively 
   expect_steady_figures(:broad)
 }
 
+// How well the sand fits the record if it's looked for this many rows toward the land.
+fn fit_at(bed: Bed, slide: Int) -> Int {
+  var fit = 0
+  for cell, record in bed.drawing {
+    left = record else continue
+    now = bed.height(bed.cell(cell % bed.columns, cell / bed.columns + slide))
+    fit += (Int(left) - sand.level) * (Int(now) - sand.level)
+  }
+
+  fit
+}
+
+// Rows that the sea passes quickly. It lingers on those before them, and the bed ends after them.
+type OpenRow = Int where 80 <= it <= 340
+
+test "wherever and whenever a suited line is raked, its first tide leaves it within a cell" (
+  rake: Rake,
+  row: OpenRow,
+  steps: u8,
+  seed: u16,
+) {
+  set_time_limit(10m)
+  world = after_first_tide(rake, row, steps, seed: seed)
+  slide = List.filled_by(9, k => k - 4).max_by(rows => fit_at(world.bed, rows)) else 9
+  expect slide.abs() <= 1 and (world.findings.survived else 0) >= 45
+}
+
 test "over six gentle tides a line's figure falls to nothing, and then rises again" {
   set_time_limit(3m)
   var world = with_line_along(:medium, :gentle), figures = List<Int>(), bank = List<Int>()
