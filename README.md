@@ -8,7 +8,6 @@ A shore seen from above, drawn in the browser by WebGPU. Each morning an artist 
 
 ## Open questions
 - **Should the medium rake dig less deep?** The spec says that suited furrows grow. Fine lines under calm waves, and the hoe's under lively ones, end a tide both deeper and higher. But a medium line starts about as deep as gentle ripples ever get. Its banks grow, while its floors rise from about 450 grains below level to 360. From floor to bank it gains about a tenth while the water is over it, and ends the tide about as it began.
-- **Should a line that has slid still count?** Survival compares each cell with its own record, and ripples creep. A medium line along the shore comes through a gentle tide as deep as it went in, but scores from 7 to 68%, depending on the moment in a wave at which the tide is called. At 7% it has slid by two cells. Trying each patch a few cells either way would count it, but would also count more ripples that match by chance.
 - **Should a line count again once it has been lost?** Over several tides the figure can fall to 0% and then rise, when the next ripple arrives where the line was. One medium line scored 45, 0, 0, 67, 28 and 0% over six gentle tides. So after the first tide, gold may be such a match and not a survivor. The alternative is to keep each patch's lowest figure at low tide, until it's raked again.
 - **Is the viewer an artist too?** The spec measures survival against the heights that the artist left. Here the viewer's strokes go in the same record and overwrite hers, even after the tide. Seven strokes of the hoe one evening took the figure from 28 to 90%, and they're gilded though no wave has touched them. The alternative is to leave a stroke out until a tide has been over it.
 - **Should a drawing be harder to lose?** A reload loses it, S starts the storm without asking, and unless the artist is away, the storm comes by itself 26 seconds after the tide. The page could save the sand, or wait whenever the viewer has drawn.
@@ -49,6 +48,7 @@ Indexes and sums that the compiler couldn't prove safe have guards, which stop t
 
 ### Only tested
 - That grains move at all, and what they form: flat sand grows ripples of about the waves' spacing, suited furrows grow, fine ones fade, broad ones fork, lines that nearly meet join, black grains gather in the troughs, and a storm flattens the shore. site/src/tides.tests follows lines through whole tides on a narrow strip of shore, six tides on one drawing, and eight round a stone.
+- That under the waves that suit its rake, a line along the shore ends its first tide within a cell of where it was raked, and scores 45% or more, within 20 points whenever the tide is called. Each half of a wave still rocks it the way that the water runs.
 - Which way a line lasts best, under the waves that suit each rake and under finer ones.
 - That sand only moves under the water that's drawn, whatever the viewer does, and that no sand is drawn dry while water runs over it.
 - That the survey agrees with a plain model, on random sand and on the artist's work through real tides. That checks the formula in the proof, too.

@@ -80,7 +80,7 @@ const black_roll = 1.7
 // that much is left out. The luck is what starts ripples on flat sand.
 inline fn exposure(bed: Bed, x: Column, y: Column, eddy: Eddy, way: Way, luck: F64) -> F64 {
   facing = eddy.near.rise(bed, x, y, way) - eddy.far.rise(bed, x, y, way) * 0.25
-  min(facing + (luck - 0.5) * 200, 370.0)
+  min(facing + (luck - 0.5) * 200, 390.0)
 }
 
 // Moves about `amount` grains in a brisk flow, and fewer in a weak one, in the mix that the cell
@@ -153,7 +153,12 @@ const eddy_count = 128
 
 fn Eddy.new(waves: Waves, number: Int) -> Eddy {
   seed = number * 12
-  along = direction(waves.heading + (random(seed) - 0.5) * 1.6) * waves.spacing
+
+  // Three eddies in eight curl back against the flow. A hop builds a ripple whichever way it goes,
+  // but also shifts it that way, so without them a tide would leave a line wherever the last wave
+  // had pushed it.
+  curl: F32 = if number / 4 % 8 < 3 { -1 } else { 1 }
+  along = direction(waves.heading + (random(seed) - 0.5) * 1.6) * waves.spacing * curl
   (is_sideways, way) = (number % 2 == 0, if number % 4 < 2 { 1 } else { -1 })
   Eddy {
     hop: Offset.near(along * (0.22 + random(seed + 1) * 0.14), seed + 2),

@@ -56,6 +56,18 @@ test "furrows that suit the waves' spacing grow, and finer ones fade" {
   expect (row_height(fine, 32) - sand.level) < (fine_before - sand.level) / 3
 }
 
+test "each half of a wave rocks a bank the way that it runs" {
+  var bed = raked_along_shore(:medium)
+  for half in 0..6 {
+    (way, lean) = (if half % 2 == 0 { 1 } else { -1 }, row_height(bed, 34) - row_height(bed, 30))
+    for step in half * 96..half * 96 + 96 {
+      rock(edit bed, List.filled(bed.size(), Flow(70 * way)), straight_in, u32(step))
+    }
+
+    expect (row_height(bed, 34) - row_height(bed, 30) - lean) * way > 150
+  }
+}
+
 test "a broad furrow forks, so there are more crests than the rake left" {
   var bed = raked_along_shore(:broad)
   before = crests_per_column(bed)
