@@ -7,7 +7,6 @@ A shore seen from above, drawn in the browser by WebGPU. Each morning an artist 
     stet prove   # proves the claims
 
 ## Open questions
-- **Should the medium rake dig less deep?** The spec says that suited furrows grow. Fine lines under calm waves, and the hoe's under lively ones, end a tide both deeper and higher. But a medium line starts about as deep as gentle ripples ever get. Its banks grow, while its floors rise from about 450 grains below level to 360. From floor to bank it gains about a tenth while the water is over it, and ends the tide about as it began.
 - **Should a line count again once it has been lost?** Over several tides the figure can fall to 0% and then rise, when the next ripple arrives where the line was. One medium line scored 45, 0, 0, 67, 28 and 0% over six gentle tides. So after the first tide, gold may be such a match and not a survivor. The alternative is to keep each patch's lowest figure at low tide, until it's raked again.
 - **Is the viewer an artist too?** The spec measures survival against the heights that the artist left. Here the viewer's strokes go in the same record and overwrite hers, even after the tide. Seven strokes of the hoe one evening took the figure from 28 to 90%, and they're gilded though no wave has touched them. The alternative is to leave a stroke out until a tide has been over it.
 - **Should a drawing be harder to lose?** A reload loses it, S starts the storm without asking, and unless the artist is away, the storm comes by itself 26 seconds after the tide. The page could save the sand, or wait whenever the viewer has drawn.

@@ -58,7 +58,7 @@ test "under a gentle tide a medium line's banks grow, and its floors slowly get 
 
   // The water arrives before the third section, and is leaving by the ninth.
   for section in sections[2..8] {
-    expect section.banks > raked.banks + 90 and section.relief() > raked.relief() + 50
+    expect section.banks > raked.banks + 100 and section.relief() > raked.relief() + 75
   }
 
   expect sections[2].floors > raked.floors and 340 < left.floors < 390
