@@ -109,3 +109,16 @@ test "rough water planes a drawing flat, and mixes its grains again" {
 
   expect bed.pale.all(count => 1590 < count < 1610) and bed.black.all(count => 390 < count < 410)
 }
+
+test "water carries no grain more than ten rows from where it's strong enough to lift one" {
+  set_time_limit(2m)
+  var bed = Bed.flat(200, 200)
+  flows = List.filled_by(bed.size(), cell => Flow(if 100 <= cell / 200 <= 103 { 70 } else { 10 }))
+  for step in 0..2000 { rock(edit bed, flows, straight_in, u32(step)) }
+
+  changed = List
+    .filled_by(bed.size(), cell => cell)
+    .filter(cell => bed.pale[cell] != 1600 or bed.black[cell] != 400)
+    .map(cell => cell / 200)
+  expect 90 <= (changed.min() else 0) < 100 and 103 < (changed.max() else 0) <= 113
+}
