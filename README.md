@@ -38,11 +38,13 @@ The shore takes its shape from the window when the page loads, and is cropped ar
 - **The record of a drawing is of the heights that the rake really left.** After any stroke, the artist's or the viewer's, each cell is either just as it was or recorded at its new height. A cell is only recorded when a rake moves a grain into it or out of it. Nothing else alters the record but a new morning, which clears it. (sand.stet, rake.stet, artist.stet, world.stet)
 - **Survival is measured against that record.** The whole figure, and each patch's, are exactly those described below, for any sand. There's a figure whenever a rake has left some cell above or below level. If every raked cell is at its recorded height, the whole and every drawn patch score 100%, and on a flat shore they score 0%. A patch with nothing drawn in it always scores 0%. Every twentieth step, the world takes its figure and each patch's share of gold from a new survey. The evening's caption speaks of gold exactly when some patch's share is a quarter or more. Drawing the gold from those shares is only tested. (survival.stet, traces.stet, world.stet, report.stet)
 
-The rules about moving sand say what can't happen, so a rake or a sea that did nothing would keep them. They don't say where a rake may dig, or how far water may carry a grain, and they say nothing of a step that panics. The figures 20, 45 and 4,000 and each swell's strength are the code's own, so only tests would notice if one changed.
+The rules about moving sand say what can't happen, so a rake or a sea that did nothing would keep them. They don't say where a rake may dig, and they say nothing of a step that panics. The figures 20, 45 and 4,000 and each swell's strength are the code's own, so only tests would notice if one changed.
 
 Survival compares recorded heights with present ones, measured from level, over the raked cells in a patch of 8 by 8 and the eight patches around it. Depth is the slope of the line that best fits the new heights to the old, and shape is the square of their correlation. A patch scores the lesser of the two, rounded down and kept from 0 to 100%. So new ripples that cross the old lines don't count, and nor does a stain of black grains. The whole figure is the patches' average, weighted by the squares of the heights that were drawn in each. Sand that's raked again is measured against its new heights.
 
 ### Checked as it runs
+Outside the night's storm, water carries a grain no more than 10 cells in one hop. Each eddy's hop is checked as it's made, and a longer one stops the world. It's proved that only a flow of more than 96 carries a grain by anything but a checked hop, and that only the storm has such a flow. (ripples.stet, sea.stet)
+
 Indexes and sums that the compiler couldn't prove safe have guards, which stop the world if they fail.
 
 ### Only tested

@@ -10,6 +10,14 @@ pub const steps_per_sweep = 4
 // Water that's stronger than this is too rough for ripples, and planes the sand flat.
 pub const sheet_flow = 96
 
+// Water that's any weaker carries a grain no more than this many cells at once.
+const longest_hop = 10
+
+spec fn is_within_a_hop(bed: Bed, from: Size, to: Size) -> Bool {
+  (dx, dy) = (to % bed.columns - from % bed.columns, to / bed.columns - from / bed.columns)
+  dx * dx + dy * dy <= longest_hop * longest_hop
+}
+
 // The rule that the water keeps, whatever it does to the sand.
 pub spec fn is_water_work(before: Bed, after: Bed, flows: [Flow]) -> Bool {
   after.columns == before.columns and after.rows == before.rows and every cell, flow in flows {
@@ -39,6 +47,11 @@ pub fn rock(edit bed: Bed, flows: [Flow], waves: Waves, step: u32) {
   // as it is, and so does the record of the drawing. No cell is heaped too high.
   claim is_water_work(old bed, bed, flows)
   claim bed.drawing == old bed.drawing
+
+  // Only a sheet flow carries a grain further than a hop.
+  claim before Bed.carry(shore, _, _, from, to, _) {
+    flows[from].abs() > sheet_flow or is_within_a_hop(shore, from, to)
+  }
 
   eddies = List.filled_by(eddy_count, k => Eddy.new(waves, Int(step) * eddy_count + k))
   var dice = step *% 0x9e37_79b9
@@ -128,6 +141,10 @@ type Reach = Int where -99 <= it <= 99
 
 data Offset { dx: Reach, dy: Reach }
 
+type Hop = Offset where it.is_hop()
+
+fn Offset.is_hop(self) -> Bool { @dx * @dx + @dy * @dy <= longest_hop * longest_hop }
+
 // An offset is in whole cells, so it's rounded up or down by chance, and is right on average.
 fn Offset.near(to: Vec2, seed: Int) -> Offset {
   Offset {
@@ -137,7 +154,26 @@ fn Offset.near(to: Vec2, seed: Int) -> Offset {
 }
 
 inline fn Offset.cell_from(self, bed: Bed, x: Column, y: Column, way: Way) -> Size {
+  claim if x < bed.columns and y < bed.rows and @is_hop() {
+    is_within_a_hop(bed, bed.cell(x, y), result)
+  }
+
+  proof edge_shortens(x, @dx, way, bed.columns)
+  proof edge_shortens(y, @dy, way, bed.rows)
   bed.cell(x + @dx * way, y + @dy * way)
+}
+
+// The edge of the bed can only cut a move short.
+proof fn edge_shortens(from: Column, reach: Reach, way: Way, side: sand.Side) {
+  spec moved = (from + reach * way).clamp(0, side - 1) - from
+  claim if from < side { moved * moved <= reach * reach }
+
+  if from < side { squares_grow(moved.abs(), reach.abs()) }
+}
+
+proof fn squares_grow(less: Int, more: Int) {
+  require 0 <= less <= more
+  claim less * less <= more * more
 }
 
 // How much higher the sand is this far downstream than this far upstream.
@@ -147,7 +183,7 @@ inline fn Offset.rise(self, bed: Bed, x: Column, y: Column, way: Way) -> F64 {
 
 // Water never runs quite straight. Each cell draws one of these slightly different flows, which
 // keeps the ripples from lining up with the grid.
-data Eddy { hop: Offset, near: Offset, far: Offset, surge: Offset, roll: Offset, roll_rate: F64 }
+data Eddy { hop: Hop, near: Offset, far: Offset, surge: Offset, roll: Hop, roll_rate: F64 }
 
 const eddy_count = 128
 

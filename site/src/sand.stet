@@ -54,6 +54,8 @@ pub fn Bed.size(self) -> Size { @pale.size }
 
 // The cell in column x and row y. Past an edge, it's the nearest cell inside.
 pub inline fn Bed.cell(self, x: Int, y: Int) -> Size {
+  claim result % @columns == x.clamp(0, @columns - 1) and result / @columns == y.clamp(0, @rows - 1)
+
   y.clamp(0, @rows - 1) * @columns + x.clamp(0, @columns - 1)
 }
 

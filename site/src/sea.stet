@@ -15,6 +15,7 @@ pub table Swell | power: F32 | spacing: F32 {
 
 pub fn Swell.strongest_flow(self) -> Flow {
   claim if self == :calm { result < Grain.black.weight }
+  claim if self != :storm { result <= ripples.sheet_flow }
 
   Flow(@power.to_int_clamped(0, 120))
 }
