@@ -1,0 +1,33 @@
+// The figure and the gold that a viewer is shown, through whole tides.
+import ./sea { Swell }
+import ./shores { rake_row, run_for, strip }
+import ./world { World }
+
+fn expect_no_better(now: Findings, earlier: Findings) {
+  expect (now.survived else 0) <= (earlier.survived else 0)
+  for k, share in now.kept { expect share <= earlier.kept[k] }
+}
+
+// Each of these steps, nothing may score more than any of the day's tides left. The list gets what
+// each further tide leaves.
+fn step_under(edit world: World, edit tides_left: List<Findings>) {
+  before = world.day
+  world.step()
+  if world.day.number != before.number { tides_left.clear() }
+  for earlier in tides_left { expect_no_better(world.findings, earlier) }
+  if before.phase == :tide and world.day.phase == :evening { tides_left.push(world.findings) }
+}
+
+test "over six gentle tides a line is lost, and it never comes back" {
+  set_time_limit(5m)
+  var world = strip(:gentle), tides_left = List<Findings>()
+  rake_row(edit world, :medium, 190)
+  for _ in 0..6 {
+    world.call_tide()
+    for _ in 0..62 * 60 { step_under(edit world, edit tides_left) }
+  }
+
+  figures = tides_left.map(left => left.survived else panic("a line was drawn"))
+  expect figures[0] >= 45 and figures[2..] == [0, 0, 0, 0]
+  expect tides_left[0].shows_gold() and not tides_left[5].shows_gold()
+}
