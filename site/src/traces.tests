@@ -1,6 +1,8 @@
 // The figure and the gold that a viewer is shown, through whole tides.
+import shading { vec2 }
+import ./rake { Rake }
 import ./sea { Swell }
-import ./shores { rake_row, run_for, strip }
+import ./shores { bare_shore, rake_line, rake_row, strip }
 import ./world { World }
 
 fn expect_no_better(now: Findings, earlier: Findings) {
@@ -30,4 +32,25 @@ test "over six gentle tides a line is lost, and it never comes back" {
   figures = tides_left.map(left => left.survived else panic("a line was drawn"))
   expect figures[0] >= 45 and figures[2..] == [0, 0, 0, 0]
   expect tides_left[0].shows_gold() and not tides_left[5].shows_gold()
+}
+
+type Row = Int where 0 <= it < 64
+
+test "whatever the waves do, no patch scores more than an earlier tide left, until the next day" (
+  rake: Rake,
+  rows: (Row, Row),
+  swells: [Swell; 4],
+  seed: u16,
+) {
+  set_time_limit(2m)
+  var world = bare_shore(24, 64, :gentle, seed: seed), tides_left = List<Findings>()
+  rake_line(edit world, rake, vec2(0, F32(rows.0)), vec2(23, F32(rows.1)))
+  for swell in swells {
+    world.swell = swell
+    world.call_tide()
+    for _ in 0..62 * 60 { step_under(edit world, edit tides_left) }
+  }
+
+  world.call_storm()
+  while world.day.number == 1 { step_under(edit world, edit tides_left) }
 }
