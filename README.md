@@ -7,7 +7,6 @@ A shore seen from above, drawn in the browser by WebGPU. Each morning an artist 
     stet prove   # proves the claims
 
 ## Open questions
-- **Should a line count again once it has been lost?** Over several tides the figure can fall to 0% and then rise, when the next ripple arrives where the line was. One medium line scored 45, 0, 0, 67, 28 and 0% over six gentle tides. So after the first tide, gold may be such a match and not a survivor. The alternative is to keep each patch's lowest figure at low tide, until it's raked again.
 - **Is the viewer an artist too?** The spec measures survival against the heights that the artist left. Here the viewer's strokes go in the same record and overwrite hers, even after the tide. Seven strokes of the hoe one evening took the figure from 28 to 90%, and they're gilded though no wave has touched them. The alternative is to leave a stroke out until a tide has been over it.
 - **Should a drawing be harder to lose?** A reload loses it, S starts the storm without asking, and unless the artist is away, the storm comes by itself 26 seconds after the tide. The page could save the sand, or wait whenever the viewer has drawn.
 - **Should a turned phone show the whole shore?** It shows a band through the middle of the labyrinth, and the figure still counts what's out of view. The alternatives are bars at the sides, or a shore of the new shape each morning, with new totals of grains.
@@ -18,7 +17,7 @@ A shore seen from above, drawn in the browser by WebGPU. Each morning an artist 
 | Drag a rake | 1, 2, 3 | Fine, medium or broad, on dry sand or under the waves. Under the waves that suit the rake, lines along the shore last best. Under finer waves, lines that run toward the sea do. |
 | Set down a stone, or lift one | 4 | The water is weak behind it, and over several tides leaves a bank around that shelter. There can be twelve, and the storm takes them. |
 | Choose the waves | C, G, L | Calm waves suit the fine rake, gentle ones the medium rake, and lively ones the hoe. Calm water can't lift black grains, so it leaves a dark ghost of the drawing. The sand feels weaker waves at once, though the picture takes a few seconds to settle. The night's storm ignores your choice. |
-| Call the tide | T | At low tide, as often as you like on one drawing. The figure can rise as well as fall (see above). |
+| Call the tide | T | At low tide, as often as you like on one drawing. Unless you rake, no patch scores more than an earlier tide left it that day. |
 | Smooth the sand | S | At low tide, this brings on the storm. Nobody can rake during it. |
 | Send the artist away | A | The sea then waits until you call it. |
 | Show the outline | O | The lines as they were raked: gold where they survive, and blue where they don't. |
@@ -41,6 +40,8 @@ The shore takes its shape from the window when the page loads, and is cropped ar
 The rules about moving sand say what can't happen, so a rake or a sea that did nothing would keep them. They don't say where a rake may dig, and they say nothing of a step that panics. The figures 20, 45 and 4,000 and each swell's strength are the code's own, so only tests would notice if one changed.
 
 Survival compares recorded heights with present ones, measured from level, over the raked cells in a patch of 8 by 8 and the eight patches around it. Depth is the slope of the line that best fits the new heights to the old, and shape is the square of their correlation. A patch scores the lesser of the two, rounded down and kept from 0 to 100%. So new ripples that cross the old lines don't count, and nor does a stain of black grains. The whole figure is the patches' average, weighted by the squares of the heights that were drawn in each. Sand that's raked again is measured against its new heights.
+
+When a tide ends, each patch's figure becomes its ceiling, and from then on it scores the lesser of that ceiling and today's formula. A patch loses its ceiling when a new stroke in it starts to count, and a new morning clears them all. The whole figure, the gold, the outline and the caption all follow these scores.
 
 ### Checked as it runs
 Outside the night's storm, water carries a grain no more than 10 cells in one hop. Each eddy's hop is checked as it's made, and a longer one stops the world. It's proved that only a flow of more than 96 carries a grain by anything but a checked hop, and that only the storm has such a flow. (ripples.stet, sea.stet)

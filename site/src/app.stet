@@ -15,6 +15,7 @@ import ./world { World }
 // say what they can do.
 claim never uses Bed.rake except [World.pull_rake, World.give_head_start, World.step]
 claim never uses Bed.carry except [World.step]
+claim never uses Bed.set_ceilings except [World.step]
 claim never uses Bed.forget_drawing except [World.step]
 claim never uses Bed.flat except [World.new]
 

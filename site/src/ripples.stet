@@ -2,7 +2,7 @@
 // hop later, behind the crest. It also loosens grains so that they roll downhill. Hopping builds up
 // ridges that are about four hops apart, and rolling wears down all the rest.
 import shading { Vec2, direction, random }
-import ./sand { Bed, Flow, Grain }
+import ./sand { Bed, Flow, Grain, has_same_record }
 
 // A step only visits one row in this many, which spreads the work over several frames.
 pub const steps_per_sweep = 4
@@ -46,7 +46,7 @@ pub fn rock(edit bed: Bed, flows: [Flow], waves: Waves, step: u32) {
   // No cell loses a grain unless the water over it is strong enough for that kind, dry sand stays
   // as it is, and so does the record of the drawing. No cell is heaped too high.
   claim is_water_work(old bed, bed, flows)
-  claim bed.drawing == old bed.drawing
+  claim has_same_record(old bed, bed)
 
   // Only a sheet flow carries a grain further than a hop.
   claim before Bed.carry(shore, _, _, from, to, _) {

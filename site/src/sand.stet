@@ -1,6 +1,7 @@
 // The sand of the shore, as whole grains on a grid. Other modules can only change a Bed through
 // these methods, so the rules here hold whatever the rake and the waves ask for.
 import shading { Vec2 }
+import ./survival { Percent, patch_count, patch_of }
 
 // `weight` is the weakest flow that can move a grain, and `per_cell` is how many a level cell has.
 pub table Grain | weight: Flow | per_cell: u16 {
@@ -27,14 +28,18 @@ pub type Flow = i8 where -120 <= it <= 120
 pub type Side = Int where 1 <= it <= 2048
 
 // Cells come in rows, from the sea to the land. `drawing` has the height at which a rake last left
-// each cell, or none if no rake has disturbed it.
+// each cell, or none if no rake has disturbed it. `ceilings` has the most that each patch can
+// score, which is 100 until a tide has ended.
 pub type Bed {
   pub readonly columns: Side,
   pub readonly rows: Side,
   pub readonly pale: List<u16>,
   pub readonly black: List<u16>,
   pub readonly drawing: List<i32?>,
+  pub readonly ceilings: List<Percent>,
 } where pale.size == columns * rows and black.size == pale.size and drawing.size == pale.size
+  claim @ceilings.size == patch_count(@columns, @rows)
+
   // No grain of either kind is ever made or lost, or turned into the other kind.
   claim @pale.sum() == @pale.size * Grain.pale.per_cell
   claim @black.sum() == @black.size * Grain.black.per_cell
@@ -47,6 +52,7 @@ pub fn Bed.flat(columns: Side, rows: Side) -> Bed {
     pale: List.filled(size, Grain.pale.per_cell),
     black: List.filled(size, Grain.black.per_cell),
     drawing: List.filled(size, none),
+    ceilings: List.filled(patch_count(columns, rows), 100),
   }
 }
 
@@ -79,6 +85,14 @@ pub inline fn Bed.height(self, cell: Size) -> i32 {
   i32(@pale[cell]) + @black[cell]
 }
 
+pub spec fn has_same_record(before: Bed, after: Bed) -> Bool {
+  after.drawing == before.drawing and after.ceilings == before.ceilings
+}
+
+pub spec fn has_no_record(bed: Bed) -> Bool {
+  every left in bed.drawing { left is none } and survival.has_no_ceiling(bed)
+}
+
 // The rule that a rake keeps: each cell is either just as it was, or recorded at its new height.
 pub spec fn is_rake_work(before: Bed, after: Bed) -> Bool {
   after.columns == before.columns
@@ -104,11 +118,23 @@ pub fn Bed.rake(edit self, grain: Grain, from: Size, to: Size, wanted: u16) {
     }
   }
 
+  // A patch loses its ceiling exactly when a cell in it is recorded.
+  claim every patch, ceiling in @ceilings {
+    is_raked = @height(from) != (old self).height(from)
+      and (patch == patch_of(self, from) or patch == patch_of(self, to))
+    ceiling == if is_raked { 100 } else { (old @ceilings)[patch] }
+  }
+
   before = @height(from)
   @shift(grain, from, to, wanted)
   if @height(from) == before { return }
-  @drawing[from] = @height(from)
-  @drawing[to] = @height(to)
+  @record(from, @height(from))
+  @record(to, @height(to))
+}
+
+fn Bed.record(edit self, cell: Size, height: i32) {
+  @drawing[cell] = height
+  @ceilings[patch_of(self, cell)] = 100
 }
 
 // Lets the water carry up to `wanted` grains from one cell to another. It can't if it's too weak to
@@ -117,7 +143,7 @@ pub fn Bed.rake(edit self, grain: Grain, from: Size, to: Size, wanted: u16) {
 pub inline fn Bed.carry(edit self, flows: [Flow], grain: Grain, from: Size, to: Size, wanted: u16) {
   require flows.size == @size() and from < @size() and to < @size()
   claim if flows[from].abs() < grain.weight or flows[to] == 0 { identical(self, old self) }
-  claim @drawing == old @drawing
+  claim has_same_record(old self, self)
 
   if flows[from].abs() >= grain.weight and flows[to] != 0 {
     room = highest_heap - @height(to)
@@ -125,11 +151,22 @@ pub inline fn Bed.carry(edit self, flows: [Flow], grain: Grain, from: Size, to: 
   }
 }
 
+// Ripples creep, and one that comes to lie where a lost line was would match it. So what each patch
+// scores as a tide ends is the most that it can score from then on.
+pub fn Bed.set_ceilings(edit self) {
+  claim identical(self, Bed { ..old self, ceilings: @ceilings })
+  claim every patch, ceiling in @ceilings { ceiling <= (old @ceilings)[patch] }
+  claim survival.is_at_ceilings(self)
+
+  @ceilings = survival.survey(self).patches
+}
+
 pub fn Bed.forget_drawing(edit self) {
   claim @pale == old @pale and @black == old @black
-  claim every left in @drawing { left is none }
+  claim has_no_record(self)
 
   @drawing = List.filled(@size(), none)
+  @ceilings.fill(100)
 }
 
 inline fn Bed.shift(edit self, grain: Grain, from: Size, to: Size, wanted: u16) {

@@ -1,10 +1,19 @@
 // How much of a drawing survives. The heights that the rake left are compared with the heights
 // that are there now, one small patch of the shore at a time.
-import ./sand { Bed }
+import ./sand { Bed, Side }
 
 pub const patch_side = 8
 
 pub type Percent = Int where 0 <= it <= 100
+
+pub fn patch_count(columns: Side, rows: Side) -> Size {
+  columns.ceil_div(patch_side) * rows.ceil_div(patch_side)
+}
+
+pub fn patch_of(bed: Bed, cell: Size) -> Size {
+  (x, y) = (cell % bed.columns, cell / bed.columns)
+  y / patch_side * bed.columns.ceil_div(patch_side) + x / patch_side
+}
 
 // `patches` come in rows of `columns`. `whole` is their average, in which each counts for as much
 // as was drawn in it. It's none if nothing was drawn.
@@ -16,14 +25,18 @@ pub fn survey(bed: Bed) -> Survey {
   // There's a figure whenever a rake has left any cell above or below level.
   claim (result.whole is none) == is_blank(bed)
 
-  // A drawing that's just as the rake left it has wholly survived, and none survives on flat sand.
-  claim if is_as_left(bed) { result.whole is none or result.whole == 100 }
+  // No patch scores more than its ceiling.
+  claim every k, percent in result.patches { percent <= bed.ceilings[k] }
+
+  // Short of that, a drawing that's just as the rake left it has wholly survived. None survives on
+  // flat sand.
+  claim if is_as_left(bed) and has_no_ceiling(bed) { result.whole is none or result.whole == 100 }
   claim if is_flat(bed) { result.whole is none or result.whole == 0 }
 
   // The same goes for each patch, and there's never gold in one where nothing was drawn.
   claim every k, percent in result.patches {
     is_drawn = is_drawn_in(bed, k % patches_across(bed), k / patches_across(bed))
-    (percent == 100 or not (is_drawn and is_as_left(bed)))
+    (percent == bed.ceilings[k] or not (is_drawn and is_as_left(bed)))
       and (percent == 0 or (is_drawn and not is_flat(bed)))
   }
 
@@ -55,6 +68,15 @@ spec fn is_as_left(bed: Bed) -> Bool {
   every cell, left in bed.drawing { left is none or left == bed.height(cell) }
 }
 
+pub spec fn has_no_ceiling(bed: Bed) -> Bool {
+  every ceiling in bed.ceilings { ceiling == 100 }
+}
+
+// This is how a tide leaves the bed.
+pub spec fn is_at_ceilings(bed: Bed) -> Bool {
+  every k, ceiling in bed.ceilings { figure_of(bed, k) == ceiling }
+}
+
 spec fn is_flat(bed: Bed) -> Bool {
   every cell in 0..bed.size() { bed.height(cell) == sand.level }
 }
@@ -79,7 +101,10 @@ spec fn weight_of(bed: Bed, k: Int) -> Int {
 }
 
 // How much survives in patch k.
-spec fn figure_of(bed: Bed, k: Int) -> Int {
+spec fn figure_of(bed: Bed, k: Int) -> Int { min(likeness_of(bed, k), bed.ceilings.get(k) else 0) }
+
+// How well the sand in patch k matches the record today.
+spec fn likeness_of(bed: Bed, k: Int) -> Int {
   if weight_of(bed, k) == 0 { return 0 }
   (column, row) = (k % patches_across(bed), k / patches_across(bed))
   score(
@@ -155,28 +180,28 @@ spec fn are_tallies_of(bed: Bed, tallies: [Tally], columns: Int) -> Bool {
 
 // ## Working them out
 
-// Here and below, a function that's given `tallies` only has `bed` for its claims.
 fn judge(bed: Bed, tallies: [Tally], columns: Size) -> Survey {
   proved require are_tallies_of(bed, tallies, columns)
   spec is_exact = every tally in tallies { tally.is_exact() }
   spec is_lost = every tally in tallies { tally.shared == 0 }
   claim is_survey_of(bed, result)
   claim (result.whole is none) == every tally in tallies { tally.drawn == 0 }
-  claim if is_exact { result.whole is none or result.whole == 100 }
+  claim if is_exact and has_no_ceiling(bed) { result.whole is none or result.whole == 100 }
   claim if is_lost { result.whole is none or result.whole == 0 }
   claim every k, percent in result.patches {
-    (percent == 100 or not (tallies[k].drawn > 0 and is_exact))
+    (percent == bed.ceilings[k] or not (tallies[k].drawn > 0 and is_exact))
       and (percent == 0 or (tallies[k].drawn > 0 and not is_lost))
   }
 
   var patches = List<Percent>(), drawn = 0, kept = 0
   for k, own in tallies {
-    invariant if is_exact { kept == drawn * 100 }
+    invariant if is_exact and has_no_ceiling(bed) { kept == drawn * 100 }
     invariant if is_lost { kept == 0 }
     invariant drawn == range_list(0, k).sum(done => weight_of(bed, done))
     invariant kept == range_list(0, k).sum(done => weight_of(bed, done) * figure_of(bed, done))
 
-    percent = if own.drawn > 0 { tally_around(bed, tallies, columns, k).percent() } else { 0 }
+    likeness = if own.drawn > 0 { tally_around(bed, tallies, columns, k).percent() } else { 0 }
+    percent = min(likeness, bed.ceilings[k])
     patches.push(percent)
     drawn += own.drawn
     kept += own.drawn * percent
@@ -247,6 +272,7 @@ fn tally_patch(bed: Bed, column: Size, row: Size) -> Tally {
 }
 
 // One patch holds less than a ripple, which could match by luck, so it's judged with its neighbors.
+// Here and below, `bed` is only for the claims.
 fn tally_around(bed: Bed, tallies: [Tally], columns: Size, patch: Size) -> Tally {
   proved require are_tallies_of(bed, tallies, columns) and patch < tallies.size
   claim every product: Product {

@@ -81,6 +81,28 @@ test "sand that's raked again is measured against its new heights" {
   expect survey(bed).whole == 100
 }
 
+test "a patch scores the lesser of its ceiling and today's figure, until it's raked again" {
+  var bed = furrowed()
+  fill_in(edit bed, 100)
+  bed.set_ceilings()
+  var worn = copy bed
+  fill_in(edit worn, 200)
+  expect survey(worn).whole == 25
+
+  // The water digs the furrows out again, to the very heights that the rake left.
+  flows = List<sand.Flow>.filled(bed.size(), 99)
+  for y in 0..16 by 4 {
+    for x in 0..64 {
+      bed.carry(flows, :pale, bed.cell(x, y), bed.cell(x, y + 2), 100)
+    }
+  }
+
+  expect survey(bed).whole == 75
+  bed.rake(:pale, bed.cell(8, 0), bed.cell(15, 2), 1)
+  bed.rake(:pale, bed.cell(40, 0), bed.cell(40, 2), 0)
+  expect survey(bed).patches == List.filled_by(16, k => Percent(if k == 1 { 100 } else { 75 }))
+}
+
 // ## Against a plain model
 
 // How far from level a cell was left and is now, with the column and row of its patch.
@@ -120,7 +142,7 @@ fn plain_survey(bed: Bed) -> Survey {
       near = marks.filter(mark => (mark.column - column).abs() <= 1 and (mark.row - row).abs() <= 1)
       own = near.filter(mark => mark.column == column and mark.row == row)
       weight = own.sum(mark => mark.left * mark.left)
-      score = if weight == 0 { 0 } else { plain_score(near) }
+      score = if weight == 0 { 0 } else { min(plain_score(near), bed.ceilings[patches.size]) }
       patches.push(Percent(score))
       total_weight += weight
       weighted += weight * score

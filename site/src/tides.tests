@@ -210,7 +210,7 @@ test "wherever and whenever a suited line is raked, its first tide leaves it wit
   expect slide.abs() <= 1 and (world.findings.survived else 0) >= 45
 }
 
-test "over six gentle tides a line's figure falls to nothing, and then rises again" {
+test "over six gentle tides a line's figure falls to nothing, though a crest comes to its place" {
   set_time_limit(3m)
   var world = with_line_along(:medium, :gentle), figures = List<Int>(), bank = List<Int>()
   drawing = copy world.bed.drawing
@@ -219,7 +219,7 @@ test "over six gentle tides a line's figure falls to nothing, and then rises aga
     bank.push(row_height(world.bed, 190))
   }
 
-  expect figures[0] > 55 and figures[2] == 0 and 10 < figures[4] < figures[0]
+  expect figures[0] > 55 and figures[2..] == [0, 0, 0, 0]
 
   // The ripples creep, so a trough passes over the line's middle bank, and then another crest.
   expect bank[0] > 400 and bank[2..4].any(height => height < -300) and bank[4] > 100

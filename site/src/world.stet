@@ -7,11 +7,12 @@ import ./design
 import ./light { Light }
 import ./rake { Rake, Stroke }
 import ./ripples { is_water_work }
-import ./sand { Bed, Flow, is_rake_work }
+import ./sand { Bed, Flow, has_no_record, has_same_record, is_rake_work }
 import ./sanderlings { Sanderling }
 import ./sea { Sea, Swell }
 import ./specks { Speck }
 import ./stones { Stones, is_no_stronger }
+import ./survival
 import ./traces { Findings }
 
 pub const step_seconds: F32 = 1.0 / 60.0
@@ -148,12 +149,16 @@ fn World.send_for_artist(edit self) {
 pub fn World.step(edit self) {
   spec is_raking = old @artist.has_more_to_rake()
 
-  // Only water moves the sand, and only a new morning alters the record, which it clears.
+  // Only water moves the sand. A new morning clears the record, and the end of a tide lowers each
+  // ceiling to its patch's figure. Nothing else alters them.
   claim if not is_raking {
-    is_dawn = old @day.phase == :night and @day.phase == :morning
-    is_cleared = every left in @bed.drawing { left is none }
-    is_water_work(old @bed, @bed, @flows)
-      and if is_dawn { is_cleared } else { @bed.drawing == old @bed.drawing }
+    is_water_work(old @bed, @bed, @flows) and match (old @day.phase, @day.phase) {
+      (:night, :morning) => has_no_record(@bed)
+      (:tide, :evening) => @bed.drawing == old @bed.drawing
+        and every k, ceiling in @bed.ceilings { ceiling <= (old @bed.ceilings)[k] }
+        and survival.is_at_ceilings(@bed)
+      else => has_same_record(old @bed, @bed)
+    }
   }
 
   // That's unless the artist is at work. Then she rakes first, and the water leaves her record
@@ -162,7 +167,7 @@ pub fn World.step(edit self) {
     any raked: Bed {
       is_rake_work(old @bed, raked)
         and is_water_work(raked, @bed, @flows)
-        and @bed.drawing == raked.drawing
+        and has_same_record(raked, @bed)
     }
   }
 
@@ -176,19 +181,21 @@ pub fn World.step(edit self) {
   }
 
   claim @steps == old @steps +% 1
-  claim if old @steps % steps_per_survey == 0 {
+  claim if old @steps % steps_per_survey == 0 or @day.phase != old @day.phase {
     @findings.are_of(@bed)
   } else {
     identical(@findings, old @findings)
   }
 
+  phase = @day.phase
   @artist.step(edit @bed, step_seconds)
   spec raked = @bed
   @pass_time()
   @stones.step(step_seconds)
   @move_water()
   for edit bird in @birds { bird.step(@sea, @hand?.at, step_seconds) }
-  if @steps % steps_per_survey == 0 { @findings = Findings.of(@bed) }
+  if phase == :tide and @day.phase == :evening { @bed.set_ceilings() }
+  if @steps % steps_per_survey == 0 or @day.phase != phase { @findings = Findings.of(@bed) }
   @steps = @steps +% 1
 }
 
@@ -205,9 +212,9 @@ fn World.pass_time(edit self) {
   claim @bed.columns == old @bed.columns and @bed.rows == old @bed.rows
   claim @bed.pale == old @bed.pale and @bed.black == old @bed.black
   claim if old @day.phase == :night and @day.phase == :morning {
-    every left in @bed.drawing { left is none }
+    has_no_record(@bed)
   } else {
-    @bed.drawing == old @bed.drawing
+    has_same_record(old @bed, @bed)
   }
 
   if @hand is not none or @artist.is_here() or not @has_artist { @day.hold() }
@@ -228,7 +235,7 @@ fn World.begin_morning(edit self) {
 }
 
 fn World.move_water(edit self) {
-  claim is_water_work(old @bed, @bed, @flows) and @bed.drawing == old @bed.drawing
+  claim is_water_work(old @bed, @bed, @flows) and has_same_record(old @bed, @bed)
   claim @has_fresh_flows()
   claim every flow in @flows { flow.abs() <= @running_swell().strongest_flow() }
   claim if @running_swell() == :calm { @bed.black == old @bed.black }
