@@ -2,7 +2,7 @@
 import shading { vec2 }
 import ./rake { Rake }
 import ./sea { Swell }
-import ./shores { bare_shore, rake_line, rake_row, strip }
+import ./shores { bare_shore, rake_line, rake_row, run_for, run_tide, run_until, strip }
 import ./world { World }
 
 fn expect_no_better(now: Findings, earlier: Findings) {
@@ -53,4 +53,25 @@ test "whatever the waves do, no patch scores more than an earlier tide left, unt
 
   world.call_storm()
   while world.day.number == 1 { step_under(edit world, edit tides_left) }
+}
+
+// ## Raking after the ebb
+
+test "seven strokes of the hoe in the evening earn no figure and no gold" {
+  set_time_limit(5m)
+  var world = World.for_window(vec2(640, 440), 1)
+  run_until(edit world, :evening)
+  var tides_left: List<Findings> = [world.findings]
+  for y in 50..=230 by 30 {
+    rake_line(edit world, :broad, vec2(0, F32(y)), vec2(385, F32(y)))
+  }
+
+  while world.day.phase == :evening { step_under(edit world, edit tides_left) }
+  expect (world.findings.survived else 0) < (tides_left[0].survived else 0)
+  while world.day.phase == :night { step_under(edit world, edit tides_left) }
+
+  // The next morning starts afresh.
+  expect world.findings.survived is none and world.bed.ceilings.all(ceiling => ceiling == 100)
+  while world.artist.is_here() { world.step() }
+  expect (world.findings.survived else 0) >= 99
 }
