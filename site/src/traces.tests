@@ -75,3 +75,30 @@ test "seven strokes of the hoe in the evening earn no figure and no gold" {
   while world.artist.is_here() { world.step() }
   expect (world.findings.survived else 0) >= 99
 }
+
+type Column = Int where 0 <= it < 24
+data Line { rake: Rake, from: (Column, Row), to: (Column, Row) }
+type Lines = List<Line> where it.size <= 3
+
+fn Line.rake_into(self, edit world: World) {
+  rake_line(edit world, @rake, vec2(F32(@from.0), F32(@from.1)), vec2(F32(@to.0), F32(@to.1)))
+}
+
+test "no stroke in the evening lifts any patch, even one that goes over the morning's again" (
+  morning: Lines,
+  evening: Lines,
+  swell: Swell,
+) {
+  set_time_limit(2m)
+  var world = bare_shore(24, 64, swell)
+  for line in morning { line.rake_into(edit world) }
+  run_tide(edit world)
+  var tides_left: List<Findings> = [world.findings]
+  for line in evening + morning {
+    line.rake_into(edit world)
+    for _ in 0..30 { step_under(edit world, edit tides_left) }
+  }
+
+  world.call_storm()
+  while world.day.number == 1 { step_under(edit world, edit tides_left) }
+}
