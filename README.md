@@ -7,7 +7,6 @@ A shore seen from above, drawn in the browser by WebGPU. Each morning an artist 
     stet prove   # proves the claims
 
 ## Open questions
-- **Is the viewer an artist too?** The spec measures survival against the heights that the artist left. Here the viewer's strokes go in the same record and overwrite hers, even after the tide. Seven strokes of the hoe one evening took the figure from 28 to 90%, and they're gilded though no wave has touched them. The alternative is to leave a stroke out until a tide has been over it.
 - **Should a drawing be harder to lose?** A reload loses it, S starts the storm without asking, and unless the artist is away, the storm comes by itself 26 seconds after the tide. The page could save the sand, or wait whenever the viewer has drawn.
 - **Should a turned phone show the whole shore?** It shows a band through the middle of the labyrinth, and the figure still counts what's out of view. The alternatives are bars at the sides, or a shore of the new shape each morning, with new totals of grains.
 
@@ -42,6 +41,8 @@ The rules about moving sand say what can't happen, so a rake or a sea that did n
 Survival compares recorded heights with present ones, measured from level, over the raked cells in a patch of 8 by 8 and the eight patches around it. Depth is the slope of the line that best fits the new heights to the old, and shape is the square of their correlation. A patch scores the lesser of the two, rounded down and kept from 0 to 100%. So new ripples that cross the old lines don't count, and nor does a stain of black grains. The whole figure is the patches' average, weighted by the squares of the heights that were drawn in each. Sand that's raked again is measured against its new heights.
 
 When a tide ends, each patch's figure becomes its ceiling, and from then on it scores the lesser of that ceiling and today's formula. A patch loses its ceiling when a new stroke in it starts to count, and a new morning clears them all. The whole figure, the gold, the outline and the caption all follow these scores.
+
+The viewer is an artist too, and a stroke made before the ebb counts at once. The ebb begins 39.4 seconds into the tide's 58, and a stroke made after that waits until the next tide begins. Meanwhile the sand is compared with the drawing as it stood at the ebb, so evening raking can spoil what survived, but earns nothing. When the next tide begins the stroke counts, against the heights that it left. A new morning clears it.
 
 ### Checked as it runs
 Outside the night's storm, water carries a grain no more than 10 cells in one hop. Each eddy's hop is checked as it's made, and a longer one stops the world. It's proved that only a flow of more than 96 carries a grain by anything but a checked hop, and that only the storm has such a flow. (ripples.stet, sea.stet)

@@ -11,11 +11,13 @@ import ./report { Report }
 import ./sand { Bed }
 import ./world { World }
 
-// Nothing on the page touches the sand or its record but a rake and the world's step, whose claims
-// say what they can do.
+// Nothing on the page touches the sand or its record but a rake, the call of the tide and the
+// world's step, whose claims say what they can do.
 claim never uses Bed.rake except [World.pull_rake, World.give_head_start, World.step]
 claim never uses Bed.carry except [World.step]
 claim never uses Bed.set_ceilings except [World.step]
+claim never uses Bed.make_strokes_wait except [World.step]
+claim never uses Bed.count_strokes except [World.call_tide]
 claim never uses Bed.forget_drawing except [World.step]
 claim never uses Bed.flat except [World.new]
 

@@ -10,6 +10,9 @@ pub table Phase | seconds: F32 {
   night         | 19.0
 }
 
+// The tide starts to go out when this much of it has passed.
+const ebb = 0.68
+
 pub type Day {
   pub readonly number: Int = 1,
   pub readonly phase: Phase = :morning,
@@ -39,6 +42,11 @@ fn Day.begin(edit self, phase: Phase) {
 
 pub fn Day.is_low_tide(self) -> Bool { @phase is :morning | :evening }
 
+// Whether the tide is going out, or has gone out and left the evening.
+pub fn Day.has_ebbed(self) -> Bool {
+  @phase == :evening or (@phase == :tide and @seconds > Phase.tide.seconds * ebb)
+}
+
 // The sea waits for whoever is raking, but once it has turned, it doesn't.
 pub fn Day.hold(edit self) {
   if @is_low_tide() {
@@ -62,7 +70,7 @@ pub fn Day.progress(self) -> F32 { @seconds / @phase.seconds }
 pub fn Day.flood(self) -> F32 {
   match @phase {
     :morning | :evening => 0
-    :tide => rise_and_fall(@progress(), 0.42, 0.68)
+    :tide => rise_and_fall(@progress(), 0.42, ebb)
     :night => rise_and_fall(@progress(), 0.36, 0.62)
   }
 }

@@ -60,3 +60,12 @@ test "whatever is asked for, the water never jumps" (wishes: List<Wish>) {
     expect day.flood() == before
   }
 }
+
+test "the ebb begins just as the water starts to fall, and lasts through the evening" {
+  var day = Day.first()
+  while day.phase != :night {
+    before = day.flood()
+    day.step(0.25)
+    expect day.has_ebbed() == (day.flood() < before or day.phase == :evening)
+  }
+}

@@ -28,17 +28,21 @@ pub type Flow = i8 where -120 <= it <= 120
 pub type Side = Int where 1 <= it <= 2048
 
 // Cells come in rows, from the sea to the land. `drawing` has the height at which a rake last left
-// each cell, or none if no rake has disturbed it. `ceilings` has the most that each patch can
-// score, which is 100 until a tide has ended.
+// each cell, or none if no rake has disturbed it. While `strokes_wait`, those heights go in
+// `waiting` instead, where they don't count yet. `ceilings` has the most that each patch can score,
+// which is 100 until a tide has ended.
 pub type Bed {
   pub readonly columns: Side,
   pub readonly rows: Side,
   pub readonly pale: List<u16>,
   pub readonly black: List<u16>,
   pub readonly drawing: List<i32?>,
+  pub readonly waiting: List<i32?>,
+  pub readonly strokes_wait: Bool = false,
   pub readonly ceilings: List<Percent>,
 } where pale.size == columns * rows and black.size == pale.size and drawing.size == pale.size
-  claim @ceilings.size == patch_count(@columns, @rows)
+  claim @waiting.size == @pale.size and @ceilings.size == patch_count(@columns, @rows)
+  claim @strokes_wait or every left in @waiting { left is none }
 
   // No grain of either kind is ever made or lost, or turned into the other kind.
   claim @pale.sum() == @pale.size * Grain.pale.per_cell
@@ -52,6 +56,7 @@ pub fn Bed.flat(columns: Side, rows: Side) -> Bed {
     pale: List.filled(size, Grain.pale.per_cell),
     black: List.filled(size, Grain.black.per_cell),
     drawing: List.filled(size, none),
+    waiting: List.filled(size, none),
     ceilings: List.filled(patch_count(columns, rows), 100),
   }
 }
@@ -86,20 +91,34 @@ pub inline fn Bed.height(self, cell: Size) -> i32 {
 }
 
 pub spec fn has_same_record(before: Bed, after: Bed) -> Bool {
-  after.drawing == before.drawing and after.ceilings == before.ceilings
+  after.drawing == before.drawing
+    and after.waiting == before.waiting
+    and after.ceilings == before.ceilings
 }
 
 pub spec fn has_no_record(bed: Bed) -> Bool {
-  every left in bed.drawing { left is none } and survival.has_no_ceiling(bed)
+  every left in bed.drawing { left is none }
+    and every left in bed.waiting { left is none }
+    and survival.has_no_ceiling(bed)
 }
 
-// The rule that a rake keeps: each cell is either just as it was, or recorded at its new height.
+// What's recorded of a cell, in the list that a stroke would go in now.
+spec fn Bed.latest(self, cell: Int) -> i32? {
+  if @strokes_wait { @waiting[cell] } else { @drawing[cell] }
+}
+
+// The rule that a rake keeps: each cell is either just as it was, or recorded at its new height. A
+// stroke that waits alters nothing that the sand is judged by.
 pub spec fn is_rake_work(before: Bed, after: Bed) -> Bool {
   after.columns == before.columns
     and after.rows == before.rows
-    and every cell, left in after.drawing {
-      left == after.height(cell)
-        or (left == before.drawing[cell]
+    and after.strokes_wait == before.strokes_wait
+    and if before.strokes_wait {
+      after.drawing == before.drawing and after.ceilings == before.ceilings
+    }
+    and every cell in 0..after.size() {
+      after.latest(cell) == after.height(cell)
+        or (after.latest(cell) == before.latest(cell)
           and after.pale[cell] == before.pale[cell]
           and after.black[cell] == before.black[cell])
     }
@@ -112,17 +131,17 @@ pub fn Bed.rake(edit self, grain: Grain, from: Size, to: Size, wanted: u16) {
   claim is_rake_work(old self, self)
   claim every cell in 0..@size() {
     if @height(cell) == (old self).height(cell) {
-      @drawing[cell] == (old @drawing)[cell]
+      @latest(cell) == (old self).latest(cell)
     } else {
-      (cell == from or cell == to) and @drawing[cell] == @height(cell)
+      (cell == from or cell == to) and @latest(cell) == @height(cell)
     }
   }
 
-  // A patch loses its ceiling exactly when a cell in it is recorded.
+  // A patch loses its ceiling exactly when a stroke in it counts.
   claim every patch, ceiling in @ceilings {
     is_raked = @height(from) != (old self).height(from)
       and (patch == patch_of(self, from) or patch == patch_of(self, to))
-    ceiling == if is_raked { 100 } else { (old @ceilings)[patch] }
+    ceiling == if is_raked and not @strokes_wait { 100 } else { (old @ceilings)[patch] }
   }
 
   before = @height(from)
@@ -133,8 +152,44 @@ pub fn Bed.rake(edit self, grain: Grain, from: Size, to: Size, wanted: u16) {
 }
 
 fn Bed.record(edit self, cell: Size, height: i32) {
-  @drawing[cell] = height
-  @ceilings[patch_of(self, cell)] = 100
+  if @strokes_wait {
+    @waiting[cell] = height
+  } else {
+    @drawing[cell] = height
+    @ceilings[patch_of(self, cell)] = 100
+  }
+}
+
+pub fn Bed.make_strokes_wait(edit self) { @strokes_wait = true }
+
+// The strokes that have waited start to count, at the heights that they left, and the next ones
+// will count at once.
+pub fn Bed.count_strokes(edit self) {
+  claim are_strokes_counted(old self, self)
+
+  waited = replace(edit @waiting, List.filled(@size(), none))
+  @strokes_wait = false
+  for cell, left in waited {
+    if left is some(height) { @record(cell, height) }
+  }
+}
+
+pub spec fn are_strokes_counted(before: Bed, after: Bed) -> Bool {
+  identical(after.pale, before.pale)
+    and identical(after.black, before.black)
+    and after.columns == before.columns
+    and after.rows == before.rows
+    and not after.strokes_wait
+    and every cell, left in before.waiting {
+      after.drawing[cell] == if left is none { before.drawing[cell] } else { left }
+    }
+    and every patch, ceiling in after.ceilings {
+      is_raked = any cell, left in before.waiting {
+        left is not none and patch_of(before, cell) == patch
+      }
+
+      ceiling == if is_raked { 100 } else { before.ceilings[patch] }
+    }
 }
 
 // Lets the water carry up to `wanted` grains from one cell to another. It can't if it's too weak to
@@ -163,9 +218,11 @@ pub fn Bed.set_ceilings(edit self) {
 
 pub fn Bed.forget_drawing(edit self) {
   claim @pale == old @pale and @black == old @black
-  claim has_no_record(self)
+  claim has_no_record(self) and not @strokes_wait
 
   @drawing = List.filled(@size(), none)
+  @waiting.fill(none)
+  @strokes_wait = false
   @ceilings.fill(100)
 }
 

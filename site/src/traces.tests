@@ -72,6 +72,7 @@ test "seven strokes of the hoe in the evening earn no figure and no gold" {
 
   // The next morning starts afresh.
   expect world.findings.survived is none and world.bed.ceilings.all(ceiling => ceiling == 100)
+  expect world.bed.waiting.all(left => left is none)
   while world.artist.is_here() { world.step() }
   expect (world.findings.survived else 0) >= 99
 }
@@ -101,4 +102,43 @@ test "no stroke in the evening lifts any patch, even one that goes over the morn
 
   world.call_storm()
   while world.day.number == 1 { step_under(edit world, edit tides_left) }
+}
+
+test "a lost line that's raked again in the evening counts from the next tide" {
+  set_time_limit(5m)
+  var world = strip(:gentle)
+  rake_row(edit world, :medium, 190)
+  for _ in 0..3 { run_tide(edit world) }
+  rake_row(edit world, :medium, 190)
+  run_for(edit world, 2)
+  expect world.findings.survived == 0 and not world.findings.shows_gold()
+  world.call_tide()
+  run_for(edit world, 2)
+  expect (world.findings.survived else 0) > 80
+}
+
+// A strip whose tide had been running for some seconds when a line was raked, a second ago.
+fn raked_during_tide(seconds: Int) -> World {
+  var world = strip(:gentle)
+  world.call_tide()
+  run_for(edit world, seconds)
+  rake_row(edit world, :medium, 300)
+  run_for(edit world, 1)
+  world
+}
+
+test "a stroke counts at once before the ebb, and waits for the next tide after it" {
+  set_time_limit(2m)
+  expect raked_during_tide(2).findings.survived == 100
+  expect raked_during_tide(39).findings.survived is not none
+  expect raked_during_tide(40).findings.survived is none
+
+  // A tide can't be called while one is running, so asking for it counts nothing.
+  var world = raked_during_tide(55)
+  world.call_tide()
+  run_until(edit world, :evening)
+  expect world.findings.survived is none and not world.findings.shows_gold()
+  world.call_tide()
+  run_for(edit world, 2)
+  expect world.findings.survived == 100
 }

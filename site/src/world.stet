@@ -52,6 +52,9 @@ pub type World {
   // The artist only rakes in the morning.
   claim @day.phase == :morning or not @artist.has_more_to_rake()
 
+  // Strokes wait from the ebb until the next tide. At night there are none to make.
+  claim @day.phase == :night or @bed.strokes_wait == @day.has_ebbed()
+
 // A shore that fills a window of this many CSS pixels.
 pub fn World.for_window(window: Vec2, seed: u16) -> World {
   cells = window / max((window.x * window.y / most_cells).sqrt(), 1.7) + hidden_border * 2
@@ -115,7 +118,14 @@ pub fn World.toggle_stone(edit self, at: Vec2) {
 }
 
 pub fn World.call_tide(edit self) {
+  claim if old @day.phase == :evening {
+    sand.are_strokes_counted(old @bed, @bed)
+  } else {
+    identical(@bed, old @bed)
+  }
+
   @artist.leave()
+  if @day.phase == :evening { @bed.count_strokes() }
   @day.call_tide()
 }
 
@@ -155,6 +165,7 @@ pub fn World.step(edit self) {
     is_water_work(old @bed, @bed, @flows) and match (old @day.phase, @day.phase) {
       (:night, :morning) => has_no_record(@bed)
       (:tide, :evening) => @bed.drawing == old @bed.drawing
+        and @bed.waiting == old @bed.waiting
         and every k, ceiling in @bed.ceilings { ceiling <= (old @bed.ceilings)[k] }
         and survival.is_at_ceilings(@bed)
       else => has_same_record(old @bed, @bed)
@@ -220,18 +231,16 @@ fn World.pass_time(edit self) {
   if @hand is not none or @artist.is_here() or not @has_artist { @day.hold() }
   yesterday = @day.number
   @day.step(step_seconds)
-  if @day.number != yesterday { @begin_morning() }
+  if @day.has_ebbed() { @bed.make_strokes_wait() }
+  if @day.number != yesterday {
+    // The night's storm has smoothed the shore, so there's no drawing left to measure.
+    @bed.forget_drawing()
+    if @has_artist { @send_for_artist() }
+  }
+
   if @day.phase == :night and @day.flood() > 0.7 { @stones.clear() }
   @light = @light.eased_toward(Light.at(@day), step_seconds)
   @gilding = mix(@gilding, if @day.phase == :evening { 1 } else { 0 }, step_seconds * 0.8)
-}
-
-// The night's storm has smoothed the shore, so there's no drawing left to measure.
-fn World.begin_morning(edit self) {
-  proved require @day.phase == :morning
-
-  @bed.forget_drawing()
-  if @has_artist { @send_for_artist() }
 }
 
 fn World.move_water(edit self) {

@@ -264,7 +264,10 @@ fn expect_fair_step(edit world: World) {
   if was_artist_here and day.phase == :morning { return }
 
   bed = world.bed
-  if world.day.number == day.number { expect bed.drawing == before.drawing }
+  if world.day.number == day.number {
+    expect bed.drawing == before.drawing and bed.waiting == before.waiting
+  }
+
   for cell in 0..bed.size() {
     if bed.pale[cell] == before.pale[cell] and bed.black[cell] == before.black[cell] { continue }
     at = vec2(F32(cell % bed.columns), F32(cell / bed.columns))
@@ -284,7 +287,7 @@ fn expect_fair_step(edit world: World) {
 }
 
 fn grant(edit world: World, wish: Wish) {
-  before = copy world.bed
+  (before, was_evening) = (copy world.bed, world.day.phase == :evening)
   match wish {
     :wait(tenths) => {
       for _ in 0..tenths * 6 { expect_fair_step(edit world) }
@@ -300,7 +303,15 @@ fn grant(edit world: World, wish: Wish) {
     :storm => world.call_storm()
   }
 
-  if wish is not :drag(_, _) or world.day.phase == :night { expect world.bed == before }
+  if wish == :tide and was_evening {
+    expect world.bed.pale == before.pale and world.bed.black == before.black
+    for cell, left in world.bed.drawing {
+      expect left
+        == if before.waiting[cell] is none { before.drawing[cell] } else { before.waiting[cell] }
+    }
+  } else if wish is not :drag(_, _) or world.day.phase == :night {
+    expect world.bed == before
+  }
 }
 
 test "whatever the viewer does, sand only moves under a rake or the water that's drawn" (
