@@ -19,7 +19,7 @@ A shore seen from above, drawn in the browser by WebGPU. Each morning an artist 
 | Call the tide | T | At low tide, as often as you like on one drawing. Unless you rake, no patch scores more than an earlier tide left it that day. |
 | Smooth the sand | S | At low tide, this brings on the storm. Nobody can rake during it. |
 | Send the artist away | A | The sea then waits until you call it. |
-| Show the outline | O | The lines as they were raked: gold where they survive, and blue where they don't. |
+| Show the outline | O | The lines as they were raked: gold where they survive, blue where they don't, and white while they wait for the tide. |
 
 With only a keyboard, the arrow keys move a ring over the shore, and two at once move it diagonally. Space lowers or lifts the rake there, or a stone.
 
@@ -42,7 +42,7 @@ Survival compares recorded heights with present ones, measured from level, over 
 
 When a tide ends, each patch's figure becomes its ceiling, and from then on it scores the lesser of that ceiling and today's formula. A patch loses its ceiling when a new stroke in it starts to count, and a new morning clears them all. The whole figure, the gold, the outline and the caption all follow these scores.
 
-The viewer is an artist too, and a stroke made before the ebb counts at once. The ebb begins 39.4 seconds into the tide's 58, and a stroke made after that waits until the next tide begins. Meanwhile the sand is compared with the drawing as it stood at the ebb, so evening raking can spoil what survived, but earns nothing. When the next tide begins the stroke counts, against the heights that it left. A new morning clears it.
+The viewer is an artist too, and a stroke made before the ebb counts at once. The ebb begins 39.4 seconds into the tide's 58, and a stroke made after that waits until the next tide begins. Meanwhile the sand is compared with the drawing as it stood at the ebb, so evening raking can spoil what survived, but earns nothing. When the next tide begins the stroke counts, against the heights that it left. A new morning clears it. If there are only waiting strokes, the page says "Your lines are waiting for the tide".
 
 ### Checked as it runs
 Outside the night's storm, water carries a grain no more than 10 cells in one hop. Each eddy's hop is checked as it's made, and a longer one stops the world. It's proved that only a flow of more than 96 carries a grain by anything but a checked hop, and that only the storm has such a flow. (ripples.stet, sea.stet)

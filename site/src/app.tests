@@ -187,6 +187,32 @@ test "a storm leaves a blank shore, where each tool makes its own furrows" {
   expect survived(tab) == 100
 }
 
+fn is_white(pixel: TestColor) -> Bool { min(pixel.r, min(pixel.g, pixel.b)) > 235 }
+
+test "a line that's raked in the evening waits, in white, and counts when the tide is called" {
+  set_time_limit(10m)
+  tab = open_shore()
+  for label in ["Artist", "Smooth the sand"] { tab.click(label) }
+  wait(20s)
+  tab.click("Call the tide")
+  wait(62s)
+  expect tab.texts(css(".survival")) == ["Nothing is drawn yet"]
+  drag(tab, (200, 300), (400, 300))
+  wait(1s)
+  expect tab.texts(css(".survival")) == ["Your lines are waiting for the tide"]
+  draw_a_frame(tab)
+  expect column(tab, 300, 280, 320, 1).count(pixel => is_gold(pixel) or is_white(pixel)) == 0
+
+  tab.click("Outline")
+  draw_a_frame(tab)
+  expect [292, 300, 308].map(y => is_white(color(tab, 300, y))) == [true, false, true]
+
+  tab.click("Call the tide")
+  wait(1s)
+  draw_a_frame(tab)
+  expect survived(tab) == 100 and [292, 308].all(y => is_gold(color(tab, 300, y)))
+}
+
 test "keys work the controls, and a second finger doesn't take the rake from the first" {
   set_time_limit(3m)
   tab = open_shore()

@@ -154,7 +154,7 @@ table Choice  | label: Str        | keys: Keys | tip: Str {
   calm        | "Calm"            | "c"        | "Fine ripples. Too weak to move black grains"
   gentle      | "Gentle"          | "g"        | "Middling ripples"
   lively      | "Lively"          | "l"        | "Broad ripples, made quickly"
-  outline     | "Outline"         | "o"        | "Show the lines that were raked: gold if they survive, blue if not"
+  outline     | "Outline"         | "o"        | "Show the lines that were raked: gold if they survive, blue if not, white if they wait for the tide"
   tide        | "Call the tide"   | "t"        | "Bring the tide in now"
   storm       | "Smooth the sand" | "s"        | "Bring on the night's storm, and a new day"
 }

@@ -14,6 +14,8 @@ pub view Tally(report: Report) {
       if report.survived is some(percent) {
         <strong>"{percent}%"</strong>
         " of the drawing survives"
+      } else if report.has_waiting {
+        "Your lines are waiting for the tide"
       } else {
         "Nothing is drawn yet"
       }

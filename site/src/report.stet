@@ -8,6 +8,7 @@ pub data Report {
   is_low_tide: Bool,
   caption: Text,
   survived: Percent?,
+  has_waiting: Bool,
   pale: Int,
   black: Int,
 }
@@ -16,6 +17,7 @@ const gold_caption = "Low tide. What survived is lit in gold."
 
 pub fn Report.of(world: World) -> Report {
   claim result.survived == world.findings.survived
+  claim result.has_waiting == world.findings.has_waiting
   claim result.pale == world.bed.size() * 1600 and result.black == world.bed.size() * 400
   claim (result.caption == gold_caption)
     == (world.day.phase == :evening and world.findings.shows_gold())
@@ -25,6 +27,7 @@ pub fn Report.of(world: World) -> Report {
     is_low_tide: world.day.is_low_tide(),
     caption: caption(world),
     survived: world.findings.survived,
+    has_waiting: world.findings.has_waiting,
     pale: world.bed.pale.sum(count => Int(count)),
     black: world.bed.black.sum(count => Int(count)),
   }

@@ -72,7 +72,7 @@ test "seven strokes of the hoe in the evening earn no figure and no gold" {
 
   // The next morning starts afresh.
   expect world.findings.survived is none and world.bed.ceilings.all(ceiling => ceiling == 100)
-  expect world.bed.waiting.all(left => left is none)
+  expect not world.findings.has_waiting
   while world.artist.is_here() { world.step() }
   expect (world.findings.survived else 0) >= 99
 }
@@ -112,6 +112,12 @@ test "a lost line that's raked again in the evening counts from the next tide" {
   rake_row(edit world, :medium, 190)
   run_for(edit world, 2)
   expect world.findings.survived == 0 and not world.findings.shows_gold()
+
+  // Both furrows are outlined in white, though they lie just where the lost ones did.
+  for x in 15..105 {
+    expect [186, 194].all(y => world.findings.waiting_relief[y * 120 + x] < -310)
+  }
+
   world.call_tide()
   run_for(edit world, 2)
   expect (world.findings.survived else 0) > 80
@@ -137,8 +143,23 @@ test "a stroke counts at once before the ebb, and waits for the next tide after 
   var world = raked_during_tide(55)
   world.call_tide()
   run_until(edit world, :evening)
-  expect world.findings.survived is none and not world.findings.shows_gold()
+  expect_only_waiting(edit world)
+}
+
+test "a line that's raked in the evening on a blank shore waits, and then counts in full" {
+  set_time_limit(2m)
+  var world = strip(:gentle)
+  run_tide(edit world)
+  expect not world.findings.has_waiting
+  rake_row(edit world, :medium, 190)
+  run_for(edit world, 1)
+  expect_only_waiting(edit world)
+}
+
+fn expect_only_waiting(edit world: World) {
+  expect world.findings.has_waiting and world.findings.survived is none
+  expect not world.findings.shows_gold()
   world.call_tide()
   run_for(edit world, 2)
-  expect world.findings.survived == 100
+  expect world.findings.survived == 100 and not world.findings.has_waiting
 }
