@@ -1,6 +1,8 @@
 import random
+import shading { vec2 }
+import ./rake { Rake, Stroke }
 import ./sea { Swell }
-import ./shores { run_for, run_until }
+import ./shores { bare_shore, rake_line, run_for, run_until }
 import ./world { World }
 
 // Rakes a furrow 400 deep along each fourth row, and heaps its sand two rows on.
@@ -108,9 +110,9 @@ test "a patch scores the lesser of its ceiling and today's figure, until it's ra
 // How far from level a cell was left and is now, with the column and row of its patch.
 data Mark { column: Int, row: Int, left: Int, now: Int }
 
-fn marks_on(bed: Bed) -> List<Mark> {
+fn marks_on(bed: Bed, drawing: [i32?]) -> List<Mark> {
   var marks = List<Mark>()
-  for cell, record in bed.drawing {
+  for cell, record in drawing {
     left = record else continue
     marks.push(Mark {
       column: cell % bed.columns / 8,
@@ -134,15 +136,15 @@ fn plain_score(marks: [Mark]) -> Int {
   [depth, depth * products / now_squares, 100].min() else 0
 }
 
-fn plain_survey(bed: Bed) -> Survey {
-  (marks, columns, rows) = (marks_on(bed), (bed.columns + 7) / 8, (bed.rows + 7) / 8)
+fn plain_survey(bed: Bed, drawing: [i32?], ceilings: [Percent]) -> Survey {
+  (marks, columns, rows) = (marks_on(bed, drawing), (bed.columns + 7) / 8, (bed.rows + 7) / 8)
   var patches = List<Percent>(), total_weight = 0, weighted = 0
   for row in 0..rows {
     for column in 0..columns {
       near = marks.filter(mark => (mark.column - column).abs() <= 1 and (mark.row - row).abs() <= 1)
       own = near.filter(mark => mark.column == column and mark.row == row)
       weight = own.sum(mark => mark.left * mark.left)
-      score = if weight == 0 { 0 } else { min(plain_score(near), bed.ceilings[patches.size]) }
+      score = if weight == 0 { 0 } else { min(plain_score(near), ceilings[patches.size]) }
       patches.push(Percent(score))
       total_weight += weight
       weighted += weight * score
@@ -174,7 +176,7 @@ test "the survey agrees with a plain model, on a shore of any shape" (
     }
   }
 
-  expect survey(bed) == plain_survey(bed)
+  expect survey(bed) == plain_survey(bed, bed.drawing, bed.ceilings)
 }
 
 test "the survey agrees with a plain model on the artist's work, all through a tide" {
@@ -186,11 +188,77 @@ test "the survey agrees with a plain model on the artist's work, all through a t
     for _ in 0..4 {
       run_for(edit world, 15)
       found = survey(world.bed)
-      expect found == plain_survey(world.bed) and 0 < (found.whole else 0) < 100
+      expect found == plain_survey(world.bed, world.bed.drawing, world.bed.ceilings)
+      expect 0 < (found.whole else 0) < 100
       for percent in found.patches { figures.add(percent) }
     }
 
     expect figures.size > 60  // So it's not just the extremes that were compared.
+  }
+}
+
+// The model's own record of a day, on a shore of 20 by 60. Each of `strokes` is the cells that one
+// changed, with the heights that it left.
+data Diary {
+  drawing: List<i32?> = List.filled(1200, none),
+  ceilings: List<Percent> = List.filled(24, 100),
+  strokes: List<List<i32?>> = [],
+  has_ebbed: Bool = false,
+}
+
+fn Diary.count_strokes(edit self) {
+  for stroke in replace(edit @strokes, []) {
+    for cell, left in stroke {
+      if left is none { continue }
+      @drawing[cell] = left
+      @ceilings[cell / 20 / 8 * 3 + cell % 20 / 8] = 100
+    }
+  }
+}
+
+fn Diary.follow_step(edit self, edit world: World) {
+  (before, sea_level) = (world.day, world.sea.level)
+  world.step()
+  if world.day.phase == :tide and world.sea.level < sea_level { @has_ebbed = true }
+  if world.day.number != before.number { self = Diary {} }
+  if before.phase == :tide and world.day.phase == :evening {
+    left = plain_survey(world.bed, @drawing, @ceilings)
+    expect world.findings.survived == left.whole
+    @ceilings = left.patches
+  }
+}
+
+type Row = Int where 0 <= it < 60
+type Deed = line(Rake, Row, Row) | tide | storm | waves(Swell)
+type Pause = Int where 0 <= it <= 60
+type Deeds = List<(Deed, Pause)> where it.size <= 12
+
+test "the survey agrees with a plain model, whenever the viewer rakes and calls the sea" (
+  deeds: Deeds,
+) {
+  set_time_limit(3m)
+  var world = bare_shore(20, 60, :gentle), diary = Diary {}
+  for (deed, pause) in deeds {
+    match deed {
+      :line(rake, from, to) => if world.day.phase != :night {
+        var blank = copy world.bed, stroke = Stroke { rake, at: vec2(0, F32(from)) }
+        blank.forget_drawing()
+        stroke.pull_to(edit blank, vec2(19, F32(to)))
+        diary.strokes.push(blank.drawing)
+        rake_line(edit world, rake, vec2(0, F32(from)), vec2(19, F32(to)))
+      }
+      :tide => {
+        if world.day.is_low_tide() { diary.has_ebbed = false }
+        world.call_tide()
+      }
+      :storm => world.call_storm()
+      :waves(swell) => world.swell = swell
+    }
+
+    if not diary.has_ebbed { diary.count_strokes() }
+    expect survey(world.bed) == plain_survey(world.bed, diary.drawing, diary.ceilings)
+    for _ in 0..pause * 60 { diary.follow_step(edit world) }
+    expect survey(world.bed) == plain_survey(world.bed, diary.drawing, diary.ceilings)
   }
 }
 
