@@ -48,6 +48,41 @@ pub fn survey(bed: Bed) -> Survey {
   judge(bed, tallies, columns)
 }
 
+// Until another stroke counts, nothing that happens to the sand can lift a patch or the whole
+// figure above what a tide left.
+pub proof fn nothing_beats_the_tide(left: Bed, later: Bed, then: Survey, now: Survey) {
+  require is_at_ceilings(left) and is_survey_of(left, then) and is_survey_of(later, now)
+  require later.columns == left.columns and later.rows == left.rows
+  require later.drawing == left.drawing
+  require every k, ceiling in later.ceilings { ceiling <= left.ceilings[k] }
+  claim every k, percent in now.patches { percent <= then.patches[k] }
+  claim (now.whole else 0) <= (then.whole else 0)
+
+  // The weights come from the record alone, so they're the same, and no patch scores more.
+  spec patches = range_list(0, left.ceilings.size)
+  prove every k in patches { 0 <= weight_of(later, k) == weight_of(left, k) } by {
+    same_record_same_weight(left, later, k % patches_across(left), k / patches_across(left))
+  }
+
+  prove every k in patches { figure_of(later, k) <= figure_of(left, k) }
+  sum_same(patches, k => weight_of(later, k), k => weight_of(left, k))
+  sum_le(
+    patches,
+    k => weight_of(later, k) * figure_of(later, k),
+    k => weight_of(left, k) * figure_of(left, k),
+  )
+}
+
+proof fn same_record_same_weight(left: Bed, later: Bed, column: Int, row: Int) {
+  require later.columns == left.columns and later.rows == left.rows
+  require later.drawing == left.drawing
+  claim 0 <= patch_sum(later, :drawn, column, row) == patch_sum(left, :drawn, column, row)
+
+  prove every y: Int {
+    0 <= line_sum(later, :drawn, column, y) == line_sum(left, :drawn, column, y)
+  }
+}
+
 // ## What the figures mean
 
 pub spec fn is_blank(bed: Bed) -> Bool {
