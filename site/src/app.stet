@@ -8,6 +8,7 @@ import ./controls
 import ./panels
 import ./picture
 import ./report { Report }
+import ./ripples
 import ./sand { Bed }
 import ./world { World }
 
@@ -15,6 +16,7 @@ import ./world { World }
 // world's step, whose claims say what they can do.
 claim never uses Bed.rake except [World.pull_rake, World.give_head_start, World.step]
 claim never uses Bed.carry except [World.step]
+claim never uses Bed.carry except [ripples.rock]
 claim never uses Bed.set_ceilings except [World.step]
 claim never uses Bed.make_strokes_wait except [World.step]
 claim never uses Bed.count_strokes except [World.call_tide]

@@ -44,6 +44,8 @@ pub fn Day.is_low_tide(self) -> Bool { @phase is :morning | :evening }
 
 // Whether the tide is going out, or has gone out and left the evening.
 pub fn Day.has_ebbed(self) -> Bool {
+  claim if @phase != :tide { result == (@phase == :evening) }
+
   @phase == :evening or (@phase == :tide and @seconds > Phase.tide.seconds * ebb)
 }
 

@@ -11,6 +11,9 @@ pub fn patch_count(columns: Side, rows: Side) -> Size {
 }
 
 pub fn patch_of(bed: Bed, cell: Size) -> Size {
+  claim result % patches_across(bed) == cell % bed.columns / 8
+  claim result / patches_across(bed) == cell / bed.columns / 8
+
   (x, y) = (cell % bed.columns, cell / bed.columns)
   y / patch_side * bed.columns.ceil_div(patch_side) + x / patch_side
 }
