@@ -6,10 +6,6 @@ A shore seen from above, drawn in the browser by WebGPU. Each morning an artist 
     stet test    # runs the tests
     stet prove   # proves the claims
 
-## Open questions
-- **Should a drawing be harder to lose?** A reload loses it, S starts the storm without asking, and unless the artist is away, the storm comes by itself 26 seconds after the tide. The page could save the sand, or wait whenever the viewer has drawn.
-- **Should a turned phone show the whole shore?** It shows a band through the middle of the labyrinth, and the figure still counts what's out of view. The alternatives are bars at the sides, or a shore of the new shape each morning, with new totals of grains.
-
 ## Playing
 | You can | Key | |
 |-|-|-|
@@ -23,7 +19,13 @@ A shore seen from above, drawn in the browser by WebGPU. Each morning an artist 
 
 With only a keyboard, the arrow keys move a ring over the shore, and two at once move it diagonally. Space lowers or lifts the rake there, or a stone.
 
-The shore takes its shape from the window when the page loads, and is cropped around the labyrinth if the window changes shape later. Nothing is saved.
+## Limits
+- **The shore takes its shape from the window when the page loads,** and is cropped around the labyrinth if the window changes shape later. So a turned phone shows a band through the labyrinth's middle, and the figure still counts what's out of view.
+- **A reload or a storm takes the drawing.** Nothing is saved, S starts the storm without asking, and unless the artist is away, the storm comes by itself 26 seconds after the tide.
+- **A second tide leaves less of a line, and how much depends on when it's called.** Ripples still creep, and a line that has slid doesn't count. Under the waves that suit it, a fine line along the shore goes from about 72% to between 48 and 66, a hoe's from about 60% to between 11 and 64, and a medium line from about 63% to between 0 and 54.
+- **A line at the very top or bottom of the shore is worn unevenly,** since the waves linger on the one at low tide and the bed ends at the other. On 376 rows, a first tide leaves from 19 to 49% of a medium line on row 20, and as little as 43% of a hoe's on rows 56 and 360.
+- **The ceilings are only set when a tide ends.** So raking over a worn line while the tide is still going out makes the sand match the drawing better, and lifts its score, though not past an earlier ceiling. One medium line went from 11 to 42% that way.
+- **The gold takes a few seconds to fade when a tide is called,** so a stroke that then starts to count gleams for a moment.
 
 ## The rules that it keeps
 
@@ -33,12 +35,14 @@ The shore takes its shape from the window when the page loads, and is cropped ar
 - **Water only moves grains that it's strong enough to lift.** No cell loses pale grains to a flow of less than 20, or black ones to less than 45, and a cell with no flow keeps its height and its grains. From the first step after Calm is chosen, no water but the night's storm moves a black grain. (ripples.stet, world.stet)
 - **Water heaps no cell above 4,000 grains,** which is twice the level. A rake can. (ripples.stet)
 - **The flows are the sea's, and a stone never strengthens or reverses one.** They're worked out afresh for every step. They're never stronger than the swell, and there's none past the water's edge. With no stone down, they have their full strength. That this edge and these strengths are those of the water you see is only tested. (sea.stet, stones.stet, world.stet)
-- **The record of a drawing is of the heights that the rake really left.** After any stroke, the artist's or the viewer's, each cell is either just as it was or recorded at its new height. A cell is only recorded when a rake moves a grain into it or out of it. Nothing else alters the record but a new morning, which clears it. (sand.stet, rake.stet, artist.stet, world.stet)
-- **Survival is measured against that record.** The whole figure, and each patch's, are exactly those described below, for any sand. There's a figure whenever a rake has left some cell above or below level. If every raked cell is at its recorded height, the whole and every drawn patch score 100%, and on a flat shore they score 0%. A patch with nothing drawn in it always scores 0%. Every twentieth step, the world takes its figure and each patch's share of gold from a new survey. The evening's caption speaks of gold exactly when some patch's share is a quarter or more. Drawing the gold from those shares is only tested. (survival.stet, traces.stet, world.stet, report.stet)
+- **The record of a drawing is of the heights that the rake really left.** After any stroke, the artist's or the viewer's, each cell is either just as it was or recorded at its new height. A cell is only recorded when a rake moves a grain into it or out of it. A new morning clears the record, the waiting strokes and the ceilings. (sand.stet, rake.stet, artist.stet, world.stet)
+- **A stroke waits from the ebb until the next tide.** A waiting stroke alters neither the drawing that the sand is compared with nor any ceiling. Calling the tide in the evening makes every such stroke count, at the heights that it left, and takes the ceiling from just those patches that it's in. Calling it at any other time counts nothing. That the ebb begins when the water starts to fall is only tested. (sand.stet, world.stet)
+- **Until another stroke counts, no patch scores more than a tide left it, and nor does the whole figure.** That's whatever happens to the sand, so it covers evening raking, later tides and the storm. As a tide ends, no ceiling rises, and each becomes its patch's figure. (survival.stet, sand.stet, world.stet)
+- **Survival is measured against the strokes that count.** The whole figure, and each patch's, are exactly those described below, for any sand. There's a figure whenever such a stroke has left some cell above or below level. If every raked cell is at its recorded height, every drawn patch scores its ceiling, or 100% if it has none, and on a flat shore they score 0%. A patch with nothing drawn in it always scores 0%. Every twentieth step, and in the step that ends a tide or a night, the world takes its figure, each patch's share of gold and whether any stroke is waiting from a new survey. The evening's caption speaks of gold exactly when some patch's share is a quarter or more. Drawing the gold and the outline, and the words for waiting strokes, are only tested. (survival.stet, traces.stet, world.stet, report.stet)
 
-The rules about moving sand say what can't happen, so a rake or a sea that did nothing would keep them. They don't say where a rake may dig, and they say nothing of a step that panics. The figures 20, 45 and 4,000 and each swell's strength are the code's own, so only tests would notice if one changed.
+The rules about moving sand say what can't happen, so a rake or a sea that did nothing would keep them. They don't say where a rake may dig, and they say nothing of a step that panics. The figures 10, 20, 45 and 4,000 and each swell's strength are the code's own, so only tests would notice if one changed.
 
-Survival compares recorded heights with present ones, measured from level, over the raked cells in a patch of 8 by 8 and the eight patches around it. Depth is the slope of the line that best fits the new heights to the old, and shape is the square of their correlation. A patch scores the lesser of the two, rounded down and kept from 0 to 100%. So new ripples that cross the old lines don't count, and nor does a stain of black grains. The whole figure is the patches' average, weighted by the squares of the heights that were drawn in each. Sand that's raked again is measured against its new heights.
+Survival compares recorded heights with present ones, measured from level, over the raked cells in a patch of 8 by 8 and the eight patches around it. Depth is the slope of the line that best fits the new heights to the old, and shape is the square of their correlation. The formula gives a patch the lesser of the two, rounded down and kept from 0 to 100%. So new ripples that cross the old lines don't count, and nor does a stain of black grains. The whole figure is the patches' average, weighted by the squares of the heights that were drawn in each. Sand that's raked again is measured against its new heights, once the stroke counts.
 
 When a tide ends, each patch's figure becomes its ceiling, and from then on it scores the lesser of that ceiling and today's formula. A patch loses its ceiling when a new stroke in it starts to count, and a new morning clears them all. The whole figure, the gold, the outline and the caption all follow these scores.
 
@@ -51,14 +55,14 @@ Indexes and sums that the compiler couldn't prove safe have guards, which stop t
 
 ### Only tested
 - That grains move at all, and what they form: flat sand grows ripples of about the waves' spacing, suited furrows grow, fine ones fade, broad ones fork, lines that nearly meet join, black grains gather in the troughs, and a storm flattens the shore. site/src/tides.tests follows lines through whole tides on a narrow strip of shore, six tides on one drawing, and eight round a stone.
-- That under the waves that suit its rake, a line along the shore ends its first tide within a cell of where it was raked, and scores 45% or more, within 20 points whenever the tide is called. Each half of a wave still rocks it the way that the water runs.
+- That under the waves that suit its rake, a line along the shore ends its first tide within a cell of where it was raked, and scores 45% or more, within 20 points whenever the tide is called. The place and the score are tried on rows 80 to 340 of 376, and the 20 points on three rows at twelve moments. Each half of a wave still rocks it the way that the water runs.
 - Which way a line lasts best, under the waves that suit each rake and under finer ones.
 - That sand only moves under the water that's drawn, whatever the viewer does, and that no sand is drawn dry while water runs over it.
-- That the survey agrees with a plain model, on random sand and on the artist's work through real tides. That checks the formula in the proof, too.
+- That the survey agrees with a plain model, on random sand and on the artist's work through real tides. That checks the formula in the proof, too. The model also keeps its own waiting strokes and ceilings, through whatever raking and calling of the sea. site/src/traces.tests watches the figure and the gold at every step.
 - The rakes' furrows, that a stone shelters the sand and where, the round of the day, and the birds.
 - That a labyrinth is one path, which visits every part of every ring and never crosses itself, and that no spiral is raked over it.
 - That each tool leaves the same marks by the keys as by a pointer.
-- The page and its picture. site/src/app.tests plays it on a software GPU, reads its text, and looks in the picture for the furrows, ripples, water, foam, moving grains, stones, birds, artist, shadows and gold. It hasn't been tried on a real GPU.
+- The page and its picture. site/src/app.tests plays it on a software GPU, reads its text, and looks in the picture for the furrows, ripples, water, foam, moving grains, stones, birds, artist, shadows, gold and outline. It hasn't been tried on a real GPU.
 
 The specks that drift under the waves are only for show, and aren't counted as sand. The artist and the birds leave no footprints.
 
