@@ -16,15 +16,23 @@ A shore seen from above, drawn in the browser by WebGPU. Each morning an artist 
 | Smooth the sand | S | At low tide, this brings on the storm. Nobody can rake during it. |
 | Send the artist away | A | The sea then waits until you call it. |
 | Show the outline | O | The lines as they were raked: gold where they survive, blue where they don't, and white while they wait for the tide. |
+| Keep the drawing | K | Saves it in the sketchbook, at any time of the day or night. |
+| Open or close the sketchbook | B | Each sketch has its picture, its figures, "Rake again" and "Remove", which asks first. While it's open at low tide, the sea waits. |
 
 With only a keyboard, the arrow keys move a ring over the shore, and two at once move it diagonally. Space lowers or lifts the rake there, or a stone.
 
+## The sketchbook
+**A sketch** is every stroke that has moved sand today, the artist's or yours, counted or waiting, in the order that they began, and the stones now down. In the storm, it has the stones as they stood when that began. Keep refuses, and says why, if there's no stroke, if the book already has this drawing or eight others, if the strokes total over 20,000 cells, or if the browser can't save. Sketches and their figures last through a reload. If what's saved can't be read, the book is empty and says so.
+
+**Rake again** works only at low tide, and brings on the storm. Next morning the artist sets down the sketch's stones and rakes its strokes, in place of a new design and her own stone, even if she has been sent away. She takes at most 40 seconds. Calling the tide or the storm, or sending her away, stops her. If she's asked back that morning, she starts the sketch again if she was stopped, and otherwise adds nothing. A sketch is never scaled: the middle of its shore goes on the middle of this one, and whatever falls off is left out.
+
+**A day's first tide is a trial of a sketch** if the day's strokes and stones were exactly the sketch's when it began, with not even one tine fallen off the shore, and if until it ended nobody raked, no stone was set down or lifted, and one choice of waves stood. As it ends, the page's figure is noted for that sketch under those waves, in place of any earlier one. Keeping a drawing later that day, unchanged since such a tide, notes that figure too. Nothing else notes one. On a day when she rakes a sketch, the first evening says "Noted in the sketchbook", or "Not noted" and why.
+
 ## Limits
 - **The shore takes its shape from the window when the page loads,** and is cropped around the labyrinth if the window changes shape later. So a turned phone shows a band through the labyrinth's middle, and the figure still counts what's out of view.
-- **A reload or a storm takes the drawing.** Nothing is saved, S starts the storm without asking, and unless the artist is away, the storm comes by itself 26 seconds after the tide.
+- **A reload or a storm takes a drawing that you haven't kept.** S starts the storm without asking, and unless the artist is away, the storm comes by itself 26 seconds after the tide.
 - **A second tide leaves less of a line, and how much depends on when it's called.** Ripples still creep, and a line that has slid doesn't count. Under the waves that suit it, a fine line along the shore goes from about 72% to between 48 and 66, a hoe's from about 60% to between 11 and 64, and a medium line from about 63% to between 0 and 54.
 - **A line at the very top or bottom of the shore is worn unevenly,** since the waves linger on the one at low tide and the bed ends at the other. On 376 rows, a first tide leaves from 19 to 49% of a medium line on row 20, and as little as 43% of a hoe's on rows 56 and 360.
-- **The ceilings are only set when a tide ends.** So raking over a worn line while the tide is still going out makes the sand match the drawing better, and lifts its score, though not past an earlier ceiling. One medium line went from 11 to 42% that way.
 - **The gold takes a few seconds to fade when a tide is called,** so a stroke that then starts to count gleams for a moment.
 
 ## The rules that it keeps
@@ -46,7 +54,7 @@ Survival compares recorded heights with present ones, measured from level, over 
 
 When a tide ends, each patch's figure becomes its ceiling, and from then on it scores the lesser of that ceiling and today's formula. A patch loses its ceiling when a new stroke in it starts to count, and a new morning clears them all. The whole figure, the gold, the outline and the caption all follow these scores.
 
-The viewer is an artist too, and a stroke made before the ebb counts at once. The ebb begins 39.4 seconds into the tide's 58, and a stroke made after that waits until the next tide begins. Meanwhile the sand is compared with the drawing as it stood at the ebb, so evening raking can spoil what survived, but earns nothing. When the next tide begins the stroke counts, against the heights that it left. A new morning clears it. If there are only waiting strokes, the page says "Your lines are waiting for the tide".
+The viewer is an artist too, and a stroke made before the ebb counts at once. The ebb begins 39.4 seconds into the tide's 58, and a stroke made after that waits until the next tide begins. Meanwhile the sand is compared with the drawing as it stood at the ebb, and once a waiting stroke touches a patch or one of the eight around it, that patch's ceiling falls to what it scored just before. So raking as the tide goes out, or in the evening, can spoil what survived, but earns nothing. When the next tide begins the stroke counts, against the heights that it left. A new morning clears it. If there are only waiting strokes, the page says "Your lines are waiting for the tide".
 
 ### Checked as it runs
 Outside the night's storm, water carries a grain no more than 10 cells in one hop. Each eddy's hop is checked as it's made, and a longer one stops the world. It's proved that only a flow of more than 96 carries a grain by anything but a checked hop, and that only the storm has such a flow. (ripples.stet, sea.stet)
