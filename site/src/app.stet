@@ -18,6 +18,7 @@ claim never uses Bed.rake except [World.pull_rake, World.give_head_start, World.
 claim never uses Bed.carry except [World.step]
 claim never uses Bed.carry except [ripples.rock]
 claim never uses Bed.set_ceilings except [World.step]
+claim never uses Bed.cap_touched except [World.pull_rake]
 claim never uses Bed.make_strokes_wait except [World.step]
 claim never uses Bed.count_strokes except [World.call_tide]
 claim never uses Bed.forget_drawing except [World.step]

@@ -30,7 +30,8 @@ pub type Side = Int where 1 <= it <= 2048
 // Cells come in rows, from the sea to the land. `drawing` has the height at which a rake last left
 // each cell, or none if no rake has disturbed it. While `strokes_wait`, those heights go in
 // `waiting` instead, where they don't count yet. `ceilings` has the most that each patch can score,
-// which is 100 until a tide has ended.
+// which is 100 until a tide has ended or a waiting stroke has come near. `touched` marks the patches
+// that such a stroke has been in since they were last capped.
 pub type Bed {
   pub readonly columns: Side,
   pub readonly rows: Side,
@@ -40,8 +41,10 @@ pub type Bed {
   pub readonly waiting: List<i32?>,
   pub readonly strokes_wait: Bool = false,
   pub readonly ceilings: List<Percent>,
+  pub readonly touched: List<Bool>,
 } where pale.size == columns * rows and black.size == pale.size and drawing.size == pale.size
   claim @waiting.size == @pale.size and @ceilings.size == patch_count(@columns, @rows)
+  claim @touched.size == @ceilings.size
   claim @strokes_wait or every left in @waiting { left is none }
 
   // No grain of either kind is ever made or lost, or turned into the other kind.
@@ -58,6 +61,7 @@ pub fn Bed.flat(columns: Side, rows: Side) -> Bed {
     drawing: List.filled(size, none),
     waiting: List.filled(size, none),
     ceilings: List.filled(patch_count(columns, rows), 100),
+    touched: List.filled(patch_count(columns, rows), false),
   }
 }
 
@@ -154,10 +158,36 @@ pub fn Bed.rake(edit self, grain: Grain, from: Size, to: Size, wanted: u16) {
 fn Bed.record(edit self, cell: Size, height: i32) {
   if @strokes_wait {
     @waiting[cell] = height
+    @touched[patch_of(self, cell)] = true
   } else {
     @drawing[cell] = height
     @ceilings[patch_of(self, cell)] = 100
   }
+}
+
+// Going over a worn line makes the sand match the drawing better. So each patch that's judged by
+// sand which a waiting stroke has touched is held to `scores`, which are from just before that.
+pub fn Bed.cap_touched(edit self, scores: [Percent]) {
+  require scores.size == @ceilings.size
+
+  across = @columns.ceil_div(survival.patch_side)
+  for patch, score in scores {
+    if is_near_any(@touched, across, patch) { @ceilings[patch] = min(@ceilings[patch], score) }
+  }
+
+  @touched.fill(false)
+}
+
+// Whether a patch or one of the eight around it is marked.
+fn is_near_any(marks: [Bool], across: Size, patch: Size) -> Bool {
+  (column, row) = (patch % across, patch / across)
+  for y in row - 1..=row + 1 {
+    for x in max(column - 1, 0)..=min(column + 1, across - 1) {
+      if marks.get(y * across + x) == true { return true }
+    }
+  }
+
+  false
 }
 
 pub fn Bed.make_strokes_wait(edit self) { @strokes_wait = true }

@@ -216,6 +216,19 @@ fn Diary.count_strokes(edit self) {
   }
 }
 
+// Once a waiting stroke touches a patch or one of its eight neighbors, that patch scores no more
+// than it did on the bed as it was just before.
+fn Diary.cap(edit self, before: Bed, stroke: [i32?]) {
+  marks = marks_on(before, stroke)
+  for patch, score in plain_survey(before, @drawing, @ceilings).patches {
+    if marks.any(
+      mark => (mark.column - patch % 3).abs() <= 1 and (mark.row - patch / 3).abs() <= 1
+    ) {
+      @ceilings[patch] = score
+    }
+  }
+}
+
 fn Diary.follow_step(edit self, edit world: World) {
   (before, sea_level) = (world.day, world.sea.level)
   world.step()
@@ -244,6 +257,7 @@ test "the survey agrees with a plain model, whenever the viewer rakes and calls 
         var blank = copy world.bed, stroke = Stroke { rake, at: vec2(0, F32(from)) }
         blank.forget_drawing()
         stroke.pull_to(edit blank, vec2(19, F32(to)))
+        if diary.has_ebbed { diary.cap(world.bed, blank.drawing) }
         diary.strokes.push(blank.drawing)
         rake_line(edit world, rake, vec2(0, F32(from)), vec2(19, F32(to)))
       }
@@ -256,6 +270,7 @@ test "the survey agrees with a plain model, whenever the viewer rakes and calls 
     }
 
     if not diary.has_ebbed { diary.count_strokes() }
+    expect world.bed.ceilings == diary.ceilings
     expect survey(world.bed) == plain_survey(world.bed, diary.drawing, diary.ceilings)
     for _ in 0..pause * 60 { diary.follow_step(edit world) }
     expect survey(world.bed) == plain_survey(world.bed, diary.drawing, diary.ceilings)

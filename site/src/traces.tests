@@ -163,3 +163,45 @@ fn expect_only_waiting(edit world: World) {
   run_for(edit world, 2)
   expect world.findings.survived == 100 and not world.findings.has_waiting
 }
+
+// A strip whose line has had 52 seconds of a lively tide.
+fn worn_line() -> World {
+  var world = strip(:lively)
+  rake_row(edit world, :medium, 190)
+  world.call_tide()
+  run_for(edit world, 52)
+  world
+}
+
+fn evening_figure(take world: World, raked_row: Int?) -> Int {
+  if raked_row is some(row) { rake_row(edit world, :medium, row) }
+  run_until(edit world, :evening)
+  world.findings.survived else panic("a line was drawn")
+}
+
+test "raking over a worn line as the tide goes out earns nothing, and raking elsewhere costs nothing" {
+  set_time_limit(2m)
+  world = worn_line()
+  expect world.findings.survived == 21
+  expect evening_figure(world, 190) <= 21
+  expect evening_figure(world, 300) == 21 and evening_figure(world, none) == 21
+}
+
+test "a second waiting stroke can't win back what the water has taken since the first" {
+  set_time_limit(2m)
+  var world = bare_shore(24, 64, :lively)
+  world.call_tide()
+  run_for(edit world, 39)
+  rake_line(edit world, :fine, vec2(0, 30), vec2(23, 30))
+  run_for(edit world, 1)
+  world.lower_rake(:fine, vec2(0, 30))
+  first = survival.survey(world.bed).whole else 0
+  world.pull_rake(vec2(23, 30))
+  run_for(edit world, 10)
+  worn = Findings.of(world.bed)
+  expect (worn.survived else 0) < first - 20
+
+  // It's even the same stroke, which never left the sand.
+  world.pull_rake(vec2(0, 30))
+  expect_no_better(Findings.of(world.bed), worn)
+}

@@ -105,7 +105,10 @@ pub fn World.pull_rake(edit self, to: Vec2) {
   claim if @day.phase == :night or old @hand is none { identical(@bed, old @bed) }
 
   if @day.phase == :night { @lift_rake() }
-  if edit @hand is some(stroke) { stroke.pull_to(edit @bed, to) }
+  edit stroke = @hand else return
+  scores = if @bed.strokes_wait { some(survival.survey(@bed).patches) } else { none }
+  stroke.pull_to(edit @bed, to)
+  if scores is some(before) { @bed.cap_touched(before) }
 }
 
 pub fn World.lift_rake(edit self) { @hand = none }
