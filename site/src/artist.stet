@@ -1,7 +1,7 @@
 // The beach artist, who walks backward and pulls a rake along each figure of the day's design.
 import shading { Vec2, vec2 }
 import ./design { Figure }
-import ./rake { Rake, Stroke }
+import ./rake { Rake, Scrape, Stroke }
 import ./sand { Bed, is_rake_work }
 
 // In cells for each second. A morning is short, so she's quick.
@@ -56,10 +56,11 @@ pub spec fn Artist.has_more_to_rake(self) -> Bool {
   any k in @done..@way.size { @way[k].rake is not none }
 }
 
-pub fn Artist.step(edit self, edit bed: Bed, seconds: F32) {
+pub fn Artist.step(edit self, edit bed: Bed, seconds: F32) -> ignorable List<Scrape> {
   claim is_rake_work(old bed, bed)
   claim if not old @has_more_to_rake() { identical(bed, old bed) and not @has_more_to_rake() }
 
+  var scrapes = List<Scrape>()
   @partway += seconds * speed
   while @partway >= 1 and @is_here() {
     waypoint = @way[@done]
@@ -71,9 +72,11 @@ pub fn Artist.step(edit self, edit bed: Bed, seconds: F32) {
     }
 
     var stroke = @stroke else Stroke { rake, at: waypoint.at }
-    stroke.pull_to(edit bed, waypoint.at)
+    scrapes.append(stroke.pull_to(edit bed, waypoint.at))
     @stroke = stroke
   }
+
+  scrapes
 }
 
 pub fn Artist.leave(edit self) {

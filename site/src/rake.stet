@@ -17,21 +17,38 @@ pub fn Rake.tine_offset(self, tine: Int) -> F32 { (F32(tine) - F32(@tines - 1) /
 // A rake that's being pulled through the sand. `heading` is the way that it's going.
 pub data Stroke { rake: Rake, at: Vec2, heading: Vec2? = none }
 
-// Pulls the rake toward a place, a cell at a time. Its head swings round gradually, as a real one
-// does, so that a shaky hand still draws a smooth curve.
-pub fn Stroke.pull_to(edit self, edit bed: Bed, goal: Vec2) {
+// One cell's length of a stroke.
+pub data Scrape { rake: Rake, from: Vec2, to: Vec2, is_first: Bool, moved_sand: Bool }
+
+// Pulls the rake toward a place, a cell at a time.
+pub fn Stroke.pull_to(edit self, edit bed: Bed, goal: Vec2) -> ignorable List<Scrape> {
   claim is_rake_work(old bed, bed)
 
+  var scrapes = List<Scrape>()
   for _ in 0..(goal - @at).length().to_int_clamped() {
     toward = (goal - @at).normalize_or_zero()
-    heading = (@heading else toward).mix(toward, 0.3).normalize() else toward
-    @at += toward
-    @heading = heading
-    for tine in 0..@rake.tines {
-      at = @at + heading.perpendicular() * @rake.tine_offset(tine)
-      Tine { rake: @rake, at, heading }.dig(edit bed)
-    }
+    scrapes.push(@scrape(edit bed, @at + toward, toward))
   }
+
+  scrapes
+}
+
+// The rake's head swings round gradually, as a real one does, so that a shaky hand still draws a
+// smooth curve.
+fn Stroke.scrape(edit self, edit bed: Bed, to: Vec2, toward: Vec2) -> Scrape {
+  claim is_rake_work(old bed, bed)
+
+  var scrape = Scrape { rake: @rake, from: @at, to, is_first: @heading is none, moved_sand: false }
+  heading = (@heading else toward).mix(toward, 0.3).normalize() else toward
+  @at = to
+  @heading = heading
+  for tine in 0..@rake.tines {
+    at = @at + heading.perpendicular() * @rake.tine_offset(tine)
+    moved_sand = Tine { rake: @rake, at, heading }.dig(edit bed)
+    if moved_sand { scrape.moved_sand = true }
+  }
+
+  scrape
 }
 
 data Tine { rake: Rake, at: Vec2, heading: Vec2 }
@@ -42,16 +59,19 @@ data Spot { cell: Size, offset: Vec2 }
 
 // Heavy black grains slip off the banks and past the tine, which is why a furrow is dark. Then the
 // tine scoops out the pale grains that stand above the furrow's floor, and spills them on the
-// banks.
-fn Tine.dig(self, edit bed: Bed) {
+// banks. Here and below, the result is whether any grain moved.
+fn Tine.dig(self, edit bed: Bed) -> Bool {
   claim is_rake_work(old bed, bed)
 
-  pile = bed.cell_at(@at) else return
+  pile = bed.cell_at(@at) else return false
   spots = @spots(bed)
   slipping = spots.map(spot => F32(bed.black[spot.cell]) * bank_share(spot.offset) * @slip_rate())
-  move_by_pile(edit bed, :black, spots, slipping, pile, spots.map(spot => floor_share(spot.offset)))
+  floor = spots.map(spot => floor_share(spot.offset))
+  moved_black = move_by_pile(edit bed, :black, spots, slipping, pile, floor)
   scooped = spots.map(spot => @excess(F32(bed.height(spot.cell)), spot.offset))
-  move_by_pile(edit bed, :pale, spots, scooped, pile, spots.map(spot => bank_share(spot.offset)))
+  banks = spots.map(spot => bank_share(spot.offset))
+  moved_pale = move_by_pile(edit bed, :pale, spots, scooped, pile, banks)
+  moved_black or moved_pale
 }
 
 // A wider tine takes more steps to pass a cell, so less slips at each.
@@ -70,22 +90,24 @@ fn move_by_pile(
   amounts: [F32],
   pile: Size,
   shares: [F32],
-) {
+) -> Bool {
   claim is_rake_work(old bed, bed)
 
-  var gathered = 0
+  var gathered = 0, has_moved = false
   for k, spot in spots {
     wanted = min(grains(amounts[k]), bed.count(grain, spot.cell))
-    if wanted > 0 { bed.rake(grain, spot.cell, pile, wanted) }
+    if wanted > 0 and bed.rake(grain, spot.cell, pile, wanted) { has_moved = true }
     gathered += wanted
   }
 
   per_share = F32(gathered) / max(shares.sum(), 0.001)
   for k, spot in spots {
-    if shares[k] > 0 {
-      bed.rake(grain, pile, spot.cell, grains(shares[k] * per_share))
+    if shares[k] > 0 and bed.rake(grain, pile, spot.cell, grains(shares[k] * per_share)) {
+      has_moved = true
     }
   }
+
+  has_moved
 }
 
 fn Tine.spots(self, bed: Bed) -> List<Spot> {

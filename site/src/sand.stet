@@ -30,8 +30,8 @@ pub type Side = Int where 1 <= it <= 2048
 // Cells come in rows, from the sea to the land. `drawing` has the height at which a rake last left
 // each cell, or none if no rake has disturbed it. While `strokes_wait`, those heights go in
 // `waiting` instead, where they don't count yet. `ceilings` has the most that each patch can score,
-// which is 100 until a tide has ended or a waiting stroke has come near. `touched` marks the patches
-// that such a stroke has been in since they were last capped.
+// which is 100 until a tide has ended or a waiting stroke has come near. `touched` marks the
+// patches that such a stroke has been in since they were last capped.
 pub type Bed {
   pub readonly columns: Side,
   pub readonly rows: Side,
@@ -129,9 +129,11 @@ pub spec fn is_rake_work(before: Bed, after: Bed) -> Bool {
 }
 
 // Rakes up to `wanted` grains from one cell to another, and records the heights that this leaves.
-// If no grain moves it records nothing, since those heights may be the waves' work.
-pub fn Bed.rake(edit self, grain: Grain, from: Size, to: Size, wanted: u16) {
+// If no grain moves it records nothing, since those heights may be the waves' work, and it returns
+// false.
+pub fn Bed.rake(edit self, grain: Grain, from: Size, to: Size, wanted: u16) -> ignorable Bool {
   require from < @size() and to < @size()
+  claim result == (@height(from) != (old self).height(from))
   claim is_rake_work(old self, self)
   claim every cell in 0..@size() {
     if @height(cell) == (old self).height(cell) {
@@ -150,9 +152,10 @@ pub fn Bed.rake(edit self, grain: Grain, from: Size, to: Size, wanted: u16) {
 
   before = @height(from)
   @shift(grain, from, to, wanted)
-  if @height(from) == before { return }
+  if @height(from) == before { return false }
   @record(from, @height(from))
   @record(to, @height(to))
+  true
 }
 
 fn Bed.record(edit self, cell: Size, height: i32) {

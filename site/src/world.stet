@@ -4,12 +4,14 @@ import shading { Camera2d, Vec2, direction, mix, random, vec2 }
 import ./artist { Artist }
 import ./day { Day }
 import ./design
+import ./journal { Journal }
 import ./light { Light }
 import ./rake { Rake, Stroke }
 import ./ripples { is_water_work }
 import ./sand { Bed, Flow, has_no_record, has_same_record, is_rake_work }
 import ./sanderlings { Sanderling }
 import ./sea { Sea, Swell }
+import ./sketch { Shore }
 import ./specks { Speck }
 import ./stones { Stones, is_no_stronger }
 import ./survival
@@ -39,6 +41,7 @@ pub type World {
   pub readonly light: Light = Light.at(Day.first()),
   pub readonly damp_line: F32 = 0,
   pub readonly findings: Findings,
+  pub readonly journal: Journal,
   pub readonly gilding: F32 = 0,
   pub readonly has_artist: Bool = true,
   pub swell: Swell = :gentle,
@@ -67,6 +70,7 @@ pub fn World.new(columns: sand.Side, rows: sand.Side, seed: u16) -> World {
   var world = World {
     flows: sea.flows(columns, rows, :gentle),
     findings: Findings.of(bed),
+    journal: Journal(Shore { columns, rows }),
     birds: sanderlings.flock(sea),
     specks: specks.scatter(sea.size),
     bed,
@@ -82,7 +86,8 @@ pub fn World.new(columns: sand.Side, rows: sand.Side, seed: u16) -> World {
 pub fn World.give_head_start(edit self) {
   claim is_rake_work(old @bed, @bed)
 
-  @artist.step(edit @bed, min(@sea.size.x, @sea.size.y).powi(2) / 5800)
+  seconds = min(@sea.size.x, @sea.size.y).powi(2) / 5800
+  @journal.follow_rake(:artist, @artist.step(edit @bed, seconds))
   @findings = Findings.of(@bed)
 }
 
@@ -107,7 +112,7 @@ pub fn World.pull_rake(edit self, to: Vec2) {
   if @day.phase == :night { @lift_rake() }
   edit stroke = @hand else return
   scores = if @bed.strokes_wait { some(survival.survey(@bed).patches) } else { none }
-  stroke.pull_to(edit @bed, to)
+  @journal.follow_rake(:viewer, stroke.pull_to(edit @bed, to))
   if scores is some(before) { @bed.cap_touched(before) }
 }
 
@@ -117,6 +122,7 @@ pub fn World.lift_rake(edit self) { @hand = none }
 pub fn World.toggle_stone(edit self, at: Vec2) {
   if @day.phase == :night { return }
   @stones.toggle(at, @bed)
+  @journal.follow_stones(@stones)
   @day.hold()
 }
 
@@ -155,6 +161,7 @@ fn World.send_for_artist(edit self) {
 
   middle = figures[0].center
   if not @stones.all.any(stone => stone.at == middle) { @stones.place(middle, @bed) }
+  @journal.follow_stones(@stones)
 }
 
 // ## Time
@@ -202,7 +209,7 @@ pub fn World.step(edit self) {
   }
 
   phase = @day.phase
-  @artist.step(edit @bed, step_seconds)
+  @journal.follow_rake(:artist, @artist.step(edit @bed, step_seconds))
   spec raked = @bed
   @pass_time()
   @stones.step(step_seconds)
@@ -238,6 +245,7 @@ fn World.pass_time(edit self) {
   if @day.number != yesterday {
     // The night's storm has smoothed the shore, so there's no drawing left to measure.
     @bed.forget_drawing()
+    @journal = Journal(@journal.shore)
     if @has_artist { @send_for_artist() }
   }
 

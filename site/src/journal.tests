@@ -1,0 +1,70 @@
+import shading { Vec2, vec2 }
+import ./rake { Rake }
+import ./shores { bare_shore, rake_line, run_for, run_tide, run_until }
+import ./world { World }
+
+// The rake, the ends and the length of each of the day's strokes.
+fn strokes(world: World) -> List<(Rake, Vec2, Vec2, Int)> {
+  drawing = world.journal.drawing()
+  drawing.lines.map(line => {
+    places = line.points().map(point => drawing.shore.place_of(point))
+    (line.rake, places[0], places[places.size - 1], Int(line.moves.size))
+  })
+}
+
+fn stone_places(world: World) -> List<Vec2> {
+  world.journal.drawing().stones.map(stone => world.journal.shore.place_of(stone.at))
+}
+
+test "the day's drawing has each stroke that moved sand, counted or waiting, in order" {
+  var world = bare_shore(40, 60, :gentle)
+  rake_line(edit world, :fine, vec2(5, 30), vec2(25, 30))
+  rake_line(edit world, :fine, vec2(25, 30), vec2(25, 70))
+  rake_line(edit world, :broad, vec2(9, 40), vec2(9, 40))
+  rake_line(edit world, :broad, vec2(0, 80), vec2(39, 80))
+  run_tide(edit world)
+  rake_line(edit world, :medium, vec2(30, 50), vec2(20, 50))
+  expect strokes(world) == [
+    (:fine, vec2(5, 30), vec2(25, 30), 20),
+    (:fine, vec2(25, 30), vec2(25, 70), 40),
+    (:medium, vec2(30, 50), vec2(20, 50), 10),
+  ]
+}
+
+test "when the artist and the viewer rake at once, neither's stroke is broken or mixed up" {
+  var alone = World.new(150, 150, 1), together = World.new(150, 150, 1)
+  while alone.artist.is_here() { alone.step() }
+  run_for(edit together, 2)
+  together.lower_rake(:broad, vec2(10, 140))
+  for x in 11..=130 {
+    together.pull_rake(vec2(F32(x), 140))
+    together.step()
+  }
+
+  while together.artist.is_here() { together.step() }
+  expect strokes(together) == strokes(alone) + [(:broad, vec2(10, 140), vec2(130, 140), 120)]
+  expect together.journal.drawing().lines[0] == alone.journal.drawing().lines[0]
+}
+
+test "the drawing has the stones now down, keeps them through the storm, and goes in the morning" {
+  var world = bare_shore(80, 60, :gentle)
+  for at in [vec2(70, 50), vec2(40, 30), vec2(10, 10), vec2(41, 31)] { world.toggle_stone(at) }
+  rake_line(edit world, :fine, vec2(5, 30), vec2(25, 30))
+  expect stone_places(world) == [vec2(10, 10), vec2(70, 50)]
+  drawing = world.journal.drawing()
+  world.call_storm()
+  run_for(edit world, 15)
+  expect world.stones.all.is_empty() and world.journal.drawing() == drawing
+  run_until(edit world, :morning)
+  expect strokes(world).is_empty() and stone_places(world).is_empty()
+}
+
+test "a rake that's held still all night starts a new stroke in the morning" {
+  var world = bare_shore(40, 60, :gentle)
+  world.lower_rake(:medium, vec2(5, 30))
+  world.pull_rake(vec2(15, 30))
+  world.call_storm()
+  run_until(edit world, :morning)
+  world.pull_rake(vec2(35, 30))
+  expect strokes(world) == [(:medium, vec2(15, 30), vec2(35, 30), 20)]
+}
