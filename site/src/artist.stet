@@ -1,11 +1,20 @@
-// The beach artist, who walks backward and pulls a rake along each figure of the day's design.
+// The beach artist, who walks backward and pulls a rake along each figure of the day's design,
+// or along each stroke of a sketch.
 import shading { Vec2, vec2 }
 import ./design { Figure }
 import ./rake { Rake, Scrape, Stroke }
 import ./sand { Bed, is_rake_work }
+import ./sketch { Sketch }
 
 // In cells for each second. A morning is short, so she's quick.
-const speed = 92.0
+const usual_speed = 92.0
+
+// She hurries, if she must, to rake a sketch and be gone in this long.
+const sketch_seconds = 39.0
+
+// A sketch's strokes may be many and far apart, so her strides between them lengthen until there
+// are about this many.
+const most_strides = 20_000.0
 
 // She stands this many cells from the rake's head, toward where it's going.
 const arm_and_handle = 30
@@ -13,13 +22,17 @@ const arm_and_handle = 30
 // A place that the rake's head passes. `rake` is none where it's carried.
 data Waypoint { at: Vec2, rake: Rake? }
 
-// The rake has passed `done` of the waypoints, and is `partway` to the next.
+// The rake has passed `done` of the waypoints, and is `partway` to the next. `has_sketch` is
+// whether her work is a sketch, and `was_stopped` whether she was made to leave some of it undone.
 pub type Artist {
   way: List<Waypoint>,
   exit_row: F32,
   done: Size = 0,
   partway: F32 = 0,
   stroke: Stroke? = none,
+  speed: F32 = usual_speed,
+  has_sketch: Bool = false,
+  pub readonly was_stopped: Bool = false,
 }
 
 // She comes from the land, which is below `exit_row`, and goes back there when she has finished.
@@ -30,24 +43,42 @@ pub fn Artist.new(figures: [Figure], exit_row: F32) -> Artist {
 }
 
 // She lifts her rake, finishes the stride that she's on, rakes these, and makes for the land.
-pub fn Artist.turn_to(edit self, figures: [Figure]) {
+pub fn Artist.turn_to(edit self, figures: [Figure], stride: F32 = 1) {
   claim if figures.is_empty() { not @has_more_to_rake() }
 
+  (@speed, @has_sketch, @was_stopped) = (usual_speed, false, false)
   @way.truncate(@done + arm_and_handle + 1)
   for edit waypoint in @way { waypoint.rake = none }
   for figure in figures {
     start = figure.points.first() else continue
-    @way.append(walk(@way.last()?.at else vec2(start.x, @exit_row), start))
+    @way.append(walk(@way.last()?.at else vec2(start.x, @exit_row), start, stride))
     @way.append(figure.points.map(at => Waypoint { at, rake: figure.rake }))
   }
 
-  if @way.last()?.at is some(end) { @way.append(walk(end, vec2(end.x, @exit_row))) }
+  if @way.last()?.at is some(end) { @way.append(walk(end, vec2(end.x, @exit_row), stride)) }
 }
 
-fn walk(from: Vec2, to: Vec2) -> List<Waypoint> {
+pub fn Artist.turn_to_sketch(edit self, sketch: Sketch) {
+  figures = sketch.lines.map(line => {
+    points = line.points().map(point => sketch.shore.place_of(point))
+    Figure { rake: line.rake, center: points[points.size / 2], points }
+  })
+
+  var walked: F32 = 0
+  for k in 1..figures.size {
+    last = figures[k - 1].points
+    walked += (figures[k].points[0] - last[last.size - 1]).length()
+  }
+
+  @turn_to(figures, stride: max(walked / most_strides, 1))
+  @speed = max(F32(@way.size - @done) / sketch_seconds, usual_speed)
+  @has_sketch = true
+}
+
+fn walk(from: Vec2, to: Vec2, stride: F32) -> List<Waypoint> {
   claim every waypoint in result { waypoint.rake is none }
 
-  design.traced([from, to]).map(at => Waypoint { at, rake: none })
+  design.traced([from / stride, to / stride]).map(at => Waypoint { at: at * stride, rake: none })
 }
 
 pub fn Artist.is_here(self) -> Bool { @done < @way.size }
@@ -56,12 +87,18 @@ pub spec fn Artist.has_more_to_rake(self) -> Bool {
   any k in @done..@way.size { @way[k].rake is not none }
 }
 
+fn Artist.next_rake(self) -> Rake? {
+  @way[@done..].first_where(waypoint => waypoint.rake is not none)?.rake
+}
+
+pub fn Artist.is_raking_sketch(self) -> Bool { @has_sketch and @next_rake() is not none }
+
 pub fn Artist.step(edit self, edit bed: Bed, seconds: F32) -> ignorable List<Scrape> {
   claim is_rake_work(old bed, bed)
   claim if not old @has_more_to_rake() { identical(bed, old bed) and not @has_more_to_rake() }
 
   var scrapes = List<Scrape>()
-  @partway += seconds * speed
+  @partway += seconds * @speed
   while @partway >= 1 and @is_here() {
     waypoint = @way[@done]
     @partway -= 1
@@ -72,7 +109,12 @@ pub fn Artist.step(edit self, edit bed: Bed, seconds: F32) -> ignorable List<Scr
     }
 
     var stroke = @stroke else Stroke { rake, at: waypoint.at }
-    scrapes.append(stroke.pull_to(edit bed, waypoint.at))
+    if not @has_sketch {
+      scrapes.append(stroke.pull_to(edit bed, waypoint.at))
+    } else if @stroke is not none {
+      scrapes.push(stroke.step_to(edit bed, waypoint.at))
+    }
+
     @stroke = stroke
   }
 
@@ -82,7 +124,9 @@ pub fn Artist.step(edit self, edit bed: Bed, seconds: F32) -> ignorable List<Scr
 pub fn Artist.leave(edit self) {
   claim not @has_more_to_rake()
 
+  was_stopped = @was_stopped or @next_rake() is not none
   if @is_here() { @turn_to([]) }
+  @was_stopped = was_stopped
 }
 
 // `stride` is the angle that her legs have reached in their cycle.
@@ -95,7 +139,7 @@ pub fn Artist.pose(self) -> Pose? {
   Pose {
     body: rake_head + onward * arm_and_handle,
     rake_head,
-    rake: @way[@done..].first_where(waypoint => waypoint.rake is not none)?.rake else :medium,
+    rake: @next_rake() else :medium,
     is_raking: @stroke is not none,
     stride: (F32(@done) + @partway) * 0.11,
   }

@@ -33,6 +33,13 @@ pub fn Stroke.pull_to(edit self, edit bed: Bed, goal: Vec2) -> ignorable List<Sc
   scrapes
 }
 
+// Takes the rake to just this place, which is about a cell away.
+pub fn Stroke.step_to(edit self, edit bed: Bed, to: Vec2) -> Scrape {
+  claim is_rake_work(old bed, bed)
+
+  @scrape(edit bed, to, (to - @at).normalize_or_zero())
+}
+
 // The rake's head swings round gradually, as a real one does, so that a shaky hand still draws a
 // smooth curve.
 fn Stroke.scrape(edit self, edit bed: Bed, to: Vec2, toward: Vec2) -> Scrape {

@@ -35,6 +35,7 @@ pub fn Report.of(world: World) -> Report {
 
 fn caption(world: World) -> Text {
   match world.day.phase {
+    :morning if world.artist.is_raking_sketch() => "The artist is raking your sketch."
     :morning if not world.has_artist => "Drag to rake the sand, and then call the tide."
     :morning if world.artist.is_here() => "The artist is raking. Drag to add lines of your own."
     :morning => "Drag to rake the sand before the tide turns."

@@ -3,6 +3,7 @@ import shading { Vec2, vec2 }
 import ./day { Phase }
 import ./rake { Rake }
 import ./sea { Swell }
+import ./sketch { Sketch }
 import ./world { World }
 import ./sand
 
@@ -44,4 +45,29 @@ pub fn run_until(edit world: World, phase: Phase) {
 pub fn run_tide(edit world: World) {
   world.call_tide()
   run_until(edit world, :evening)
+}
+
+// Chooses a sketch, and waits out the storm.
+pub fn begin_again(edit world: World, sketch: Sketch) {
+  expect world.rake_again(sketch)
+  run_until(edit world, :morning)
+}
+
+// The same, and then waits until the artist has gone, which takes 40 seconds at most.
+pub fn rake_again(edit world: World, sketch: Sketch) {
+  begin_again(edit world, sketch)
+  var steps = 0
+  while world.artist.is_here() {
+    world.step()
+    steps += 1
+  }
+
+  expect steps <= 40 * 60
+}
+
+// A medium line on row 190 of a strip.
+pub fn line_sketch() -> Sketch {
+  var world = bare_shore(120, 376, :gentle)
+  rake_row(edit world, :medium, 190)
+  world.journal.drawing()
 }

@@ -27,6 +27,10 @@ pub fn Shore.place_of(self, point: Point) -> Vec2 {
   @middle() + vec2(F32(point.x), F32(point.y)) / parts_per_cell
 }
 
+fn Shore.has(self, point: Point) -> Bool {
+  point.x.abs() * 2 < @columns * parts_per_cell and point.y.abs() * 2 < @rows * parts_per_cell
+}
+
 // One stroke. Each of its moves takes the rake about a cell, by so many parts across and down.
 pub data Line { rake: Rake, start: Point, moves: List<(i8, i8)> = [] }
 
@@ -52,8 +56,36 @@ pub fn Pebble.of(stone: Stone, shore: Shore) -> Pebble {
   Pebble { at: shore.point_at(stone.at), shape }
 }
 
+pub fn Pebble.seed(self) -> F32 { F32(@shape) / stone_shapes }
+
 // `shore` is the one that it was drawn on.
 pub data Sketch { shore: Shore, lines: List<Line>, stones: List<Pebble> }
 
 // The length of all its strokes.
 pub fn Sketch.cells(self) -> Int { @lines.sum(line => line.moves.size) }
+
+// A stroke may have run off its own shore, and that part has nothing to lose.
+fn Sketch.falls_off(self, point: Point, shore: Shore) -> Bool {
+  @shore.has(point) and not shore.has(point)
+}
+
+// What's left of it on another shore. A stroke is cut wherever it falls off.
+pub fn Sketch.moved_to(self, shore: Shore) -> Sketch {
+  var lines = List<Line>()
+  for line in @lines {
+    points = line.points()
+    var is_cut = true
+    for k in 1..points.size {
+      (from, to) = (points[k - 1], points[k])
+      if @falls_off(from, shore) or @falls_off(to, shore) {
+        is_cut = true
+        continue
+      }
+
+      if replace(edit is_cut, false) { lines.push(Line { rake: line.rake, start: from }) }
+      lines[lines.size - 1].add_move(from, to)
+    }
+  }
+
+  Sketch { shore, lines, stones: @stones.filter(stone => not @falls_off(stone.at, shore)) }
+}

@@ -31,7 +31,10 @@ pub fn Stones.toggle(edit self, at: Vec2, bed: Bed) {
 }
 
 pub fn Stones.place(edit self, at: Vec2, bed: Bed) {
-  seed = random((at.x * 31 + at.y * 977).to_int_clamped())
+  @set_down(at, random((at.x * 31 + at.y * 977).to_int_clamped()), bed)
+}
+
+pub fn Stones.set_down(edit self, at: Vec2, seed: F32, bed: Bed) {
   @all.push(Stone { at, radius: 9 + seed * 3, seed })
   if @all.count(stone => not stone.is_going) > most_stones
       and @all.find_where(stone => not stone.is_going) is some(oldest) {

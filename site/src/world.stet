@@ -11,7 +11,7 @@ import ./ripples { is_water_work }
 import ./sand { Bed, Flow, has_no_record, has_same_record, is_rake_work }
 import ./sanderlings { Sanderling }
 import ./sea { Sea, Swell }
-import ./sketch { Shore }
+import ./sketch { Shore, Sketch }
 import ./specks { Speck }
 import ./stones { Stones, is_no_stronger }
 import ./survival
@@ -29,7 +29,8 @@ const hidden_border = 5
 
 // `damp_line` is how far inland the sand is still dark from the sea. `gilding` is how strongly the
 // evening light picks out what has survived. `hand` is the viewer's rake, while it's in the sand.
-// `flows` are those that moved the sand in the latest step.
+// `flows` are those that moved the sand in the latest step. `sketch` is the one that the artist came
+// to rake today, and `next_sketch` is tomorrow's.
 pub type World {
   pub readonly bed: Bed,
   pub readonly sea: Sea,
@@ -44,7 +45,9 @@ pub type World {
   pub readonly journal: Journal,
   pub readonly gilding: F32 = 0,
   pub readonly has_artist: Bool = true,
+  pub readonly sketch: Sketch? = none,
   pub swell: Swell = :gentle,
+  next_sketch: Sketch? = none,
   flows: List<Flow>,
   hand: Stroke? = none,
   seed: Int,
@@ -143,24 +146,47 @@ pub fn World.call_storm(edit self) {
   @day.call_storm()
 }
 
-pub fn World.invite_artist(edit self, is_invited: Bool) {
-  if is_invited == replace(edit @has_artist, is_invited) { return }
-  if not is_invited { @artist.leave() } else if @day.phase == :morning { @send_for_artist() }
+// Brings on the storm, and has the artist rake a sketch after it. Returns false if the sea is in.
+pub fn World.rake_again(edit self, take sketch: Sketch) -> ignorable Bool {
+  claim result == old @day.is_low_tide()
+  claim if result { @day.phase == :night and @next_sketch == sketch } else { identical(self, old self) }
+  claim identical(@bed, old @bed)
+
+  if not @day.is_low_tide() { return false }
+  @next_sketch = sketch
+  @call_storm()
+  true
 }
 
-// She marks the middle of her labyrinth with a stone.
+// If she came to rake a sketch and nobody has stopped her, she has nothing to come back for.
+pub fn World.invite_artist(edit self, is_invited: Bool) {
+  if is_invited == replace(edit @has_artist, is_invited) { return }
+  if not is_invited {
+    @artist.leave()
+  } else if @day.phase == :morning and (@sketch is none or @artist.was_stopped) {
+    @send_for_artist()
+  }
+}
+
 fn World.send_for_artist(edit self) {
   proved require @day.phase == :morning
 
-  figures = design.figures(@sea.size, @seed + @day.number - 1)
-  if @artist.is_here() {
-    @artist.turn_to(figures)
+  if not @artist.is_here() { @artist = Artist.new([], @sea.size.y + 50) }
+  if @sketch?.moved_to(@journal.shore) is some(sketch) {
+    @artist.turn_to_sketch(sketch)
+    down = @journal.drawing().stones
+    for stone in sketch.stones.filter(stone => not down.has(stone)) {
+      @stones.set_down(sketch.shore.place_of(stone.at), stone.seed(), @bed)
+    }
   } else {
-    @artist = Artist.new(figures, @sea.size.y + 50)
+    figures = design.figures(@sea.size, @seed + @day.number - 1)
+    @artist.turn_to(figures)
+
+    // She marks the middle of her labyrinth with a stone.
+    middle = figures[0].center
+    if not @stones.all.any(stone => stone.at == middle) { @stones.place(middle, @bed) }
   }
 
-  middle = figures[0].center
-  if not @stones.all.any(stone => stone.at == middle) { @stones.place(middle, @bed) }
   @journal.follow_stones(@stones)
 }
 
@@ -246,7 +272,8 @@ fn World.pass_time(edit self) {
     // The night's storm has smoothed the shore, so there's no drawing left to measure.
     @bed.forget_drawing()
     @journal = Journal(@journal.shore)
-    if @has_artist { @send_for_artist() }
+    @sketch = @next_sketch.take()
+    if @has_artist or @sketch is not none { @send_for_artist() }
   }
 
   if @day.phase == :night and @day.flood() > 0.7 { @stones.clear() }
