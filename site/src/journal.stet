@@ -1,14 +1,38 @@
 // What has been done to the shore today. Each morning starts a new journal.
 import ./rake { Scrape }
+import ./sea { Swell }
 import ./sketch { Line, Pebble, Shore, Sketch }
 import ./stones { Stones }
+import ./survival { Percent }
 
 pub type Raker = artist | viewer
 
 data Entry { raker: Raker, line: Line, has_moved_sand: Bool = false }
 
+// What a first tide left of a drawing, when nobody interfered with it. Only a journal can make one.
+pub type Trial {
+  pub readonly drawing: Sketch,
+  pub readonly swell: Swell,
+  pub readonly figure: Percent,
+}
+
+pub fn Trial.is_of(self, sketch: Sketch) -> Bool {
+  @drawing.is_same_drawing(sketch) and sketch.fits(@drawing.shore)
+}
+
+pub type Fault = raking | stones | waves | nothing_drawn
+
+// While it runs, it has the drawing and the waves that it began with.
+pub type FirstTide = to_come | running(Sketch, Swell) | spoiled(Fault) | fair(Trial)
+
 // The entries are in the order that their strokes began. The storm takes no stone from `stones`.
-pub type Journal { pub readonly shore: Shore, entries: List<Entry> = [], stones: List<Pebble> = [] }
+pub type Journal {
+  pub readonly shore: Shore,
+  pub readonly first_tide: FirstTide = :to_come,
+  pub readonly tides_ended: Int = 0,
+  entries: List<Entry> = [],
+  stones: List<Pebble> = [],
+}
 
 pub fn Journal.new(shore: Shore) -> Journal { Journal { shore } }
 
@@ -19,6 +43,7 @@ pub fn Journal.drawing(self) -> Sketch {
 }
 
 pub fn Journal.follow_rake(edit self, raker: Raker, scrapes: [Scrape]) {
+  if not scrapes.is_empty() { @spoil(:raking) }
   for scrape in scrapes {
     (from, to) = (@shore.point_at(scrape.from), @shore.point_at(scrape.to))
 
@@ -37,8 +62,34 @@ pub fn Journal.follow_rake(edit self, raker: Raker, scrapes: [Scrape]) {
 
 // They're sorted, since it makes no difference which stone was set down first.
 pub fn Journal.follow_stones(edit self, stones: Stones) {
+  @spoil(:stones)
   @stones = stones.all
     .filter(stone => not stone.is_going)
     .map(stone => Pebble.of(stone, @shore))
     .sorted_by(pebble => (pebble.at.y, pebble.at.x, pebble.shape))
+}
+
+// ## The first tide
+
+pub fn Journal.begin_tide(edit self, swell: Swell) {
+  if @first_tide is :to_come { @first_tide = :running(@drawing(), swell) }
+}
+
+pub fn Journal.follow_waves(edit self, swell: Swell) {
+  if @first_tide is :running(_, chosen) and chosen != swell { @spoil(:waves) }
+}
+
+fn Journal.spoil(edit self, fault: Fault) {
+  if @first_tide is :running(_, _) { @first_tide = :spoiled(fault) }
+}
+
+pub fn Journal.end_tide(edit self, survived: Percent?) {
+  @tides_ended += 1
+  :running(drawing, swell) = @first_tide else return
+  figure = survived else return @spoil(:nothing_drawn)
+  @first_tide = :fair(Trial { drawing, swell, figure })
+}
+
+pub fn Journal.trial(self) -> Trial? {
+  if @first_tide is :fair(trial) { trial } else { none }
 }

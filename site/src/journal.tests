@@ -68,3 +68,71 @@ test "a rake that's held still all night starts a new stroke in the morning" {
   world.pull_rake(vec2(35, 30))
   expect strokes(world) == [(:medium, vec2(15, 30), vec2(35, 30), 20)]
 }
+
+// ## The first tide
+
+fn drawn_shore() -> World {
+  var world = bare_shore(24, 64, :gentle)
+  rake_line(edit world, :medium, vec2(2, 30), vec2(22, 30))
+  world
+}
+
+test "a first tide is a trial whether it's called or comes by itself, and a second never is" {
+  set_time_limit(2m)
+  var called = drawn_shore(), waited = World.new(80, 80, 1)
+  run_tide(edit called)
+  run_until(edit waited, :evening)
+  for world in [called, waited] {
+    trial = world.journal.trial() else panic("nobody interfered")
+    expect trial.is_of(world.journal.drawing())
+    expect trial.swell == :gentle and trial.figure == world.findings.survived
+    var later = copy world
+    later.swell = :lively
+    run_tide(edit later)
+    expect later.journal.trial() == trial and later.findings.survived != trial.figure
+  }
+}
+
+type Deed = stroke | stone | waves | touch | artist | calls
+
+// The last of these steps is the one that ends the tide.
+type Moment = Int where 0 <= it < 3480
+
+test "at any moment, a stroke, a stone or other waves spoil a trial, and nothing else does" (
+  deed: Deed,
+  moment: Moment,
+) {
+  set_time_limit(2m)
+  var world = drawn_shore()
+  world.call_tide()
+  for _ in 0..moment { world.step() }
+  match deed {
+    :stroke => rake_line(edit world, :fine, vec2(5, 55), vec2(6, 55))
+    :stone => for _ in 0..2 { world.toggle_stone(vec2(5, 55)) }
+    :waves => world.swell = :lively
+    :touch => rake_line(edit world, :fine, vec2(5, 55), vec2(5.5, 55))
+    :artist => world.invite_artist(true)
+    :calls => {
+      world.call_tide()
+      world.call_storm()
+    }
+  }
+
+  world.step()
+  world.swell = :gentle
+  run_until(edit world, :evening)
+  expect match deed {
+    :stroke => world.journal.first_tide == :spoiled(:raking)
+    :stone => world.journal.first_tide == :spoiled(:stones)
+    :waves => world.journal.first_tide == :spoiled(:waves)
+    :touch | :artist | :calls => world.journal.trial()?.figure == world.findings.survived
+  }
+}
+
+test "a tide over a blank shore is no trial, and nor is the next, whatever is raked between them" {
+  var world = bare_shore(24, 64, :gentle)
+  run_tide(edit world)
+  rake_line(edit world, :medium, vec2(2, 30), vec2(22, 30))
+  run_tide(edit world)
+  expect world.journal.trial() is none and world.findings.survived is not none
+}

@@ -83,6 +83,7 @@ test "any drawing comes back exactly, on its own shore or a larger one" (
   rake_again(edit later, sketch)
   again = later.journal.drawing()
   expect again.lines == sketch.lines and again.stones == sketch.stones
+  expect sketch.fits(again.shore)
 }
 
 test "her own labyrinth comes back as it was, with its stone, and the morning after is ordinary" {
@@ -168,4 +169,17 @@ test "a sketch can't be chosen during a tide or a storm" {
   expect not world.rake_again(line_sketch())
   run_until(edit world, :morning)
   expect not world.artist.is_here()
+}
+
+test "a sketch doesn't fit a shore that loses a stone, the end of a stroke, or just one tine" {
+  expect [100, 101, 102].map(columns => line_sketch().fits(Shore { columns, rows: 376 }))
+    == [false, false, true]
+
+  // Its tines are 2 rows above the middle and 7 below.
+  expect [14, 15].map(rows => line_sketch().fits(Shore { columns: 120, rows })) == [false, true]
+
+  var world = bare_shore(100, 60, :gentle)
+  world.toggle_stone(vec2(9, 30))
+  expect [80, 82].map(columns => world.journal.drawing().fits(Shore { columns, rows: 60 }))
+    == [false, true]
 }

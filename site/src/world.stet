@@ -138,6 +138,7 @@ pub fn World.call_tide(edit self) {
 
   @artist.leave()
   if @day.phase == :evening { @bed.count_strokes() }
+  if @day.phase == :morning { @journal.begin_tide(@swell) }
   @day.call_tide()
 }
 
@@ -241,8 +242,12 @@ pub fn World.step(edit self) {
   @stones.step(step_seconds)
   @move_water()
   for edit bird in @birds { bird.step(@sea, @hand?.at, step_seconds) }
-  if phase == :tide and @day.phase == :evening { @bed.set_ceilings() }
+  is_tide_over = phase == :tide and @day.phase == :evening
+  if is_tide_over { @bed.set_ceilings() }
   if @steps % steps_per_survey == 0 or @day.phase != phase { @findings = Findings.of(@bed) }
+  if phase == :morning and @day.phase == :tide { @journal.begin_tide(@swell) }
+  @journal.follow_waves(@swell)
+  if is_tide_over { @journal.end_tide(@findings.survived) }
   @steps = @steps +% 1
 }
 
