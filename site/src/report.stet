@@ -1,4 +1,5 @@
 // What the page says about the world.
+import ./sketch { Sketch }
 import ./survival { Percent }
 import ./world { World }
 
@@ -46,5 +47,18 @@ fn caption(world: World) -> Text {
     :evening if (world.findings.survived else 0) > 0 => "Low tide. Only faint traces are left."
     :evening => "Low tide. There are only ripples."
     :night => "A storm smooths the shore for tomorrow."
+  }
+}
+
+// Why the day's first tide noted no figure for the sketch that the artist came to rake.
+pub fn why_not_noted(world: World, sketch: Sketch) -> Str {
+  if not sketch.fits(world.journal.shore) { return "part of the sketch fell off this shore" }
+  if world.artist.was_stopped { return "the artist was stopped before she had finished" }
+  match world.journal.first_tide {
+    :spoiled(:raking) => "the sand was raked during the tide"
+    :spoiled(:stones) => "a stone was set down or lifted during the tide"
+    :spoiled(:waves) => "the waves were changed during the tide"
+    :fair(trial) if trial.is_of(sketch) => "the sketch has been removed"
+    else => "the strokes and stones weren't exactly the sketch's"
   }
 }

@@ -1,0 +1,188 @@
+// The book, with the tides that it notes. sketchbook.tests has what the page makes of it.
+import shading { vec2 }
+import ./report { why_not_noted }
+import ./shores {
+  bare_shore, begin_again, line_sketch, rake_again, rake_line, rake_row, run_for, run_tide,
+  run_until, strip,
+}
+import ./world { World }
+
+// These two do what the page does for K, and as a first tide ends.
+fn keep_today(edit book: Book, world: World) {
+  book.keep(world.journal.drawing(), world.journal.trial())
+}
+
+fn finish_tide(edit book: Book, edit world: World) -> Bool {
+  run_tide(edit world)
+  trial = world.journal.trial() else return false
+  book.note(trial) catch NoSuchSketch {} { return false }
+  true
+}
+
+fn figures(book: Book, page: Int = 0) -> List<Percent?> {
+  [Swell.calm, :gentle, :lively].map(swell => book.pages[page].figures.get(swell))
+}
+
+// A strip in the evening after a gentle tide over the line, and a book that has just kept it.
+fn kept_line() -> (World, Book) {
+  var world = strip(:gentle), book = Book()
+  rake_row(edit world, :medium, 190)
+  expect not finish_tide(edit book, edit world)
+  keep_today(edit book, world)
+  (world, book)
+}
+
+test "a line is kept with its tide's figure, and each later trial notes its own" {
+  set_time_limit(4m)
+  var (world, book) = kept_line()
+  gentle = world.findings.survived
+  expect gentle == 64 and book.pages.size == 1 and figures(book) == [none, gentle, none]
+
+  world.swell = :calm
+  rake_again(edit world, book.pages[0].sketch)
+  expect finish_tide(edit book, edit world)
+  calm = world.findings.survived
+  expect 5 <= (calm else 0) <= 15 and figures(book) == [calm, gentle, none]
+  _ = finish_tide(edit book, edit world)
+  expect figures(book) == [calm, gentle, none]
+
+  world.swell = :gentle
+  rake_again(edit world, book.pages[0].sketch)
+  expect finish_tide(edit book, edit world)
+  expect world.findings.survived != gentle
+    and figures(book) == [calm, world.findings.survived, none]
+}
+
+test "a tide that was interfered with isn't noted, and the evening says why" {
+  set_time_limit(5m)
+  var (world, book) = kept_line()
+  (before, sketch) = (copy book, copy book.pages[0].sketch)
+  var reasons = List<Text>()
+  for meddling in ["stroke", "early tide", "stone", "waves", "late stroke"] {
+    begin_again(edit world, sketch)
+    cells = if meddling == "early tide" { 50 } else { 100 }
+    while world.journal.drawing().cells() < cells { world.step() }
+    if meddling == "stroke" { rake_line(edit world, :medium, vec2(50, 300), vec2(55, 300)) }
+    world.call_tide()
+    run_for(edit world, 20)
+    if meddling == "stone" {
+      for _ in 0..2 { world.toggle_stone(vec2(60, 300)) }
+    }
+
+    if meddling == "waves" { world.swell = :lively }
+    run_for(edit world, 1)
+    world.swell = :gentle
+    run_for(edit world, 34)
+    if meddling == "late stroke" { rake_row(edit world, :medium, 300) }
+    expect not finish_tide(edit book, edit world) and book == before
+    reasons.push(why_not_noted(world, sketch))
+  }
+
+  expect reasons == [
+    "the strokes and stones weren't exactly the sketch's",
+    "the artist was stopped before she had finished",
+    "a stone was set down or lifted during the tide",
+    "the waves were changed during the tide",
+    "the sand was raked during the tide",
+  ]
+}
+
+test "a drawing that's kept in the storm has its evening's stroke and stone, and no figure" {
+  set_time_limit(3m)
+  var world = strip(:gentle), book = Book()
+  rake_row(edit world, :medium, 190)
+  run_tide(edit world)
+  rake_row(edit world, :medium, 300)
+  world.toggle_stone(vec2(60, 100))
+  world.call_storm()
+  run_for(edit world, 15)
+  keep_today(edit book, world)
+  sketch = copy book.pages[0].sketch
+  expect sketch.lines.map(line => sketch.shore.place_of(line.start).y) == [190, 300]
+  expect sketch.stones.map(stone => sketch.shore.place_of(stone.at)) == [vec2(60, 100)]
+  expect figures(book) == [none, none, none]
+
+  run_until(edit world, :morning)
+  rake_again(edit world, sketch)
+  expect world.findings.survived == 100 and not world.findings.has_waiting
+  expect [190, 300].all(y => world.bed.drawing[world.bed.cell(60, y)] is not none)
+  expect finish_tide(edit book, edit world)
+  expect figures(book) == [none, world.findings.survived, none]
+}
+
+test "a tide is noted on a shore that holds the whole sketch, and not on one that loses a tine" {
+  set_time_limit(4m)
+  for (columns, rows, is_whole) in [(200, 400, true), (80, 376, false), (120, 14, false)] {
+    var world = bare_shore(columns, rows, :gentle), book = Book()
+    book.keep(line_sketch(), none)
+    rake_again(edit world, line_sketch())
+    expect finish_tide(edit book, edit world) == is_whole
+    expect book.pages[0].sketch == line_sketch()
+    expect figures(book) == [none, if is_whole { world.findings.survived } else { none }, none]
+    if not is_whole {
+      expect why_not_noted(world, line_sketch()) == "part of the sketch fell off this shore"
+    }
+  }
+}
+
+fn small_shore(row: Int) -> World {
+  var world = bare_shore(24, 64, :gentle)
+  rake_line(edit world, :medium, vec2(2, F32(row)), vec2(22, F32(row)))
+  world
+}
+
+test "whenever a drawing is kept that day, it gets the first tide's figure" {
+  set_time_limit(2m)
+  var world = small_shore(30), early = Book(), late = Book()
+  keep_today(edit early, world)
+  expect finish_tide(edit early, edit world)
+  first = world.findings.survived
+  world.swell = :lively
+  run_tide(edit world)
+  world.call_storm()
+  run_for(edit world, 15)
+  keep_today(edit late, world)
+  expect figures(early) == [none, first, none] and late == early
+}
+
+test "a sketch that's removed while it's being tried isn't noted" {
+  var world = small_shore(30), book = Book()
+  keep_today(edit book, world)
+  sketch = world.journal.drawing()
+  rake_again(edit world, sketch)
+  book.remove(sketch)
+  expect not finish_tide(edit book, edit world) and book.pages.is_empty()
+  expect why_not_noted(world, sketch) == "the sketch has been removed"
+}
+
+test "the book refuses a bare shore, a drawing that it has, and a ninth, until one is removed" {
+  var book = Book(), bare = bare_shore(24, 64, :gentle)
+  bare.toggle_stone(vec2(12, 30))
+  expect keep_today(edit book, bare) fails Refusal.no_stroke
+  for row in 20..28 { keep_today(edit book, small_shore(row)) }
+  before = copy book
+  expect keep_today(edit book, small_shore(22)) fails Refusal.already_kept
+  expect keep_today(edit book, small_shore(28)) fails Refusal.full
+  expect book == before
+  book.remove(before.pages[2].sketch)
+  expect book.pages == before.pages[..2] + before.pages[3..]
+  keep_today(edit book, small_shore(28))
+  expect book.pages[7].sketch == small_shore(28).journal.drawing()
+}
+
+test "the book takes 200 strokes of 100 cells, and not 201" {
+  set_time_limit(2m)
+  var world = bare_shore(120, 376, :gentle), book = Book()
+  for _ in 0..200 { rake_row(edit world, :medium, 190) }
+  keep_today(edit book, world)
+  rake_row(edit world, :medium, 190)
+  expect keep_today(edit book, world) fails Refusal.too_long
+  expect book.pages.map(page => page.sketch.cells()) == [20_000]
+}
+
+test "a book reads back just as it was saved" {
+  var world = World.new(90, 90, 1), book = Book()
+  run_until(edit world, :evening)
+  keep_today(edit book, world)
+  expect book.pages[0].figures.size == 1 and json.try_decode<Book>(json.encode(book)) == book
+}
