@@ -62,6 +62,27 @@ canvas:focus-visible { outline-offset: -3px; }
 .panel button[aria-pressed="true"]:enabled { color: #2a2013; background: #f3dcae; }
 
 .notice { position: fixed; inset: 45% 1rem auto; text-align: center; }
+.toasts { --toasts-inset: auto 0.75rem 6.75rem auto; }
+
+.book { width: min(56rem, 100vw - 1rem); max-width: none; }
+.book header { display: flex; justify-content: space-between; align-items: center; }
+.book h2, .book h3 { margin: 0; font-weight: 500; }
+.book h3 { font-size: 1rem; }
+.book ol {
+  display: grid;
+  grid-template-columns: repeat(auto-fill, minmax(min(12rem, 100%), 1fr));
+  gap: 1.25rem 1rem;
+  padding: 0;
+  list-style: none;
+}
+.book li { display: grid; gap: 0.4rem; margin: 0; }
+.book li > svg { width: 100%; height: 8rem; border-radius: 0.5rem; background: rgb(255 255 255 / 0.05); }
+.book li rect { fill: #e3cfa4; }
+.book li path { fill: none; stroke: #6b5232; stroke-linecap: round; stroke-linejoin: round; }
+.book li circle { fill: #59636b; stroke: #f8f0e0; stroke-width: 2; }
+.book dl { display: grid; grid-template-columns: repeat(3, 1fr); margin: 0; text-align: center; }
+.book dt { font-size: 0.75rem; font-weight: normal; opacity: 0.8; }
+.book dd { margin: 0; font: 500 1.15rem / 1.35 var(--font-heading); color: #ffc968; }
 
 @media (max-width: 1000px) {
   .panel:not(.waves, .calls) button span { display: none; }

@@ -3,13 +3,16 @@ import browser
 import gpu
 import graphics
 import shading { Vec2, vec2 }
+import widgets/toasts
 import widgets/tooltips
+import ./book_look
 import ./controls
 import ./panels
 import ./picture
 import ./report { Report }
 import ./ripples
 import ./sand { Bed }
+import ./sketchbook
 import ./world { World }
 
 // Nothing on the page touches the sand or its record but a rake, the call of the tide and the
@@ -97,7 +100,11 @@ view Page() {
       <div class="bar top"><panels.Heading report={latest}/><panels.Tally report={latest}/></div>
       <controls.Toolbar is_low_tide={latest.is_low_tide}/>
     }
+    if sketchbook.is_open {
+      <book_look.OpenBook on.keydown={controls.press_key_in_book(event)}/>
+    }
     if @has_gpu == false { <p class="notice">"This page needs WebGPU."</p> }
+    <toasts.ToastList/>
     <tooltips.Tooltips/>
   </main>
 }

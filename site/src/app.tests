@@ -3,10 +3,10 @@ import test_tabs { BrowserTab, TestColor, becomes_true, css, open_blank_tab, ope
 with test_tabs
 
 // The software GPU is slow, so the window is small, and it only draws when a test looks.
-fn open_shore() -> BrowserTab {
+pub fn open_shore(width: Int = 640, height: Int = 440) -> BrowserTab {
   tab = open_blank_tab()
   tab.add_gpu()
-  tab.resize(640, 440)
+  tab.resize(width, height)
   tab.set_frame_rate(20)
   tab.set_gpu_drawing(false)
   tab.visit("/")
@@ -29,7 +29,7 @@ fn brightness(tab: BrowserTab, x: Int, y: Int) -> Int {
   [-3, 0, 3].sum(dx => color(tab, x + dx, y).g) / 3
 }
 
-fn drag(tab: BrowserTab, from: (Int, Int), to: (Int, Int)) {
+pub fn drag(tab: BrowserTab, from: (Int, Int), to: (Int, Int)) {
   tab.point_at(css("canvas"), F64(from.0), F64(from.1))
   tab.pointer_down()
   tab.point_at(css("canvas"), F64(to.0), F64(to.1))
@@ -111,18 +111,18 @@ test "the first picture has a labyrinth, the artist at work in it, and birds by 
   expect count_in(tab, (480, 84), (600, 100), 4, is_foam) == 0
 }
 
-fn survived(tab: BrowserTab) -> Int {
+pub fn survived(tab: BrowserTab) -> Int {
   tab.texts(css(".survival strong"))[0].strip_suffix("%")?.to_int() else panic("not a percentage")
 }
 
-fn caption(tab: BrowserTab) -> Text { tab.texts(role(:status))[0] }
+pub fn caption(tab: BrowserTab) -> Text { tab.texts(role(:status))[0] }
 
 fn is_gold(pixel: TestColor) -> Bool { pixel.r > 235 and pixel.g > 190 and pixel.b < 150 }
 
 fn is_frost(pixel: TestColor) -> Bool { pixel.b > 200 and pixel.b > pixel.r + 25 }
 
 // The window has 386 by 268 cells, and each starts with 1,600 pale grains and 400 black ones.
-const all_the_grains = "165,516,800 pale and 41,379,200 black grains"
+pub const all_the_grains = "165,516,800 pale and 41,379,200 black grains"
 
 test "a whole day passes, and the evening light shows what survived" {
   set_time_limit(10m)
@@ -243,7 +243,7 @@ test "holding A down sends the artist away, and doesn't ask her back" {
 test "no shortcut does more when it's held than when it's pressed" {
   set_time_limit(3m)
   tab = open_shore()
-  for key in ["1", "2", "3", "4", "c", "g", "l", "o", "a", "t", "s"] {
+  for key in ["1", "2", "3", "4", "c", "g", "l", "o", "a", "k", "t", "s", "b"] {
     tab.key_down(key)
     pressed = tab.screen()
     tab.key_repeat(key)

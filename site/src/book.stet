@@ -15,7 +15,7 @@ pub data Page { sketch: Sketch, figures: Map<Swell, Percent> = Map() }
 // The oldest page is first.
 pub type Book { pub readonly pages: List<Page> = [] } where pages.size <= most_sketches
 
-pub Book is Json
+pub Book is Json { is_saved = true }
 
 pub fn Book.new() -> Book { Book {} }
 

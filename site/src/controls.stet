@@ -4,6 +4,7 @@ import shading { Vec2, saturate, vec2 }
 import widgets/shortcuts { Command, Keys }
 import ./rake { Rake }
 import ./sea { Swell }
+import ./sketchbook
 import ./world { World }
 
 type Tool = rake(Rake) | stone
@@ -15,7 +16,7 @@ pub var shows_outline = false
 
 // What the viewer has done since the last frame. Places run from (0, 0) to (1, 1) across the
 // window.
-type Input = press(Vec2) | drag(Vec2) | release | call_tide | call_storm
+type Input = press(Vec2) | drag(Vec2) | release | call_tide | call_storm | keep
 
 var inputs: List<Input> = []
 
@@ -23,6 +24,7 @@ var inputs: List<Input> = []
 pub fn apply(edit world: World, window: Vec2) {
   world.swell = @swell
   world.invite_artist(@has_artist)
+  world.is_book_open = sketchbook.is_open
   if world.day.phase == :night { let_go(:keys) }
   camera = world.camera(window)
   for input in replace(edit @inputs, []) {
@@ -32,6 +34,7 @@ pub fn apply(edit world: World, window: Vec2) {
       :release => world.lift_rake()
       :call_tide => world.call_tide()
       :call_storm => world.call_storm()
+      :keep => sketchbook.keep(world)
     }
   }
 }
@@ -157,6 +160,8 @@ table Choice  | label: Str        | keys: Keys | tip: Str {
   outline     | "Outline"         | "o"        | "Show the lines that were raked: gold if they survive, blue if not, white if they wait for the tide"
   tide        | "Call the tide"   | "t"        | "Bring the tide in now"
   storm       | "Smooth the sand" | "s"        | "Bring on the night's storm, and a new day"
+  keep        | "Keep"            | "k"        | "Save today's drawing in the sketchbook"
+  book        | "Sketchbook"      | "b"        | "See the drawings that you've kept, and try them under other waves"
 }
 
 fn choose(choice: Choice) {
@@ -172,6 +177,11 @@ fn choose(choice: Choice) {
     :outline => @shows_outline = not @shows_outline
     :tide => @inputs.push(:call_tide)
     :storm => @inputs.push(:call_storm)
+    :keep => @inputs.push(:keep)
+    :book => {
+      if @holder is some(holder) { let_go(holder) }
+      sketchbook.toggle()
+    }
   }
 }
 
@@ -184,8 +194,16 @@ pub fn press_key(event: KeyEvent) {
     return
   }
 
-  commands =
-    Choice.all.map(choice => Command { id: choice, label: choice.label, keys: choice.keys })
+  press_shortcut(event, Choice.all)
+}
+
+// The sea isn't called from inside the book, and there the arrows scroll.
+pub fn press_key_in_book(event: KeyEvent) {
+  press_shortcut(event, Choice.all.filter(choice => choice is not :tide | :storm))
+}
+
+fn press_shortcut(event: KeyEvent, choices: [Choice]) {
+  commands = choices.map(choice => Command { id: choice, label: choice.label, keys: choice.keys })
   if @listener.press(event, commands) is some(choice) and not event.repeat { choose(choice) }
 }
 
@@ -207,6 +225,8 @@ pub view Toolbar(is_low_tide: Bool) {
       <div class="panel">
         <Button choice={:artist} is_on={@has_artist}><Icon name={icons.person_standing}/></Button>
         <Button choice={:outline} is_on={@shows_outline}><Icon name={icons.eye}/></Button>
+        <Button choice={:keep}><Icon name={icons.bookmark_plus}/></Button>
+        <Button choice={:book} aria-haspopup="dialog"><Icon name={icons.book_open}/></Button>
       </div>
     </div>
     <div class="cluster">

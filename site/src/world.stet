@@ -29,8 +29,8 @@ const hidden_border = 5
 
 // `damp_line` is how far inland the sand is still dark from the sea. `gilding` is how strongly the
 // evening light picks out what has survived. `hand` is the viewer's rake, while it's in the sand.
-// `flows` are those that moved the sand in the latest step. `sketch` is the one that the artist came
-// to rake today, and `next_sketch` is tomorrow's.
+// `flows` are those that moved the sand in the latest step. `sketch` is the one that the artist
+// came to rake today, and `next_sketch` is tomorrow's.
 pub type World {
   pub readonly bed: Bed,
   pub readonly sea: Sea,
@@ -47,6 +47,7 @@ pub type World {
   pub readonly has_artist: Bool = true,
   pub readonly sketch: Sketch? = none,
   pub swell: Swell = :gentle,
+  pub is_book_open: Bool = false,
   next_sketch: Sketch? = none,
   flows: List<Flow>,
   hand: Stroke? = none,
@@ -150,7 +151,12 @@ pub fn World.call_storm(edit self) {
 // Brings on the storm, and has the artist rake a sketch after it. Returns false if the sea is in.
 pub fn World.rake_again(edit self, take sketch: Sketch) -> ignorable Bool {
   claim result == old @day.is_low_tide()
-  claim if result { @day.phase == :night and @next_sketch == sketch } else { identical(self, old self) }
+  claim if result {
+    @day.phase == :night and @next_sketch == sketch
+  } else {
+    identical(self, old self)
+  }
+
   claim identical(@bed, old @bed)
 
   if not @day.is_low_tide() { return false }
@@ -269,7 +275,7 @@ fn World.pass_time(edit self) {
     has_same_record(old @bed, @bed)
   }
 
-  if @hand is not none or @artist.is_here() or not @has_artist { @day.hold() }
+  if @hand is not none or @artist.is_here() or not @has_artist or @is_book_open { @day.hold() }
   yesterday = @day.number
   @day.step(step_seconds)
   if @day.has_ebbed() { @bed.make_strokes_wait() }
