@@ -40,6 +40,7 @@ canvas:focus-visible { outline-offset: -3px; }
 }
 .panel p, .panel h1 { margin: 0; }
 .heading h1 { font-size: 1.15rem; font-weight: 500; line-height: 1.35; }
+.verdict { color: #ffc968; }
 .tally { text-align: end; font-variant-numeric: tabular-nums; }
 .tally strong { font: 500 1.15rem / 1.35 var(--font-heading); color: #ffc968; }
 .grains { font-size: 0.75rem; opacity: 0.8; }
@@ -80,6 +81,7 @@ canvas:focus-visible { outline-offset: -3px; }
 .book li rect { fill: #e3cfa4; }
 .book li path { fill: none; stroke: #6b5232; stroke-linecap: round; stroke-linejoin: round; }
 .book li circle { fill: #59636b; stroke: #f8f0e0; stroke-width: 2; }
+.book [role="group"] { display: grid; grid-template-columns: 1fr auto; gap: 0.4rem; }
 .book dl { display: grid; grid-template-columns: repeat(3, 1fr); margin: 0; text-align: center; }
 .book dt { font-size: 0.75rem; font-weight: normal; opacity: 0.8; }
 .book dd { margin: 0; font: 500 1.15rem / 1.35 var(--font-heading); color: #ffc968; }

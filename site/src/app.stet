@@ -3,6 +3,7 @@ import browser
 import gpu
 import graphics
 import shading { Vec2, vec2 }
+import widgets/dialog
 import widgets/toasts
 import widgets/tooltips
 import ./book_look
@@ -70,6 +71,7 @@ task play {
       unspent -= world.step_seconds
     }
 
+    sketchbook.follow(shore)
     if now >= report_due {
       @latest = Report.of(shore)
       report_due = now + 250
@@ -97,13 +99,17 @@ view Page() {
     ></canvas>
     <controls.Ring/>
     if @latest is some(latest) {
-      <div class="bar top"><panels.Heading report={latest}/><panels.Tally report={latest}/></div>
+      <div class="bar top">
+        <panels.Heading report={latest} verdict={sketchbook.verdict}/>
+        <panels.Tally report={latest}/>
+      </div>
       <controls.Toolbar is_low_tide={latest.is_low_tide}/>
     }
     if sketchbook.is_open {
-      <book_look.OpenBook on.keydown={controls.press_key_in_book(event)}/>
+      <book_look.OpenBook is_low_tide={@latest?.is_low_tide == true} on.rake_again={controls.rake_again(value)} on.keydown={controls.press_key_in_book(event)}/>
     }
     if @has_gpu == false { <p class="notice">"This page needs WebGPU."</p> }
+    <dialog.ConfirmDialog/>
     <toasts.ToastList/>
     <tooltips.Tooltips/>
   </main>

@@ -11,11 +11,11 @@ const listed_waves: List<(Swell, Text)> = [
   (:calm, "Calm"), (:gentle, "Gentle"), (:lively, "Lively"),
 ]
 
-pub view OpenBook(...dialog) {
-  <dialog.Dialog class="book" aria-labelledby="book-title" on.close={sketchbook.toggle()} ...>
+pub view OpenBook(is_low_tide: Bool, on.rake_again: Sketch, ...dialog) {
+  <dialog.Dialog class="book" aria-labelledby="book-title" on.close={sketchbook.close()} ...>
     <header>
       <h2 id="book-title">"Your sketchbook"</h2>
-      <button class="ghost icon" aria-label="Close" on.click={sketchbook.toggle()}>
+      <button class="ghost icon" aria-label="Close" on.click={sketchbook.close()}>
         <Icon name={icons.x}/>
       </button>
     </header>
@@ -26,14 +26,17 @@ pub view OpenBook(...dialog) {
       </p>
       some(saved) => {
         <ol>
-          for k, page in saved.pages key k { <Card page={page} number={k + 1}/> }
+          for k, page in saved.pages key k { 
+            <Card page={page} number={k + 1} is_low_tide={is_low_tide} on.rake_again={on.rake_again(page.sketch)}/>
+          }
         </ol>
+        if not is_low_tide { <p>"A sketch can only be raked again at low tide."</p> }
       }
     }
   </dialog.Dialog>
 }
 
-view Card(page: Page, number: Int) {
+view Card(page: Page, number: Int, is_low_tide: Bool, on.rake_again) {
   <li>
     <h3 id="sketch-{number}">"Sketch {number}"</h3>
     <Thumbnail sketch={page.sketch}/>
@@ -47,6 +50,10 @@ view Card(page: Page, number: Int) {
         </div>
       }
     </dl>
+    <div role="group" aria-labelledby="sketch-{number}">
+      <button disabled={not is_low_tide} on.click={on.rake_again()}>"Rake again"</button>
+      <button class="ghost" on.click={sketchbook.ask_to_remove(page.sketch, number)}>"Remove"</button>
+    </div>
   </li>
 }
 
@@ -64,7 +71,7 @@ view Thumbnail(sketch: Sketch) {
           <path
             d={lines.map(line => outline(line, shore)).join("")}
             stroke-width={F32(rake.tines) * rake.spacing * 0.55}
-          />
+            />
         }
       }
 

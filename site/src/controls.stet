@@ -4,6 +4,7 @@ import shading { Vec2, saturate, vec2 }
 import widgets/shortcuts { Command, Keys }
 import ./rake { Rake }
 import ./sea { Swell }
+import ./sketch { Sketch }
 import ./sketchbook
 import ./world { World }
 
@@ -16,7 +17,7 @@ pub var shows_outline = false
 
 // What the viewer has done since the last frame. Places run from (0, 0) to (1, 1) across the
 // window.
-type Input = press(Vec2) | drag(Vec2) | release | call_tide | call_storm | keep
+type Input = press(Vec2) | drag(Vec2) | release | call_tide | call_storm | keep | rake_again(Sketch)
 
 var inputs: List<Input> = []
 
@@ -35,9 +36,12 @@ pub fn apply(edit world: World, window: Vec2) {
       :call_tide => world.call_tide()
       :call_storm => world.call_storm()
       :keep => sketchbook.keep(world)
+      :rake_again(sketch) => if world.rake_again(sketch) { sketchbook.close() }
     }
   }
 }
+
+pub fn rake_again(take sketch: Sketch) { @inputs.push(:rake_again(sketch)) }
 
 fn use_tool(edit world: World, at: Vec2) {
   match @tool {

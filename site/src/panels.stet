@@ -1,10 +1,11 @@
 // The words that lie over the picture.
 import ./report { Report }
 
-pub view Heading(report: Report) {
+pub view Heading(report: Report, verdict: Text?) {
   <header class="panel heading">
     <h1>"Raked Lines, Rising Tide"</h1>
     <p role="status">"Day {report.day}. {report.caption}"</p>
+    <p class="verdict" role="status">{verdict else ""}</p>
   </header>
 }
 

@@ -2,8 +2,11 @@
 import json
 import page
 import storage
+import widgets/dialog
 import widgets/toasts
-import ./book { Book, Refusal }
+import ./book { Book, NoSuchSketch, Refusal }
+import ./report
+import ./sketch { Sketch }
 import ./world { World }
 
 // This area outlasts a crash of the browser.
@@ -39,6 +42,8 @@ fn change<E>(make_change: pure fn(edit Book) fails E) {
 
 pub fn toggle() { @is_open = not @is_open }
 
+pub fn close() { @is_open = false }
+
 const cant_save = "this browser can't save, and its storage may be full"
 
 table why_not_kept(refusal: Refusal) -> Text {
@@ -60,4 +65,55 @@ pub fn keep(world: World) {
   }
 
   toasts.show("Kept in the sketchbook.", kind: :success)
+}
+
+pub action ask_to_remove(take sketch: Sketch, number: Int) {
+  skip if running
+
+  is_sure = await dialog.confirm(
+    "Remove sketch {number}?",
+    detail: "Its figures go with it, and it can't be brought back.",
+    accept: "Yes, remove it",
+    decline: "No",
+    is_destructive: true,
+  )
+
+  if is_sure { remove(sketch) }
+}
+
+fn remove(sketch: Sketch) {
+  change((edit it) => it.remove(sketch)) catch CantSave {} {
+    toasts.show("Not removed: {cant_save}.")
+  }
+}
+
+// ## Noting a trial
+
+var has_judged = false
+
+// What the day's first evening says of its tide, if there's anything to say.
+pub var verdict: Text? = none
+
+// Call this after each frame's steps, so that no evening is missed.
+pub fn follow(world: World) {
+  is_first_evening = world.day.phase == :evening and world.journal.tides_ended == 1
+  if is_first_evening == @has_judged { return }
+  @has_judged = is_first_evening
+  @verdict = if is_first_evening { judge(world) } else { none }
+}
+
+fn judge(world: World) -> Text? {
+  trial = world.journal.trial() else return not_noted(world)
+  change((edit it) => it.note(trial)) catch e {
+    return match e {
+      NoSuchSketch(_) => not_noted(world)
+      CantSave(_) => "Not noted: {cant_save}."
+    }
+  }
+
+  "Noted in the sketchbook."
+}
+
+fn not_noted(world: World) -> Text? {
+  world.sketch.map(sketch => "Not noted: {report.why_not_noted(world, sketch)}.")
 }

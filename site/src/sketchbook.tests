@@ -1,8 +1,6 @@
 // The sketchbook on the page.
-import shading { vec2 }
-import test_tabs { BrowserTab, becomes_true, css, wait }
-import ./app { caption, drag, open_shore }
-import ./shores { bare_shore, rake_line, run_tide }
+import test_tabs { BrowserTab, becomes_true, css, in_row, wait }
+import ./app { all_the_grains, caption, drag, open_shore, survived }
 
 with test_tabs
 
@@ -122,19 +120,156 @@ test "two tabs share one book, and neither loses what the other has kept" {
 test "the sea waits while the book is open at low tide, and goes on during a tide or a storm" {
   set_time_limit(5m)
   tab = open_shore(width: 190, height: 460)
+  tab.store(:unsent, saved_key, saved_book([1]))
   for name in ["t", "b"] {
     tab.press(name)
-    wait(100ms)
+    wait(500ms)
   }
 
-  wait(59s)
-  expect caption(tab).starts_with("Day 1. Low tide.")
+  expect tab.is_disabled("Rake again")
+  wait(58s)
+  expect caption(tab).starts_with("Day 1. Low tide.") and not tab.is_disabled("Rake again")
   for name in ["t", "s"] { tab.press(name) }
   wait(60s)
   expect caption(tab).starts_with("Day 1. Low tide.")
   tab.click("Close")
   expect becomes_true(7s, () => caption(tab) == "Day 1. A storm smooths the shore for tomorrow.")
   tab.press("b")
+  expect tab.is_disabled("Rake again")
   wait(20s)
   expect caption(tab).starts_with("Day 2.") and tab.is_visible("Your sketchbook")
+}
+
+test "Remove asks first, and leaves the others in order, with room for another" {
+  set_time_limit(5m)
+  tab = open_shore(width: 190, height: 460)
+  tab.store(:unsent, saved_key, saved_book(eight))
+  tab.press("b")
+  for (answer, left) in [("No", 8), ("Yes, remove it", 7)] {
+    tab.click(in_row("Sketch 3", "Remove"))
+    tab.click(answer)
+    expect tab.count(css(".book li")) == left
+  }
+
+  // Another tab removes the first while this one is asking about the last.
+  tab.click(in_row("Sketch 7", "Remove"))
+  expect tab.texts(css(".book dd")).filter(text => text != "–").join("") == "1%2%4%5%6%7%8%"
+  tab.store(:unsent, saved_key, saved_book([2, 4, 5, 6, 7, 8, 9]))
+  tab.click("Yes, remove it")
+  tab.press("b")
+  drag(tab, (20, 180), (170, 180))
+  expect press_keep(tab) == "Kept in the sketchbook."
+  reload(tab)
+  expect listed(tab) == figures_for([2, 4, 5, 6, 7, 9]) + ["– – –"]
+}
+
+test "on a phone, every button of eight sketches can be reached, and nothing runs off the side" {
+  set_time_limit(5m)
+  tab = open_shore(width: 390, height: 800)
+  tab.store(:unsent, saved_key, saved_book(eight))
+  tab.click("Sketchbook")
+  expect not tab.overflows_horizontally(css("html"))
+    and not tab.overflows_horizontally(css(".book"))
+  for box in tab.bounding_boxes(css("button, .book, .book li")) {
+    expect box.x >= 0 and box.x + box.width <= 390
+  }
+
+  for number in eight {
+    tab.hover(in_row("Sketch {number}", "Rake again"))
+    tab.click(in_row("Sketch {number}", "Remove"))
+    tab.click("No")
+  }
+
+  tab.click("Close")
+  expect tab.count(css(".book")) == 0
+}
+
+// ## Raking again
+
+fn verdict_on(tab: BrowserTab) -> Text { tab.texts(css(".verdict")).join("") }
+
+// Chooses the first sketch by the keys alone, and waits until the artist has raked it.
+fn rake_first_again(tab: BrowserTab) {
+  for name in ["b", "tab", "enter"] { tab.press(name) }
+  wait(500ms)
+  expect tab.count(css(".book")) == 0 and caption(tab).contains("A storm")
+  wait(19s)
+  expect caption(tab).ends_with("The artist is raking your sketch.")
+  expect becomes_true(39s, () => caption(tab).contains("Drag to rake the sand"))
+}
+
+fn run_tide(tab: BrowserTab) {
+  tab.press("t")
+  wait(58.5s)
+  expect caption(tab).contains("Low tide.")
+}
+
+test "a labyrinth, a stroke and two stones come back after a reload, to be tried under each wave" {
+  set_time_limit(20m)
+  tab = open_shore()
+  expect becomes_true(40s, () => caption(tab).ends_with("before the tide turns."))
+  tab.press("3")
+  drag(tab, (20, 130), (140, 130))
+  tab.press("4")
+  drag(tab, (560, 130), (560, 130))
+  tab.press("k")
+  wait(100ms)
+  reload(tab)
+  expect listed(tab) == ["– – –"]
+
+  // The picture's places are in cells, of which there are 386 by 268.
+  tab.press("b")
+  expect tab.attribute(css(".book li > svg"), "aria-label") == "4 strokes and 2 stones"
+  expect [tab.count(css(".book li path")), tab.count(css(".book li circle"))] == [3, 2]
+  expect (tab.attribute(css(".book li path:last-of-type"), "d") else "").contains("M17,81 21,81 ")
+  tab.press("b")
+
+  var figures = List<Int>()
+  for waves in ["c", "g", "l"] {
+    tab.press(waves)
+    rake_first_again(tab)
+    tab.press("k")
+    wait(100ms)
+    expect tab.has_text(css(".toast"), "Not kept: this drawing is already kept.")
+    expect verdict_on(tab) == ""
+    run_tide(tab)
+    expect verdict_on(tab) == "Noted in the sketchbook."
+    expect tab.texts(css(".grains")) == [all_the_grains]
+    figures.push(survived(tab))
+  }
+
+  tab.press("s")
+  wait(20s)
+  expect caption(tab) == "Day 5. The artist is raking. Drag to add lines of your own."
+  reload(tab)
+  expect listed(tab) == [figures.map(figure => "{figure}%").join(" ")]
+  expect figures[2] < min(figures[0], figures[1])
+}
+
+test "only a first evening speaks of the book, and it says why a tide wasn't noted" {
+  set_time_limit(10m)
+  tab = open_bare_shore()
+  drag(tab, (20, 200), (170, 200))
+  run_tide(tab)
+  kept = ["– {survived(tab)}% –"]
+  expect verdict_on(tab) == ""
+    and press_keep(tab) == "Kept in the sketchbook."
+    and listed(tab) == kept
+
+  rake_first_again(tab)
+  for name in ["t", "l"] {
+    tab.press(name)
+    wait(1s)
+  }
+
+  wait(57s)
+  expect verdict_on(tab) == "Not noted: the waves were changed during the tide."
+  run_tide(tab)
+  expect verdict_on(tab) == "" and listed(tab) == kept
+
+  rake_first_again(tab)
+  tab.set_storage_full(true)
+  run_tide(tab)
+  expect verdict_on(tab) == "Not noted: this browser can't save, and its storage may be full."
+  expect listed(tab) == kept
 }
