@@ -102,5 +102,6 @@ canvas:focus-visible { outline-offset: -3px; }
   .bar.bottom { flex-wrap: wrap; }
   .cluster { display: contents; }
   .cluster .panel:last-child { order: 1; }
-  .grains { display: none; }
+  .calls button { padding: 0 0.45rem; }
+  .grains, .calls svg { display: none; }
 }

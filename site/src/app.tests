@@ -261,6 +261,9 @@ test "the panels fit a phone, and don't overlap" {
     expect panel.x >= 0 and panel.x + panel.width <= 360 and panel.y + panel.height <= 700
     expect not panels[..k].any(other => other.overlaps(panel))
   }
+
+  // The buttons take two rows, and leave the rest to the shore.
+  expect tab.bounding_box(css(".bar.bottom")).height < 110
 }
 
 fn is_stone(pixel: TestColor) -> Bool { pixel.g < 150 and pixel.r < pixel.b + 25 }
