@@ -106,7 +106,11 @@ view Page() {
       <controls.Toolbar is_low_tide={latest.is_low_tide}/>
     }
     if sketchbook.is_open {
-      <book_look.OpenBook is_low_tide={@latest?.is_low_tide == true} on.rake_again={controls.rake_again(value)} on.keydown={controls.press_key_in_book(event)}/>
+      <book_look.OpenBook
+        is_low_tide={@latest?.is_low_tide == true}
+        on.rake_again={controls.rake_again(value)}
+        on.keydown={controls.press_key_in_book(event)}
+      />
     }
     if @has_gpu == false { <p class="notice">"This page needs WebGPU."</p> }
     <dialog.ConfirmDialog/>

@@ -26,8 +26,13 @@ pub view OpenBook(is_low_tide: Bool, on.rake_again: Sketch, ...dialog) {
       </p>
       some(saved) => {
         <ol>
-          for k, page in saved.pages key k { 
-            <Card page={page} number={k + 1} is_low_tide={is_low_tide} on.rake_again={on.rake_again(page.sketch)}/>
+          for k, page in saved.pages key k {
+            <Card
+              page={page}
+              number={k + 1}
+              is_low_tide={is_low_tide}
+              on.rake_again={on.rake_again(page.sketch)}
+            />
           }
         </ol>
         if not is_low_tide { <p>"A sketch can only be raked again at low tide."</p> }
@@ -52,7 +57,9 @@ view Card(page: Page, number: Int, is_low_tide: Bool, on.rake_again) {
     </dl>
     <div role="group" aria-labelledby="sketch-{number}">
       <button disabled={not is_low_tide} on.click={on.rake_again()}>"Rake again"</button>
-      <button class="ghost" on.click={sketchbook.ask_to_remove(page.sketch, number)}>"Remove"</button>
+      <button class="ghost" on.click={sketchbook.ask_to_remove(page.sketch, number)}>
+        "Remove"
+      </button>
     </div>
   </li>
 }
@@ -71,7 +78,7 @@ view Thumbnail(sketch: Sketch) {
           <path
             d={lines.map(line => outline(line, shore)).join("")}
             stroke-width={F32(rake.tines) * rake.spacing * 0.55}
-            />
+          />
         }
       }
 

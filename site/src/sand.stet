@@ -112,13 +112,19 @@ spec fn Bed.latest(self, cell: Int) -> i32? {
 }
 
 // The rule that a rake keeps: each cell is either just as it was, or recorded at its new height. A
-// stroke that waits alters nothing that the sand is judged by.
+// stroke that waits alters nothing that the sand is judged by, and marks each patch that it
+// touches.
 pub spec fn is_rake_work(before: Bed, after: Bed) -> Bool {
   after.columns == before.columns
     and after.rows == before.rows
     and after.strokes_wait == before.strokes_wait
     and if before.strokes_wait {
-      after.drawing == before.drawing and after.ceilings == before.ceilings
+      after.drawing == before.drawing
+        and after.ceilings == before.ceilings
+        and every patch, is_touched in before.touched { after.touched[patch] or not is_touched }
+        and every cell in 0..after.size() {
+          after.height(cell) == before.height(cell) or after.touched[patch_of(before, cell)]
+        }
     }
     and every cell in 0..after.size() {
       after.latest(cell) == after.height(cell)
@@ -172,21 +178,34 @@ fn Bed.record(edit self, cell: Size, height: i32) {
 // sand which a waiting stroke has touched is held to `scores`, which are from just before that.
 pub fn Bed.cap_touched(edit self, scores: [Percent]) {
   require scores.size == @ceilings.size
-
-  across = @columns.ceil_div(survival.patch_side)
-  for patch, score in scores {
-    if is_near_any(@touched, across, patch) { @ceilings[patch] = min(@ceilings[patch], score) }
+  claim differs_only_in_ceilings(old self, self)
+  claim every patch, ceiling in @ceilings {
+    was = (old @ceilings)[patch]
+    ceiling == if survival.is_near_touched(old self, patch) { min(was, scores[patch]) } else { was }
   }
+
+  @ceilings = List.filled_by(scores.size, patch => {
+    ceiling = @ceilings[patch]
+    if @is_near_touched(patch) { min(ceiling, scores[patch]) } else { ceiling }
+  })
 
   @touched.fill(false)
 }
 
-// Whether a patch or one of the eight around it is marked.
-fn is_near_any(marks: [Bool], across: Size, patch: Size) -> Bool {
+pub spec fn differs_only_in_ceilings(before: Bed, after: Bed) -> Bool {
+  identical(after, Bed { ..before, ceilings: after.ceilings, touched: after.touched })
+}
+
+// Whether a patch or one of the eight around it has been touched.
+fn Bed.is_near_touched(self, patch: Size) -> Bool {
+  claim result == survival.is_near_touched(self, patch)
+
+  across = @columns.ceil_div(survival.patch_side)
   (column, row) = (patch % across, patch / across)
-  for y in row - 1..=row + 1 {
-    for x in max(column - 1, 0)..=min(column + 1, across - 1) {
-      if marks.get(y * across + x) == true { return true }
+  for dy in [-1, 0, 1] {
+    for dx in [-1, 0, 1] {
+      (x, y) = (column + dx, row + dy)
+      if 0 <= x < across and @touched.get(y * across + x) == true { return true }
     }
   }
 

@@ -86,7 +86,102 @@ proof fn same_record_same_weight(left: Bed, later: Bed, column: Int, row: Int) {
   }
 }
 
+// A patch is judged by its own sand and its neighbors', so where a rake has altered none of that,
+// it matches the drawing as well as it did.
+pub proof fn capping_is_enough(before: Bed, raked: Bed, after: Bed) {
+  require before.strokes_wait and sand.is_rake_work(before, raked)
+  require sand.differs_only_in_ceilings(raked, after)
+  require every k, ceiling in after.ceilings {
+    ceiling == if is_near_touched(raked, k) { figure_of(before, k) } else { before.ceilings[k] }
+  }
+
+  claim earns_nothing(before, after)
+
+  prove every k in 0..after.ceilings.size {
+    is_near_touched(raked, k) or likeness_of(after, k) == likeness_of(before, k)
+  } by {
+    (column, row) = (k % patches_across(before), k / patches_across(before))
+    prove every y in row - 1..=row + 1 {
+      every x in column - 1..=column + 1 {
+        every product: Product {
+          is_touched(raked, x, y)
+            or patch_sum(after, product, x, y) == patch_sum(before, product, x, y)
+        }
+      }
+    } by {
+      untouched_same_sum(before, raked, after, product, x, y)
+    }
+  }
+
+  prove every cell in 0..after.size() {
+    after.height(cell) == before.height(cell)
+      or is_touched(raked, cell % after.columns / 8, cell / after.columns / 8)
+  } by {
+    prove patch_of(before, cell)
+      == cell / after.columns / 8 * patches_across(after) + cell % after.columns / 8
+  }
+}
+
+proof fn untouched_same_sum(
+  before: Bed,
+  raked: Bed,
+  after: Bed,
+  product: Product,
+  column: Int,
+  row: Int,
+) {
+  require before.strokes_wait and sand.is_rake_work(before, raked)
+  require sand.differs_only_in_ceilings(raked, after)
+  claim is_touched(raked, column, row)
+    or patch_sum(after, product, column, row) == patch_sum(before, product, column, row)
+
+  if is_touched(raked, column, row) { return }
+  if not (0 <= column < patches_across(before) and 0 <= row < patches_down(before)) { return }
+  prove every y in row * 8..min(row * 8 + 8, before.rows) {
+    every x in column * 8..min(column * 8 + 8, before.columns) {
+      term(after, product, x, y) == term(before, product, x, y)
+    }
+  } by {
+    cell = y * before.columns + x
+    prove cell % before.columns == x and cell / before.columns == y
+    prove 0 <= cell < before.size()
+    prove patch_of(before, cell) == row * patches_across(before) + column
+    prove not raked.touched[patch_of(before, cell)]
+    prove after.height(cell) == before.height(cell)
+  }
+
+  prove every y in row * 8..min(row * 8 + 8, before.rows) {
+    line_sum(after, product, column, y) == line_sum(before, product, column, y)
+  }
+}
+
 // ## What the figures mean
+
+// No patch scores more than it did. If the sand has changed in a patch or one of the eight around
+// it, that old score is now its ceiling.
+pub spec fn earns_nothing(before: Bed, after: Bed) -> Bool {
+  every k, ceiling in after.ceilings {
+    is_reached = any cell in 0..after.size() {
+      after.height(cell) != before.height(cell)
+        and (cell % after.columns / 8 - k % patches_across(after)).abs() <= 1
+        and (cell / after.columns / 8 - k / patches_across(after)).abs() <= 1
+    }
+
+    figure_of(after, k) <= figure_of(before, k)
+      and ceiling <= if is_reached { figure_of(before, k) } else { before.ceilings[k] }
+  }
+}
+
+pub spec fn is_near_touched(bed: Bed, k: Int) -> Bool {
+  (column, row) = (k % patches_across(bed), k / patches_across(bed))
+  any dy in [-1, 0, 1] {
+    any dx in [-1, 0, 1] { is_touched(bed, column + dx, row + dy) }
+  }
+}
+
+spec fn is_touched(bed: Bed, column: Int, row: Int) -> Bool {
+  0 <= column < patches_across(bed) and bed.touched.get(row * patches_across(bed) + column) == true
+}
 
 pub spec fn is_blank(bed: Bed) -> Bool {
   every left in bed.drawing { left is none or left == sand.level }

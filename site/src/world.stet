@@ -110,14 +110,25 @@ pub fn World.lower_rake(edit self, rake: Rake, at: Vec2) { @hand = Stroke { rake
 
 // Nobody rakes in the storm, so each morning starts with a clean shore.
 pub fn World.pull_rake(edit self, to: Vec2) {
-  claim is_rake_work(old @bed, @bed)
+  claim if @bed.strokes_wait {
+    survival.earns_nothing(old @bed, @bed) and any raked: Bed {
+      is_rake_work(old @bed, raked) and sand.differs_only_in_ceilings(raked, @bed)
+    }
+  } else {
+    is_rake_work(old @bed, @bed)
+  }
+
   claim if @day.phase == :night or old @hand is none { identical(@bed, old @bed) }
 
   if @day.phase == :night { @lift_rake() }
   edit stroke = @hand else return
   scores = if @bed.strokes_wait { some(survival.survey(@bed).patches) } else { none }
   @journal.follow_rake(:viewer, stroke.pull_to(edit @bed, to))
-  if scores is some(before) { @bed.cap_touched(before) }
+  spec raked = @bed
+  if scores is some(before) {
+    @bed.cap_touched(before)
+    proof survival.capping_is_enough(old @bed, raked, @bed)
+  }
 }
 
 pub fn World.lift_rake(edit self) { @hand = none }
