@@ -6,8 +6,10 @@ import shading { Vec2, vec2 }
 import widgets/dialog
 import widgets/toasts
 import widgets/tooltips
+import ./book { Book }
 import ./book_look
 import ./controls
+import ./journal { Journal }
 import ./panels
 import ./picture
 import ./report { Report }
@@ -27,6 +29,14 @@ claim never uses Bed.make_strokes_wait except [World.step]
 claim never uses Bed.count_strokes except [World.call_tide]
 claim never uses Bed.forget_drawing except [World.step]
 claim never uses Bed.flat except [World.new]
+
+// Only the world says when a tide begins and ends. A sketch is only removed after a yes, and
+// nothing is saved but through the book's own methods.
+claim never uses Journal.begin_tide except [World.call_tide, World.step]
+claim never uses Journal.end_tide except [World.step]
+claim never uses Book.remove except [sketchbook.remove]
+claim before sketchbook.remove(_) { dialog.confirm returned true }
+claim never uses Storage.set except [sketchbook.keep, sketchbook.follow, sketchbook.remove]
 
 var screen: HTMLCanvasElement? = none
 var has_gpu: Bool? = none

@@ -14,6 +14,11 @@ pub data Page { sketch: Sketch, figures: Map<Swell, Percent> = Map() }
 
 // The oldest page is first.
 pub type Book { pub readonly pages: List<Page> = [] } where pages.size <= most_sketches
+  // Nothing but Remove loses, alters or reorders a sketch.
+  claim every method except [remove] {
+    @pages.size >= old @pages.size
+      and every k, page in old @pages { identical(@pages[k].sketch, page.sketch) }
+  }
 
 pub Book is Json { is_saved = true }
 
@@ -22,7 +27,18 @@ pub fn Book.new() -> Book { Book {} }
 pub type Refusal = no_stroke | already_kept | full | too_long
 
 // `trial` is today's, if there was one.
-pub fn Book.keep(edit self, take drawing: Sketch, trial: Trial?) {
+pub fn Book.keep(edit self, drawing: Sketch, trial: Trial?) {
+  spec is_new = every page in old @pages { not page.sketch.is_same_drawing(drawing) }
+  spec cells = drawing.lines.sum(line => line.moves.size)
+  claim succeeds == (1 <= cells <= 20_000 and is_new and old @pages.size < 8)
+  claim if fails { identical(self, old self) }
+  claim if succeeds {
+    @pages.size == old @pages.size + 1
+      and identical(@pages[..old @pages.size], old @pages[..])
+      and identical(@pages[old @pages.size].sketch, drawing)
+      and is_noted(Map(), @pages[old @pages.size], trial)
+  }
+
   if drawing.cells() == 0 { fail Refusal.no_stroke }
   if @pages.any(page => page.sketch.is_same_drawing(drawing)) { fail Refusal.already_kept }
   if @pages.size >= most_sketches { fail Refusal.full }
@@ -32,11 +48,26 @@ pub fn Book.keep(edit self, take drawing: Sketch, trial: Trial?) {
   @pages.push(page)
 }
 
+// If the trial is of this page's sketch, its figure is listed under its waves. No other changes.
+spec fn is_noted(before: Map<Swell, Percent>, after: Page, trial: Trial?) -> Bool {
+  every swell: Swell {
+    if trial is some(today) and today.is_of(after.sketch) and today.swell == swell {
+      after.figures.get(swell) == today.figure
+    } else {
+      after.figures.get(swell) == before.get(swell)
+    }
+  }
+}
+
 pub data NoSuchSketch {}
 
 pub fn Book.note(edit self, trial: Trial) {
-  k = @pages.find_where(page => trial.is_of(page.sketch)) else fail NoSuchSketch {}
-  @pages[k].note(trial)
+  claim succeeds == any page in old @pages { trial.is_of(page.sketch) }
+  claim @pages.size == old @pages.size
+  claim every k, page in old @pages { is_noted(page.figures, @pages[k], trial) }
+
+  if not @pages.any(page => trial.is_of(page.sketch)) { fail NoSuchSketch {} }
+  for edit page in @pages { page.note(trial) }
 }
 
 fn Page.note(edit self, trial: Trial) {
@@ -44,4 +75,8 @@ fn Page.note(edit self, trial: Trial) {
 }
 
 // It goes by the sketch and not by its position, which another tab may have changed.
-pub fn Book.remove(edit self, sketch: Sketch) { @pages.retain(page => page.sketch != sketch) }
+pub fn Book.remove(edit self, sketch: Sketch) {
+  claim identical(@pages, (old @pages).filter(page => page.sketch != sketch))
+
+  @pages.retain(page => page.sketch != sketch)
+}

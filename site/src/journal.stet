@@ -17,6 +17,8 @@ pub type Trial {
 }
 
 pub fn Trial.is_of(self, sketch: Sketch) -> Bool {
+  claim if result { @drawing.lines == sketch.lines and @drawing.stones == sketch.stones }
+
   @drawing.is_same_drawing(sketch) and sketch.fits(@drawing.shore)
 }
 
@@ -32,6 +34,20 @@ pub type Journal {
   pub readonly tides_ended: Int = 0,
   entries: List<Entry> = [],
   stones: List<Pebble> = [],
+}
+  // For as long as a trial runs, the day's strokes and stones are those that it began with.
+  claim if @first_tide is :running(began_with, _) { identical(began_with, @drawing()) }
+
+  // There's one chance a day. A trial is never begun again, mended or altered afterward.
+  claim every method { is_next_stage(old @first_tide, @first_tide) }
+
+spec fn is_next_stage(before: FirstTide, after: FirstTide) -> Bool {
+  identical(after, before) or match (before, after) {
+    (:to_come, :running(_, _)) | (:running(_, _), :spoiled(_)) => true
+    (:running(drawing, swell), :fair(trial)) =>
+      identical(trial.drawing, drawing) and trial.swell == swell
+    else => false
+  }
 }
 
 pub fn Journal.new(shore: Shore) -> Journal { Journal { shore } }
@@ -71,6 +87,7 @@ pub fn Journal.follow_stones(edit self, stones: Stones) {
 
 // ## The first tide
 
+// It does nothing once the first tide has begun.
 pub fn Journal.begin_tide(edit self, swell: Swell) {
   if @first_tide is :to_come { @first_tide = :running(@drawing(), swell) }
 }

@@ -23,6 +23,7 @@ pub data Scrape { rake: Rake, from: Vec2, to: Vec2, is_first: Bool, moved_sand: 
 // Pulls the rake toward a place, a cell at a time.
 pub fn Stroke.pull_to(edit self, edit bed: Bed, goal: Vec2) -> ignorable List<Scrape> {
   claim is_rake_work(old bed, bed)
+  claim if result.is_empty() { identical(bed, old bed) }
 
   var scrapes = List<Scrape>()
   for _ in 0..(goal - @at).length().to_int_clamped() {

@@ -62,6 +62,13 @@ pub type World {
   // Strokes wait from the ebb until the next tide. At night there are none to make.
   claim @day.phase == :night or @bed.strokes_wait == @day.has_ebbed()
 
+  // The journal's first tide is the one that ends the morning.
+  claim match @day.phase {
+    :morning => @journal.first_tide is :to_come
+    :tide | :evening => @journal.first_tide is not :to_come
+    :night => true
+  }
+
 // A shore that fills a window of this many CSS pixels.
 pub fn World.for_window(window: Vec2, seed: u16) -> World {
   cells = window / max((window.x * window.y / most_cells).sqrt(), 1.7) + hidden_border * 2
@@ -120,6 +127,11 @@ pub fn World.pull_rake(edit self, to: Vec2) {
 
   claim if @day.phase == :night or old @hand is none { identical(@bed, old @bed) }
 
+  // No trial outlasts a rake's moving a grain.
+  claim if @journal.first_tide is :running(_, _) {
+    @bed.pale == old @bed.pale and @bed.black == old @bed.black
+  }
+
   if @day.phase == :night { @lift_rake() }
   edit stroke = @hand else return
   scores = if @bed.strokes_wait { some(survival.survey(@bed).patches) } else { none }
@@ -135,6 +147,8 @@ pub fn World.lift_rake(edit self) { @hand = none }
 
 // A storm would only roll a stone away.
 pub fn World.toggle_stone(edit self, at: Vec2) {
+  claim if @journal.first_tide is :running(_, _) { identical(@stones, old @stones) }
+
   if @day.phase == :night { return }
   @stones.toggle(at, @bed)
   @journal.follow_stones(@stones)
@@ -245,6 +259,20 @@ pub fn World.step(edit self) {
     @bed.black == old @bed.black
   }
 
+  // A trial only goes on under the waves that it began with. It ends with its tide, and then its
+  // figure is the page's.
+  claim if @journal.first_tide is :running(_, swell) {
+    swell == @swell and not (old @day.phase == :tide and @day.phase == :evening)
+  }
+
+  claim if @journal.first_tide is :fair(trial) and old @journal.first_tide is not :fair(_) {
+    old @day.phase == :tide
+      and @day.phase == :evening
+      and identical(trial.drawing, @journal.drawing())
+      and trial.swell == @swell
+      and trial.figure == @findings.survived
+  }
+
   claim @steps == old @steps +% 1
   claim if old @steps % steps_per_survey == 0 or @day.phase != old @day.phase {
     @findings.are_of(@bed)
@@ -262,7 +290,6 @@ pub fn World.step(edit self) {
   is_tide_over = phase == :tide and @day.phase == :evening
   if is_tide_over { @bed.set_ceilings() }
   if @steps % steps_per_survey == 0 or @day.phase != phase { @findings = Findings.of(@bed) }
-  if phase == :morning and @day.phase == :tide { @journal.begin_tide(@swell) }
   @journal.follow_waves(@swell)
   if is_tide_over { @journal.end_tide(@findings.survived) }
   @steps = @steps +% 1
@@ -289,6 +316,7 @@ fn World.pass_time(edit self) {
   if @hand is not none or @artist.is_here() or not @has_artist or @is_book_open { @day.hold() }
   yesterday = @day.number
   @day.step(step_seconds)
+  if @day.phase == :tide { @journal.begin_tide(@swell) }
   if @day.has_ebbed() { @bed.make_strokes_wait() }
   if @day.number != yesterday {
     // The night's storm has smoothed the shore, so there's no drawing left to measure.
