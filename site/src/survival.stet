@@ -144,7 +144,6 @@ proof fn untouched_same_sum(
   } by {
     cell = y * before.columns + x
     prove cell % before.columns == x and cell / before.columns == y
-    prove 0 <= cell < before.size()
     prove patch_of(before, cell) == row * patches_across(before) + column
     prove not raked.touched[patch_of(before, cell)]
     prove after.height(cell) == before.height(cell)
