@@ -17,7 +17,9 @@ pub type Trial {
 }
 
 pub fn Trial.is_of(self, sketch: Sketch) -> Bool {
-  claim if result { @drawing.lines == sketch.lines and @drawing.stones == sketch.stones }
+  claim if result {
+    @drawing.lines == sketch.lines and @drawing.stones == sketch.stones
+  }
 
   @drawing.is_same_drawing(sketch) and sketch.fits(@drawing.shore)
 }

@@ -17,6 +17,12 @@ pub fn Rake.tine_offset(self, tine: Int) -> F32 { (F32(tine) - F32(@tines - 1) /
 // A rake that's being pulled through the sand. `heading` is the way that it's going.
 pub data Stroke { rake: Rake, at: Vec2, heading: Vec2? = none }
 
+// The corners of a box that holds every cell which a pull toward `goal` could touch.
+pub fn Stroke.reach(self, goal: Vec2) -> (Vec2, Vec2) {
+  margin = @rake.tine_offset(@rake.tines - 1) + @rake.spacing + 1
+  (@at.min(goal) - margin, @at.max(goal) + margin)
+}
+
 // One cell's length of a stroke.
 pub data Scrape { rake: Rake, from: Vec2, to: Vec2, is_first: Bool, moved_sand: Bool }
 

@@ -175,18 +175,21 @@ fn Bed.record(edit self, cell: Size, height: i32) {
 }
 
 // Going over a worn line makes the sand match the drawing better. So each patch that's judged by
-// sand which a waiting stroke has touched is held to `scores`, which are from just before that.
-pub fn Bed.cap_touched(edit self, scores: [Percent]) {
+// sand which a waiting stroke has touched is held to its score from just before that.
+pub fn Bed.cap_touched(edit self, scores: [Percent?]) {
   require scores.size == @ceilings.size
   claim differs_only_in_ceilings(old self, self)
   claim every patch, ceiling in @ceilings {
-    was = (old @ceilings)[patch]
-    ceiling == if survival.is_near_touched(old self, patch) { min(was, scores[patch]) } else { was }
+    if survival.is_near_touched(old self, patch) {
+      scores[patch] == ceiling
+    } else {
+      ceiling == (old @ceilings)[patch]
+    }
   }
 
   @ceilings = List.filled_by(scores.size, patch => {
-    ceiling = @ceilings[patch]
-    if @is_near_touched(patch) { min(ceiling, scores[patch]) } else { ceiling }
+    if not @is_near_touched(patch) { return @ceilings[patch] }
+    scores[patch] else panic("every patch in the rake's reach was scored")
   })
 
   @touched.fill(false)

@@ -1,5 +1,6 @@
 // How much of a drawing survives. The heights that the rake left are compared with the heights
 // that are there now, one small patch of the shore at a time.
+import shading { Vec2, vec2 }
 import ./sand { Bed, Side }
 
 pub const patch_side = 8
@@ -49,6 +50,36 @@ pub fn survey(bed: Bed) -> Survey {
 
   proof patches_cover_the_shore(bed)
   judge(bed, tallies, columns)
+}
+
+// The figures of just those patches that are judged by sand in a box, since a whole survey is too
+// slow for each move of a rake.
+pub fn survey_near(bed: Bed, low: Vec2, high: Vec2) -> List<Percent?> {
+  claim result.size == bed.ceilings.size
+  claim every k, percent in result { percent is none or percent == figure_of(bed, k) }
+
+  columns = bed.columns.ceil_div(patch_side)
+  List.filled_by(bed.ceilings.size, patch => {
+    corner = vec2(F32(patch % columns), F32(patch / columns)) * patch_side
+    (first, last) = (corner - patch_side, corner + 2 * patch_side)
+    is_near = first.x <= high.x and first.y <= high.y and low.x <= last.x and low.y <= last.y
+    if is_near { some(survey_patch(bed, patch)) } else { none }
+  })
+}
+
+fn survey_patch(bed: Bed, patch: Size) -> Percent {
+  proved require patch < bed.ceilings.size
+  claim result == figure_of(bed, patch)
+
+  columns = bed.columns.ceil_div(patch_side)
+  (column, row) = (patch % columns, patch / columns)
+  if tally_patch(bed, column, row).drawn == 0 { return 0 }
+  var around = Tally {}
+  for dy in [-1, 0, 1] {
+    for dx in [-1, 0, 1] { around.add(tally_if_on_shore(bed, column + dx, row + dy)) }
+  }
+
+  min(around.percent(), bed.ceilings[patch])
 }
 
 // Until another stroke counts, nothing that happens to the sand can lift a patch or the whole
@@ -401,6 +432,13 @@ fn tally_patch(bed: Bed, column: Size, row: Size) -> Tally {
   }
 
   tally
+}
+
+fn tally_if_on_shore(bed: Bed, column: Int, row: Int) -> Tally {
+  claim result.is_of(bed, column, row)
+
+  (columns, rows) = (bed.columns.ceil_div(patch_side), bed.rows.ceil_div(patch_side))
+  if 0 <= column < columns and 0 <= row < rows { tally_patch(bed, column, row) } else { Tally {} }
 }
 
 // One patch holds less than a ripple, which could match by luck, so it's judged with its neighbors.

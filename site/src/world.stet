@@ -134,7 +134,8 @@ pub fn World.pull_rake(edit self, to: Vec2) {
 
   if @day.phase == :night { @lift_rake() }
   edit stroke = @hand else return
-  scores = if @bed.strokes_wait { some(survival.survey(@bed).patches) } else { none }
+  (low, high) = stroke.reach(to)
+  scores = if @bed.strokes_wait { some(survival.survey_near(@bed, low, high)) } else { none }
   @journal.follow_rake(:viewer, stroke.pull_to(edit @bed, to))
   spec raked = @bed
   if scores is some(before) {

@@ -355,3 +355,29 @@ test "the figure on the page is never more than a third of a second old" {
 
   expect surveys[0] == 100 and (surveys[1499] else 100) < 20
 }
+
+test "a waiting stroke of any rake, going any way, caps the patches that it reaches and no others" (
+  rake: Rake,
+  corners: [(u8, u8); 4],
+) {
+  set_time_limit(2m)
+  var world = bare_shore(64, 64, :gentle)
+  world.call_tide()
+  world.bed.make_strokes_wait()
+  places = corners.map(((x, y)) => vec2(F32(x), F32(y)) * 0.33 - 10)
+  world.lower_rake(rake, places[0])
+  for place in places { world.pull_rake(place) }
+
+  // Nothing was drawn, so every patch scored 0.
+  var ceilings = List<survival.Percent>.filled(64, 100)
+  for cell, left in world.bed.waiting {
+    if left is none { continue }
+    for patch in 0..64 {
+      if (patch % 8 - cell % 64 / 8).abs() <= 1 and (patch / 8 - cell / 64 / 8).abs() <= 1 {
+        ceilings[patch] = 0
+      }
+    }
+  }
+
+  expect world.bed.ceilings == ceilings
+}
