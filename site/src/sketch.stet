@@ -90,12 +90,14 @@ pub fn Sketch.moved_to(self, shore: Shore) -> Sketch {
   Sketch { shore, lines, stones: @stones.filter(stone => not @falls_off(stone.at, shore)) }
 }
 
-// Whether all of it that was on its own shore is on this one: each stone, and each tine all along
-// its stroke.
+// Whether all of it that was on its own shore is on this one: each stone, each stroke, and each
+// tine all along it.
 pub fn Sketch.fits(self, shore: Shore) -> Bool {
   if @stones.any(stone => @falls_off(stone.at, shore)) { return false }
   for line in @lines {
-    places = line.points().map(point => @shore.place_of(point))
+    points = line.points()
+    if points.any(point => @falls_off(point, shore)) { return false }
+    places = points.map(point => @shore.place_of(point))
     for k in 1..places.size {
       aside = (places[k] - places[k - 1]).normalize_or_zero().perpendicular()
       for tine in 0..line.rake.tines {

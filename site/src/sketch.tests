@@ -175,7 +175,12 @@ test "a sketch doesn't fit a shore that loses a stone, the end of a stroke, or j
   expect [100, 101, 102].map(columns => line_sketch().fits(Shore { columns, rows: 376 }))
     == [false, false, true]
 
-  // Its tines are 2 rows above the middle and 7 below.
+  // Just its first point falls off.
+  var short = bare_shore(120, 60, :gentle)
+  rake_line(edit short, :medium, vec2(10, 30), vec2(60, 30))
+  expect not short.journal.drawing().fits(Shore { columns: 98, rows: 60 })
+
+  // The line's tines are 2 rows above the middle and 7 below.
   expect [14, 15].map(rows => line_sketch().fits(Shore { columns: 120, rows })) == [false, true]
 
   var world = bare_shore(100, 60, :gentle)
