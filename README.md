@@ -17,22 +17,24 @@ A shore seen from above, drawn in the browser by WebGPU. Each morning an artist 
 | Send the artist away | A | The sea then waits until you call it. |
 | Show the outline | O | The lines as they were raked: gold where they survive, blue where they don't, and white while they wait for the tide. |
 | Keep the drawing | K | Saves it in the sketchbook, at any time of the day or night. |
-| Open or close the sketchbook | B | Each sketch has its picture, its figures, "Rake again" and "Remove", which asks first. While it's open at low tide, the sea waits. |
+| Open or close the sketchbook | B | Each sketch has its picture, its figures, "Rake again" and "Remove", which asks first. While it's open at low tide, the sea waits, and T and S do nothing. |
 
 With only a keyboard, the arrow keys move a ring over the shore, and two at once move it diagonally. Space lowers or lifts the rake there, or a stone.
 
 ## The sketchbook
-**A sketch** is every stroke that has moved sand today, the artist's or yours, counted or waiting, in the order that they began, and the stones now down. In the storm, it has the stones as they stood when that began. Keep refuses, and says why, if there's no stroke, if the book already has this drawing or eight others, if the strokes total over 20,000 cells, or if the browser can't save. Sketches and their figures last through a reload. If what's saved can't be read, the book is empty and says so.
+**A sketch** is every stroke that has moved sand today, the artist's or yours, counted or waiting, in the order that they began, and the stones now down. In the storm, it has the stones as they stood when that began. Keep refuses, and says why, if there's no stroke, if the book already has this drawing or eight others, if the strokes total over 20,000 cells, or if the browser can't save. Sketches and their figures last through a reload. If what's saved can't be read, the book is empty and says so, and the next Keep puts the old text aside under the key `sketchbook.unread`.
 
 **Rake again** works only at low tide, and brings on the storm. Next morning the artist sets down the sketch's stones and rakes its strokes, in place of a new design and her own stone, even if she has been sent away. She takes at most 40 seconds. Calling the tide or the storm, or sending her away, stops her. If she's asked back that morning, she starts the sketch again if she was stopped, and otherwise adds nothing. A sketch is never scaled: the middle of its shore goes on the middle of this one, and whatever falls off is left out.
 
-**A day's first tide is a trial of a sketch** if the day's strokes and stones were exactly the sketch's when it began, with not even one tine fallen off the shore, and if until it ended nobody raked, no stone was set down or lifted, and one choice of waves stood. As it ends, the page's figure is noted for that sketch under those waves, in place of any earlier one. Keeping a drawing later that day, unchanged since such a tide, notes that figure too. Nothing else notes one. On a day when she rakes a sketch, the first evening says "Noted in the sketchbook", or "Not noted" and why.
+**A day's first tide is a trial of a sketch** if the day's strokes and stones were exactly the sketch's when it began, with not even one tine fallen off the shore, and if until it ended nobody raked, no stone was set down or lifted, and one choice of waves stood. As it ends, the page's figure is noted for that sketch under those waves, in place of any earlier one. Keeping a drawing later that day, unchanged since such a tide, notes that figure too. Nothing else notes one. On a day when she rakes a sketch, the first evening says "Noted in the sketchbook", or "Not noted" and why. On other days it only speaks if the tide was a trial of a sketch in the book.
 
 ## Limits
 - **The shore takes its shape from the window when the page loads,** and is cropped around the labyrinth if the window changes shape later. So a turned phone shows a band through the labyrinth's middle, and the figure still counts what's out of view.
 - **A reload or a storm takes a drawing that you haven't kept.** S starts the storm without asking, and unless the artist is away, the storm comes by itself 26 seconds after the tide.
 - **A second tide leaves less of a line, and how much depends on when it's called.** Ripples still creep, and a line that has slid doesn't count. Under the waves that suit it, a fine line along the shore goes from about 72% to between 48 and 66, a hoe's from about 60% to between 11 and 64, and a medium line from about 63% to between 0 and 54.
 - **A line at the very top or bottom of the shore is worn unevenly,** since the waves linger on the one at low tide and the bed ends at the other. On 376 rows, a first tide leaves from 19 to 49% of a medium line on row 20, and as little as 43% of a hoe's on rows 56 and 360.
+- **If the artist was already sent away when she came for a sketch,** stopping her takes two presses of A: one to invite her, and one to send her away.
+- **Her 40 seconds are the shore's.** On a machine that can't keep up with 60 steps a second, they take longer, as the tide does.
 - **The gold takes a few seconds to fade when a tide is called,** so a stroke that then starts to count gleams for a moment.
 
 ## The rules that it keeps
@@ -44,9 +46,13 @@ With only a keyboard, the arrow keys move a ring over the shore, and two at once
 - **Water heaps no cell above 4,000 grains,** which is twice the level. A rake can. (ripples.stet)
 - **The flows are the sea's, and a stone never strengthens or reverses one.** They're worked out afresh for every step. They're never stronger than the swell, and there's none past the water's edge. With no stone down, they have their full strength. That this edge and these strengths are those of the water you see is only tested. (sea.stet, stones.stet, world.stet)
 - **The record of a drawing is of the heights that the rake really left.** After any stroke, the artist's or the viewer's, each cell is either just as it was or recorded at its new height. A cell is only recorded when a rake moves a grain into it or out of it. A new morning clears the record, the waiting strokes and the ceilings. (sand.stet, rake.stet, artist.stet, world.stet)
-- **A stroke waits from the ebb until the next tide.** A waiting stroke alters neither the drawing that the sand is compared with nor any ceiling. Calling the tide in the evening makes every such stroke count, at the heights that it left, and takes the ceiling from just those patches that it's in. Calling it at any other time counts nothing. That the ebb begins when the water starts to fall is only tested. (sand.stet, world.stet)
+- **A stroke waits from the ebb until the next tide.** A waiting stroke doesn't alter the drawing that the sand is compared with, and raises no ceiling. Calling the tide in the evening makes every such stroke count, at the heights that it left, and takes the ceiling from just those patches that it's in. Calling it at any other time counts nothing. That the ebb begins when the water starts to fall is only tested. (sand.stet, world.stet)
+- **Raking after the ebb earns nothing.** No move of a waiting stroke lifts any patch's score. Wherever it changes a height, that patch and the eight around it get ceilings no higher than they scored just before. That it caps no other patch is only tested. (survival.stet, sand.stet, world.stet)
 - **Until another stroke counts, no patch scores more than a tide left it, and nor does the whole figure.** That's whatever happens to the sand, so it covers evening raking, later tides and the storm. As a tide ends, no ceiling rises, and each becomes its patch's figure. (survival.stet, sand.stet, world.stet)
 - **Survival is measured against the strokes that count.** The whole figure, and each patch's, are exactly those described below, for any sand. There's a figure whenever such a stroke has left some cell above or below level. If every raked cell is at its recorded height, every drawn patch scores its ceiling, or 100% if it has none, and on a flat shore they score 0%. A patch with nothing drawn in it always scores 0%. Every twentieth step, and in the step that ends a tide or a night, the world takes its figure, each patch's share of gold and whether any stroke is waiting from a new survey. The evening's caption speaks of gold exactly when some patch's share is a quarter or more. Drawing the gold and the outline, and the words for waiting strokes, are only tested. (survival.stet, traces.stet, world.stet, report.stet)
+- **A trial is a first tide that nobody interfered with.** Only the tide that ends a morning can be one. While it runs, the journal of the day's strokes and stones stays as it began, and the trial doesn't outlast a grain moved by your rake, a stone set down or lifted, or a step under other waves. Its figure is the page's in the step that ends that tide, and the journal never alters it. That the journal has every stroke and stone in the sand, and that an undisturbed tide does make a trial, are only tested. (journal.stet, world.stet)
+- **Only a trial notes a figure,** under its own waves, and for a sketch with exactly its strokes and stones. No other figure changes. Whether part of a sketch fell off the shore is only tested, and so is the page's passing each trial to the book. (book.stet, journal.stet)
+- **Nothing but Remove loses, alters or reorders a sketch,** and that takes only the one asked for, after a yes. The book takes a drawing exactly when it has 1 to 20,000 cells of strokes, is new, and there are fewer than eight, and a refusal changes nothing. Saving the book and reading it back are only tested. (book.stet, app.stet)
 
 The rules about moving sand say what can't happen, so a rake or a sea that did nothing would keep them. They don't say where a rake may dig, and they say nothing of a step that panics. The figures 10, 20, 45 and 4,000 and each swell's strength are the code's own, so only tests would notice if one changed.
 
@@ -59,6 +65,8 @@ The viewer is an artist too, and a stroke made before the ebb counts at once. Th
 ### Checked as it runs
 Outside the night's storm, water carries a grain no more than 10 cells in one hop. Each eddy's hop is checked as it's made, and a longer one stops the world. It's proved that only a flow of more than 96 carries a grain by anything but a checked hop, and that only the storm has such a flow. (ripples.stet, sea.stet)
 
+Before each move of a waiting stroke, only the patches in its reach are scored. If it touched any other, the world would stop. (sand.stet)
+
 Indexes and sums that the compiler couldn't prove safe have guards, which stop the world if they fail.
 
 ### Only tested
@@ -67,6 +75,8 @@ Indexes and sums that the compiler couldn't prove safe have guards, which stop t
 - Which way a line lasts best, under the waves that suit each rake and under finer ones.
 - That sand only moves under the water that's drawn, whatever the viewer does, and that no sand is drawn dry while water runs over it.
 - That the survey agrees with a plain model, on random sand and on the artist's work through real tides. That checks the formula in the proof, too. The model also keeps its own waiting strokes and ceilings, through whatever raking and calling of the sea. site/src/traces.tests watches the figure and the gold at every step.
+- That the artist rakes any drawing again exactly, to a 64th of a cell, on its own shore or a larger one, and 20,000 cells within 40 seconds. What falls off a smaller shore, and what stops her.
+- The sketchbook on the page: its figures, pictures and words, the keyboard, a phone, reloads, two tabs, full storage, damaged data, and that the sea waits for it.
 - The rakes' furrows, that a stone shelters the sand and where, the round of the day, and the birds.
 - That a labyrinth is one path, which visits every part of every ring and never crosses itself, and that no spiral is raked over it.
 - That each tool leaves the same marks by the keys as by a pointer.
@@ -82,8 +92,9 @@ It's all in site/src. The sand moves on the CPU, in whole grains, which is what 
 | The rules | sand, ripples, survival |
 | What acts on the sand | rake, sea, stones, day |
 | The artist | labyrinth, design, artist |
+| Sketches and their trials | sketch, journal, book |
 | Putting them together | world |
 | Drawing | picture, and then ground, water, traces, light, patterns, artist_look, stone_look, specks and sanderlings |
-| The page | app, controls, panels, report |
+| The page | app, controls, panels, report, sketchbook, book_look |
 
-The page uses Stet's look, icons, tooltips and shortcuts. It leaves out extra/gestures, since a drag here is a stroke of the rake, and the shore doesn't pan or zoom.
+The page uses Stet's look, icons, tooltips, shortcuts, dialog and toasts. It leaves out extra/gestures, since a drag here is a stroke of the rake, and the shore doesn't pan or zoom. It leaves out extra/data_table, since the book is at most eight pictures in a fixed order, with nothing to sort or filter. It saves through `Storage`, since a `storage.slot` would show a sketch that it had failed to save.
