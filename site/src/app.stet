@@ -42,6 +42,10 @@ var screen: HTMLCanvasElement? = none
 var has_gpu: Bool? = none
 var latest: Report? = none
 
+// It's drawn before any widget draws an id, so that adding one doesn't give the tests another
+// shore.
+var seed = u16(Random.below(65_536))
+
 fn size_of(canvas: HTMLCanvasElement) -> Vec2 {
   vec2(F32(max(canvas.client_width, 1)), F32(max(canvas.client_height, 1)))
 }
@@ -63,7 +67,7 @@ task play {
   run while @screen is some(canvas)
 
   var last_frame = await Window.next_frame(), unspent = world.step_seconds / 4
-  var shore = World.for_window(size_of(canvas), u16(Random.below(65_536)))
+  var shore = World.for_window(size_of(canvas), @seed)
   shore.give_head_start()
   var report_due = 0.0
   loop {
