@@ -10,6 +10,7 @@ A shore seen from above, drawn in the browser by WebGPU. Each morning an artist 
 | You can | Key | |
 |-|-|-|
 | Drag a rake | 1, 2, 3 | Fine, medium or broad, on dry sand or under the waves. Under the waves that suit the rake, lines along the shore last best. Under finer waves, lines that run toward the sea do. |
+| Undo | U, Ctrl+Z | At low tide, takes back your latest stroke, for your last ten. |
 | Set down a stone, or lift one | 4 | The water is weak behind it, and over several tides leaves a bank around that shelter. There can be twelve, and the storm takes them. |
 | Choose the waves | C, G, L | Calm waves suit the fine rake, gentle ones the medium rake, and lively ones the hoe. Calm water can't lift black grains, so it leaves a dark ghost of the drawing. The sand feels weaker waves at once, though the picture takes a few seconds to settle. The night's storm ignores your choice. |
 | Call the tide | T | At low tide, as often as you like on one drawing. Unless you rake, no patch scores more than an earlier tide left it that day. |
@@ -17,12 +18,17 @@ A shore seen from above, drawn in the browser by WebGPU. Each morning an artist 
 | Send the artist away | A | The sea then waits until you call it. |
 | Show the outline | O | The lines as they were raked: gold where they survive, blue where they don't, and white while they wait for the tide. |
 | Keep the drawing | K | Saves it in the sketchbook, at any time of the day or night. |
-| Open or close the sketchbook | B | Each sketch has its picture, its figures, "Rake again" and "Remove", which asks first. While it's open at low tide, the sea waits, and T and S do nothing. |
+| Open or close the sketchbook | B | Each sketch has its picture, its figures, "Rake again" and "Remove", which asks first. While it's open at low tide, the sea waits, and T, S and Undo do nothing. |
 
 With only a keyboard, the arrow keys move a ring over the shore, and two at once move it diagonally. Space lowers or lifts the rake there, or a stone.
 
+## Undo
+**Undo takes back your latest stroke as if you had never made it.** The sand goes back at once, and the figure, the gold, the outline and today's drawing follow. Whatever the artist and the low tide's waves have done since stays done, as they would have done it without that stroke. Pressed again, it takes back the one before, for your last ten strokes. If your rake is down, it's lifted. A press that moved no sand isn't a stroke. The sea then waits, as it does after a stroke. Undo never takes back a stone or a stroke of the artist's, never changes the sketchbook, and has no redo.
+
+**It works at low tide, on the strokes that you've made since that low tide began.** A stroke begins when it first moves sand, so one that you began during the tide can't be taken back, even if it ran on into the evening. When Undo takes nothing back, it changes nothing, leaves your rake down, and says why. During a tide or a storm its button is disabled, and its keys say why. While the book is open it does nothing, and says nothing.
+
 ## The sketchbook
-**A sketch** is every stroke that has moved sand today, the artist's or yours, counted or waiting, in the order that they began, and the stones now down. In the storm, it has the stones as they stood when that began. Keep refuses, and says why, if there's no stroke, if the book already has this drawing or eight others, if the strokes total over 20,000 cells, or if the browser can't save. Sketches and their figures last through a reload. If what's saved can't be read, the book is empty and says so, and the next Keep puts the old text aside under the key `sketchbook.unread`.
+**A sketch** is every stroke that has moved sand today and hasn't been taken back, the artist's or yours, counted or waiting, in the order that they began, and the stones now down. In the storm, it has the stones as they stood when that began. Keep refuses, and says why, if there's no stroke, if the book already has this drawing or eight others, if the strokes total over 20,000 cells, or if the browser can't save. Sketches and their figures last through a reload. If what's saved can't be read, the book is empty and says so, and the next Keep puts the old text aside under the key `sketchbook.unread`.
 
 **Rake again** works only at low tide, and brings on the storm. Next morning the artist sets down the sketch's stones and rakes its strokes, in place of a new design and her own stone, even if she has been sent away. She takes at most 40 seconds. Calling the tide or the storm, or sending her away, stops her. If she's asked back that morning, she starts the sketch again if she was stopped, and otherwise adds nothing. A sketch is never scaled: the middle of its shore goes on the middle of this one, and whatever falls off is left out.
 
