@@ -23,8 +23,15 @@ pub fn Stroke.reach(self, goal: Vec2) -> (Vec2, Vec2) {
   (@at.min(goal) - margin, @at.max(goal) + margin)
 }
 
-// One cell's length of a stroke.
-pub data Scrape { rake: Rake, from: Vec2, to: Vec2, is_first: Bool, moved_sand: Bool }
+// One cell's length of a stroke. `heading` is the way that the rake's head was facing.
+pub data Scrape {
+  rake: Rake,
+  from: Vec2,
+  to: Vec2,
+  heading: Vec2,
+  is_first: Bool,
+  moved_sand: Bool = false,
+}
 
 // Pulls the rake toward a place, a cell at a time.
 pub fn Stroke.pull_to(edit self, edit bed: Bed, goal: Vec2) -> ignorable List<Scrape> {
@@ -52,17 +59,25 @@ pub fn Stroke.step_to(edit self, edit bed: Bed, to: Vec2) -> Scrape {
 fn Stroke.scrape(edit self, edit bed: Bed, to: Vec2, toward: Vec2) -> Scrape {
   claim is_rake_work(old bed, bed)
 
-  var scrape = Scrape { rake: @rake, from: @at, to, is_first: @heading is none, moved_sand: false }
   heading = (@heading else toward).mix(toward, 0.3).normalize() else toward
+  scrape = Scrape { rake: @rake, from: @at, to, heading, is_first: @heading is none }
   @at = to
   @heading = heading
+  scrape.dig(edit bed)
+}
+
+// Makes this scrape in a bed. The result says whether it moved any of that bed's sand.
+pub fn Scrape.dig(self, edit bed: Bed) -> Scrape {
+  claim is_rake_work(old bed, bed)
+
+  var moved_sand = false
   for tine in 0..@rake.tines {
-    at = @at + heading.perpendicular() * @rake.tine_offset(tine)
-    moved_sand = Tine { rake: @rake, at, heading }.dig(edit bed)
-    if moved_sand { scrape.moved_sand = true }
+    at = @to + @heading.perpendicular() * @rake.tine_offset(tine)
+    has_dug = Tine { rake: @rake, at, heading: @heading }.dig(edit bed)
+    if has_dug { moved_sand = true }
   }
 
-  scrape
+  Scrape { ..self, moved_sand }
 }
 
 data Tine { rake: Rake, at: Vec2, heading: Vec2 }

@@ -52,3 +52,16 @@ test "any stroke, even off the shore, records exactly the heights that it leaves
   for cell, left in bed.drawing { expect bed.height(cell) == (left else sand.level) }
   expect bed.pale.sum(n => Int(n)) == 1600 * 1600 and bed.black.sum(n => Int(n)) == 1600 * 400
 }
+
+test "a stroke's scrapes make the same marks when they're made again in another bed" (
+  rake: Rake,
+  corners: [(u8, u8); 3],
+) {
+  places = corners.map(((x, y)) => vec2(F32(x), F32(y)) * 0.2 - 10)
+  var bed = Bed.flat(32, 32), other = Bed.flat(32, 32), stroke = Stroke { rake, at: places[0] }
+  for place in places {
+    for scrape in stroke.pull_to(edit bed, place) { expect scrape.dig(edit other) == scrape }
+  }
+
+  expect other == bed
+}
