@@ -78,6 +78,17 @@ pub fn Journal.follow_rake(edit self, raker: Raker, scrapes: [Scrape]) {
   }
 }
 
+// Whether the latest pull of this raker's has moved any sand, and so is a stroke.
+pub fn Journal.has_latest_moved_sand(self, raker: Raker) -> Bool {
+  @entries.last_where(entry => entry.raker == raker)?.has_moved_sand == true
+}
+
+// Takes on the strokes of another journal, and keeps its own stones.
+pub fn Journal.take_strokes_of(edit self, take other: Journal) {
+  @spoil(:raking)
+  @entries = other.entries
+}
+
 // They're sorted, since it makes no difference which stone was set down first.
 pub fn Journal.follow_stones(edit self, stones: Stones) {
   @spoil(:stones)

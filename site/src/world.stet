@@ -4,6 +4,7 @@ import shading { Camera2d, Vec2, direction, mix, random, vec2 }
 import ./artist { Artist }
 import ./day { Day }
 import ./design
+import ./forks { Fork, Forks }
 import ./journal { Journal }
 import ./light { Light }
 import ./rake { Rake, Stroke }
@@ -30,7 +31,8 @@ const hidden_border = 5
 // `damp_line` is how far inland the sand is still dark from the sea. `gilding` is how strongly the
 // evening light picks out what has survived. `hand` is the viewer's rake, while it's in the sand.
 // `flows` are those that moved the sand in the latest step. `sketch` is the one that the artist
-// came to rake today, and `next_sketch` is tomorrow's.
+// came to rake today, and `next_sketch` is tomorrow's. `forks` has one for each stroke that Undo
+// can take back.
 pub type World {
   pub readonly bed: Bed,
   pub readonly sea: Sea,
@@ -51,6 +53,7 @@ pub type World {
   next_sketch: Sketch? = none,
   flows: List<Flow>,
   hand: Stroke? = none,
+  forks: Forks = Forks(),
   seed: Int,
   steps: u32 = 0,
 }
@@ -98,8 +101,14 @@ pub fn World.give_head_start(edit self) {
   claim is_rake_work(old @bed, @bed)
 
   seconds = min(@sea.size.x, @sea.size.y).powi(2) / 5800
-  @journal.follow_rake(:artist, @artist.step(edit @bed, seconds))
+  @let_artist_work(seconds)
   @findings = Findings.of(@bed)
+}
+
+fn World.let_artist_work(edit self, seconds: F32) {
+  scrapes = @artist.step(edit @bed, seconds)
+  @journal.follow_rake(:artist, scrapes)
+  @forks.follow_artist(scrapes)
 }
 
 // The part of the shore that fills a window. If the window changes shape, the sea's side is kept
@@ -136,7 +145,14 @@ pub fn World.pull_rake(edit self, to: Vec2) {
   edit stroke = @hand else return
   (low, high) = stroke.reach(to)
   scores = if @bed.strokes_wait { some(survival.survey_near(@bed, low, high)) } else { none }
-  @journal.follow_rake(:viewer, stroke.pull_to(edit @bed, to))
+
+  // A stroke begins when it first moves sand.
+  has_begun = stroke.heading is not none and @journal.has_latest_moved_sand(:viewer)
+  needs_fork = @day.is_low_tide() and not has_begun
+  fork = if needs_fork { some(Fork { bed: @bed, journal: @journal }) } else { none }
+  scrapes = stroke.pull_to(edit @bed, to)
+  @journal.follow_rake(:viewer, scrapes)
+  if take fork is some(unraked) and scrapes.any(scrape => scrape.moved_sand) { @forks.add(unraked) }
   spec raked = @bed
   if scores is some(before) {
     @bed.cap_touched(before)
@@ -145,6 +161,23 @@ pub fn World.pull_rake(edit self, to: Vec2) {
 }
 
 pub fn World.lift_rake(edit self) { @hand = none }
+
+pub type CantUndo = sea_is_in | no_stroke | too_far_back
+
+// Takes back the viewer's latest stroke, as if it had never been made.
+pub fn World.undo(edit self) {
+  if not @day.is_low_tide() { fail CantUndo.sea_is_in }
+  fork = @forks.take_latest() else {
+    fail if @forks.has_dropped { CantUndo.too_far_back } else { CantUndo.no_stroke }
+  }
+
+  Fork { bed, journal } = take fork
+  @bed = bed
+  @journal.take_strokes_of(journal)
+  @findings = Findings.of(@bed)
+  @lift_rake()
+  @day.hold()
+}
 
 // A storm would only roll a stone away.
 pub fn World.toggle_stone(edit self, at: Vec2) {
@@ -167,11 +200,13 @@ pub fn World.call_tide(edit self) {
   if @day.phase == :evening { @bed.count_strokes() }
   if @day.phase == :morning { @journal.begin_tide(@swell) }
   @day.call_tide()
+  @forks = Forks()
 }
 
 pub fn World.call_storm(edit self) {
   @artist.leave()
   @day.call_storm()
+  @forks = Forks()
 }
 
 // Brings on the storm, and has the artist rake a sketch after it. Returns false if the sea is in.
@@ -282,7 +317,7 @@ pub fn World.step(edit self) {
   }
 
   phase = @day.phase
-  @journal.follow_rake(:artist, @artist.step(edit @bed, step_seconds))
+  @let_artist_work(step_seconds)
   spec raked = @bed
   @pass_time()
   @stones.step(step_seconds)
@@ -317,6 +352,7 @@ fn World.pass_time(edit self) {
   if @hand is not none or @artist.is_here() or not @has_artist or @is_book_open { @day.hold() }
   yesterday = @day.number
   @day.step(step_seconds)
+  if not @day.is_low_tide() { @forks = Forks() }
   if @day.phase == :tide { @journal.begin_tide(@swell) }
   if @day.has_ebbed() { @bed.make_strokes_wait() }
   if @day.number != yesterday {
@@ -344,7 +380,7 @@ fn World.move_water(edit self) {
   @damp_line = max(@damp_line - @sea.size.y / 30 * step_seconds, @sea.level + 26)
   @flows = @sea.flows(@bed.columns, @bed.rows, swell)
   @stones.calm(edit @flows)
-  ripples.rock(edit @bed, @flows, @sea.waves(), @steps)
+  @forks.rock_with(edit @bed, @flows, @sea.waves(), @steps)
   prove if swell == :calm { @bed.black == old @bed.black } by {
     ripples.weak_water_leaves_black(old @bed, @bed, @flows)
   }

@@ -1,0 +1,165 @@
+// Undo, in a whole world.
+import shading { Vec2, vec2 }
+import ./book { Book }
+import ./rake { Rake }
+import ./sea { Swell }
+import ./shores {
+  bare_shore, line_sketch, rake_again, rake_line, rake_row, run_for, run_tide, run_until, strip,
+}
+import ./traces { Findings }
+import ./world { CantUndo, World }
+
+fn rake_the_line(edit world: World) { rake_row(edit world, :medium, 190) }
+
+fn rake_the_slip(edit world: World) { rake_line(edit world, :broad, vec2(60, 150), vec2(60, 230)) }
+
+fn expect_refusal(edit world: World, why: CantUndo) {
+  before = copy world
+  world.undo() catch refusal {
+    expect refusal == why and world == before
+    return
+  }
+
+  panic("a stroke was taken back")
+}
+
+// How many strokes Keep would save, and the figure that it would list under Gentle.
+fn kept(world: World) -> (Int, Int?) {
+  var book = Book()
+  book.keep(world.journal.drawing(), world.journal.trial())
+  page = book.pages[0]
+  (page.sketch.lines.size, page.figures.get(:gentle).map(figure => Int(figure)))
+}
+
+test "a stroke that's taken back leaves no mark in the sand, the outline or the drawing" {
+  var world = strip(:gentle)
+  before = copy world
+  rake_the_line(edit world)
+  run_for(edit world, 1)
+  expect world.findings.survived == 100
+  world.undo()
+  for cell in 150 * 120..231 * 120 {
+    expect world.bed.pale[cell] == before.bed.pale[cell]
+    expect world.bed.black[cell] == before.bed.black[cell]
+  }
+
+  expect world.findings.survived is none and world.findings == before.findings
+  expect kept(world) fails book.Refusal.no_stroke
+  expect_refusal(edit world, :no_stroke)
+}
+
+test "a slip that's taken back costs nothing in the tide" {
+  set_time_limit(2m)
+  var careful = strip(:gentle)
+  rake_the_line(edit careful)
+  var slipped = copy careful
+  rake_the_slip(edit slipped)
+  var mended = copy slipped
+  mended.undo()
+  run_tide(edit careful)
+  run_tide(edit slipped)
+  run_tide(edit mended)
+  expect [careful, slipped, mended].map(world => world.findings.survived) == [64, 45, 64]
+  expect mended.bed == careful.bed and kept(mended) == (1, 64)
+}
+
+test "a slip in the evening gives back the figure and the gold, but the morning's line stays" {
+  set_time_limit(2m)
+  var world = strip(:gentle)
+  rake_the_line(edit world)
+  run_tide(edit world)
+  run_for(edit world, 5)
+  before = copy world.findings
+  expect before.survived == 64 and before.shows_gold()
+  expect_refusal(edit world, :no_stroke)
+  rake_the_slip(edit world)
+  run_for(edit world, 1)
+  expect world.findings.survived == 52 and world.findings.has_waiting
+  world.undo()
+  expect world.findings == before and not before.has_waiting and kept(world) == (1, 64)
+}
+
+test "the artist's line can't be taken back, and a stroke that was doesn't spoil her trial" {
+  set_time_limit(2m)
+  var world = strip(:gentle), book = Book()
+  sketch = line_sketch()
+  book.keep(sketch, none)
+  rake_again(edit world, sketch)
+  expect_refusal(edit world, :no_stroke)
+  rake_row(edit world, :medium, 300)
+  world.undo()
+  expect world.journal.drawing() == sketch
+  run_tide(edit world)
+  expect book.note(world.journal.trial() else panic("nobody interfered")) succeeds
+}
+
+test "Undo goes back ten strokes, latest first, and passes over a stone and a click" {
+  var world = strip(:gentle), beds = List<Bed>()
+  for row in 100..=300 by 20 {
+    rake_row(edit world, :medium, row)
+    beds.push(world.bed)
+  }
+
+  world.toggle_stone(vec2(60, 340))
+  rake_line(edit world, :medium, vec2(60, 80), vec2(60, 80))
+  for left in reverse 1..=10 {
+    world.undo()
+    expect world.bed == beds[left - 1] and world.journal.drawing().lines.size == left
+  }
+
+  expect_refusal(edit world, :too_far_back)
+  expect world.bed.height(world.bed.cell(60, 100)) > 2300
+  expect world.stones.all.size == 1 and world.journal.drawing().stones.size == 1
+}
+
+test "a rake that's still down is lifted, and the whole of its stroke is taken back" {
+  var world = bare_shore(40, 60, :gentle)
+  world.lower_rake(:fine, vec2(5, 30))
+  expect_refusal(edit world, :no_stroke)
+  for x in 5..30 { world.pull_rake(vec2(F32(x), 30)) }
+  expect world.bed != Bed.flat(40, 60)
+  world.undo()
+  world.pull_rake(vec2(5, 50))
+  expect world.bed == Bed.flat(40, 60)
+  expect_refusal(edit world, :no_stroke)
+}
+
+test "a stroke begins when it first moves sand, and can't be taken back after that low tide" {
+  var world = bare_shore(40, 60, :gentle)
+  rake_line(edit world, :fine, vec2(5, 30), vec2(25, 30))
+  world.call_tide()
+  expect_refusal(edit world, :sea_is_in)
+  var pressed = copy world
+  pressed.lower_rake(:fine, vec2(5, 40))
+  var pulled = copy pressed
+  pulled.pull_rake(vec2(15, 40))
+  run_until(edit pressed, :evening)
+  run_until(edit pulled, :evening)
+  pressed.pull_rake(vec2(25, 40))
+  pulled.pull_rake(vec2(25, 40))
+  expect pressed.undo() succeeds
+  expect_refusal(edit pulled, :no_stroke)
+
+  // A rake that's held still all night starts a new stroke in the morning.
+  pulled.call_storm()
+  expect_refusal(edit pulled, :sea_is_in)
+  run_until(edit pulled, :morning)
+  smooth = copy pulled.bed
+  pulled.pull_rake(vec2(5, 40))
+  pulled.undo()
+  expect pulled.bed == smooth and pulled.journal.drawing().lines.is_empty()
+}
+
+test "the sea waits six seconds after an Undo, and then no stroke can be taken back" {
+  var world = World.new(80, 80, 1)
+  while world.artist.is_here() { world.step() }
+  for row in [50, 60] { rake_row(edit world, :fine, row) }
+  run_for(edit world, 5)
+  world.undo()
+  run_for(edit world, 5)
+  expect world.day.phase == :morning
+  run_for(edit world, 2)
+  expect world.day.phase == :tide
+  run_until(edit world, :evening)
+  expect_refusal(edit world, :no_stroke)
+}
