@@ -163,3 +163,112 @@ test "the sea waits six seconds after an Undo, and then no stroke can be taken b
   run_until(edit world, :evening)
   expect_refusal(edit world, :no_stroke)
 }
+
+// ## Against a world where the stroke was never made
+
+type Spot = Int where 0 <= it < 10
+type Pause = Int where 0 <= it <= 9
+
+// The sea washes the top third of these places at low tide, and the artist works in the middle.
+data Line { rake: Rake, corners: [(Spot, Spot); 3], pause: Pause }
+type Deed = line(Line) | undo | stone(Spot, Spot) | waves(Swell) | artist(Bool) | tide | storm
+
+fn place_of(spot: (Spot, Spot)) -> Vec2 { vec2(F32(spot.0) * 6, F32(spot.1) * 11) }
+
+fn pause_for(edit world: World, pause: Pause) {
+  for _ in 0..pause * 5 { world.step() }
+}
+
+// A line that isn't `made` still holds the sea for as long.
+fn do_deed(edit world: World, deed: Deed, is_made: Bool) {
+  match deed {
+    :line(line) => {
+      world.lower_rake(line.rake, place_of(line.corners[0]))
+      for corner in line.corners[1..] {
+        if is_made { world.pull_rake(place_of(corner)) }
+        pause_for(edit world, line.pause)
+      }
+
+      world.lift_rake()
+    }
+    :undo => {}
+    :stone(x, y) => world.toggle_stone(place_of((x, y)))
+    :waves(swell) => world.swell = swell
+    :artist(is_invited) => world.invite_artist(is_invited)
+    :tide => {
+      world.call_tide()
+      run_until(edit world, :evening)
+    }
+    :storm => {
+      world.call_storm()
+      run_until(edit world, :morning)
+    }
+  }
+}
+
+// The model is a list of the deeds that Undo could take back. The twin never makes those it did.
+fn expect_as_if_never_made(deeds: [(Deed, Pause)]) {
+  var world = World.new(56, 100, 1), twin = World.new(56, 100, 1)
+  var strokes = List<Int>(), taken_back = Set<Int>(), undos = Set<Int>()
+  for k, (deed, pause) in deeds {
+    do_deed(edit world, deed, true)
+    match deed {
+      :line(line) if line.corners.any(corner => corner != line.corners[0]) => strokes.push(k)
+      :tide | :storm => strokes.clear()
+      :undo if strokes.is_empty() => expect world.undo() fails _
+      :undo => {
+        world.undo()
+        taken_back.add(strokes.pop() else panic("there's a stroke"))
+        undos.add(k)
+      }
+      else => {}
+    }
+
+    if strokes.size > 10 { _ = strokes.remove(0) }
+    world.step()
+    pause_for(edit world, pause)
+  }
+
+  for k, (deed, pause) in deeds {
+    do_deed(edit twin, deed, not taken_back.has(k))
+    if undos.has(k) { twin.lower_rake(:fine, Vec2.zero()) }
+    twin.step()
+    twin.lift_rake()
+    pause_for(edit twin, pause)
+  }
+
+  expect world.bed == twin.bed
+  expect world.journal.drawing() == twin.journal.drawing()
+  expect world.journal.trial() == twin.journal.trial()
+  expect world.day == twin.day and world.stones == twin.stones
+}
+
+// Each round has some strokes, one other deed, and some presses of Undo.
+type Lines = List<Line> where it.size <= 3
+type Presses = Int where 0 <= it <= 3
+type Rounds = List<(Lines, Deed, Presses, Pause)> where 1 <= it.size <= 3
+
+test "whatever else happens, Undo leaves the shore as if those strokes had never been made" (
+  rounds: Rounds,
+) {
+  set_time_limit(3m)
+  expect_as_if_never_made(rounds.flat_map(((lines, deed, presses, pause)) => {
+    deeds = lines.map(line => Deed.line(line)) + [deed] + List.filled(presses, Deed.undo)
+    deeds.map(each_deed => (each_deed, pause))
+  }))
+}
+
+test "strokes in the wash, on dry sand and under the artist's rake are taken back in turn" {
+  set_time_limit(3m)
+  lines = List.filled_by(12, k => {
+    row = Spot(k * 7 % 10)
+    Deed.line(Line { rake: Rake.all[k % 3], corners: [(0, row), (5, row), (9, row)], pause: 2 })
+  })
+
+  for first in [Deed.waves(:lively), :tide] {
+    for presses in [1, 2, 5, 11] {
+      deeds = [first] + lines + List.filled(presses, Deed.undo)
+      expect_as_if_never_made(deeds.map(deed => (deed, Pause(1))))
+    }
+  }
+}
