@@ -3,7 +3,7 @@
 // one of the viewer's, where they do the same work as on the real one.
 import ./journal { Journal }
 import ./rake { Scrape }
-import ./ripples { Waves }
+import ./ripples { Wash, Waves }
 import ./sand { Bed, Flow }
 
 pub const most_strokes = 10
@@ -34,8 +34,14 @@ pub fn Forks.follow_artist(edit self, scrapes: [Scrape]) {
   }
 }
 
-// Rocks the real bed for one step, and each fork's with it.
+// Rocks the real bed for one step, and each fork's with it. Most strokes are on dry sand, so a fork
+// seldom needs more than a copy of what the water did to the next.
 pub fn Forks.rock_with(edit self, edit bed: Bed, flows: [Flow], waves: Waves, step: u32) {
-  ripples.rock(edit bed, flows, waves, step)
-  for edit fork in @all { ripples.rock(edit fork.bed, flows, waves, step) }
+  if @all.is_empty() { return ripples.rock(edit bed, flows, waves, step) }
+  cells = ripples.shallow_cells(flows, bed.columns, waves)
+  var wash = Wash.of(edit bed, cells, flows, waves, step)
+  for k in reverse 0..@all.size {
+    edit fork = @all[k]
+    if not wash.repeat(edit fork.bed) { wash = Wash.of(edit fork.bed, cells, flows, waves, step) }
+  }
 }

@@ -2,7 +2,7 @@
 // hop later, behind the crest. It also loosens grains so that they roll downhill. Hopping builds up
 // ridges that are about four hops apart, and rolling wears down all the rest.
 import shading { Vec2, direction, random }
-import ./sand { Bed, Flow, Grain, has_same_record }
+import ./sand { Bed, Flow, Grain, Shallows, has_same_record }
 
 // A step only visits one row in this many, which spreads the work over several frames.
 pub const steps_per_sweep = 4
@@ -80,6 +80,31 @@ pub fn rock(edit bed: Bed, flows: [Flow], waves: Waves, step: u32) {
       move_mixed(edit bed, flows, here, below, loosened, black_roll, luck)
     }
   }
+}
+
+// What one step's water did to a bed. It does just the same to any other with the same shallows.
+pub type Wash { before: Shallows, after: Shallows }
+
+// How many cells, from the first, have any part in what the water does. It feels the slope of the
+// sand up to half a ripple past its edge.
+pub fn shallow_cells(flows: [Flow], columns: sand.Side, waves: Waves) -> Size {
+  var wet = flows.size
+  while wet > 0 and flows[wet - 1] == 0 { wet -= 1 }
+  min(wet + ((waves.spacing / 2).to_int_clamped(0, 99) + 2) * columns, flows.size)
+}
+
+// Rocks a bed, and remembers that. `cells` comes from `shallow_cells`.
+pub fn Wash.of(edit bed: Bed, cells: Size, flows: [Flow], waves: Waves, step: u32) -> Wash {
+  before = bed.shallows(cells)
+  rock(edit bed, flows, waves, step)
+  Wash { before, after: bed.shallows(cells) }
+}
+
+// Does the same to another bed, or returns false if its shallows are different.
+pub fn Wash.repeat(self, edit bed: Bed) -> Bool {
+  if not bed.has_shallows(@before) { return false }
+  bed.set_shallows(@after)
+  true
 }
 
 const hop_rate = 0.082

@@ -122,3 +122,29 @@ test "water carries no grain more than ten rows from where it's strong enough to
     .map(cell => cell / 200)
   expect 90 <= (changed.min() else 0) < 100 and 103 < (changed.max() else 0) <= 113
 }
+
+type Row = Int where 0 <= it < 40
+type Spacing = Int where 6 <= it <= 18
+
+test "a wash is only repeated on a bed that the water would have treated just the same" (
+  wet_rows: Row,
+  spacing: Spacing,
+  step: u16,
+) {
+  flows = List.filled_by(16 * 60, cell => Flow(if cell < wet_rows * 16 + 5 { 90 } else { 0 }))
+  waves = Waves { spacing: F32(spacing), heading: 1.5 }
+  var first = Bed.flat(16, 60), repeats = 0
+  wash = Wash.of(edit first, shallow_cells(flows, 16, waves), flows, waves, step)
+  for row in 0..59 {
+    var bed = Bed.flat(16, 60)
+    for x in 0..16 { bed.rake(:pale, bed.cell(x, row), bed.cell(x, 59), 900) }
+    var rocked = copy bed
+    rock(edit rocked, flows, waves, step)
+    if wash.repeat(edit bed) {
+      expect bed == rocked
+      repeats += 1
+    }
+  }
+
+  expect repeats >= 59 - wet_rows - 12
+}

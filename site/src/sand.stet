@@ -261,6 +261,25 @@ pub inline fn Bed.carry(edit self, flows: [Flow], grain: Grain, from: Size, to: 
   }
 }
 
+// The grains in a bed's first cells, which are those nearest the sea.
+pub data Shallows { pale: List<u16>, black: List<u16> } where black.size == pale.size
+
+pub fn Bed.shallows(self, cells: Size) -> Shallows {
+  Shallows { pale: @pale[..cells], black: @black[..cells] }
+}
+
+pub fn Bed.has_shallows(self, shallows: Shallows) -> Bool {
+  cells = shallows.pale.size
+  @pale[..cells] == shallows.pale[..] and @black[..cells] == shallows.black[..]
+}
+
+// Rearranges the grains that are there.
+pub fn Bed.set_shallows(edit self, shallows: Shallows) {
+  cells = shallows.pale.size
+  @pale[..cells].copy_from(shallows.pale)
+  @black[..cells].copy_from(shallows.black)
+}
+
 // Ripples creep, and one that comes to lie where a lost line was would match it. So what each patch
 // scores as a tide ends is the most that it can score from then on.
 pub fn Bed.set_ceilings(edit self) {
