@@ -14,7 +14,7 @@ pub fn open_shore(width: Int = 640, height: Int = 440) -> BrowserTab {
   tab
 }
 
-fn draw_a_frame(tab: BrowserTab) {
+pub fn draw_a_frame(tab: BrowserTab) {
   tab.set_gpu_drawing(true)
   wait(100ms)
   tab.set_gpu_drawing(false)
@@ -55,7 +55,7 @@ fn is_sand(pixel: TestColor) -> Bool { pixel.r > pixel.b + 15 }
 fn is_foam(pixel: TestColor) -> Bool { min(pixel.r, min(pixel.g, pixel.b)) > 205 }
 
 // The colors down one column of the window.
-fn column(tab: BrowserTab, x: Int, from: Int, to: Int, apart: Int) -> List<TestColor> {
+pub fn column(tab: BrowserTab, x: Int, from: Int, to: Int, apart: Int) -> List<TestColor> {
   List.filled_by((to - from) / apart, k => color(tab, x, from + k * apart))
 }
 
@@ -117,7 +117,7 @@ pub fn survived(tab: BrowserTab) -> Int {
 
 pub fn caption(tab: BrowserTab) -> Text { tab.texts(role(:status))[0] }
 
-fn is_gold(pixel: TestColor) -> Bool { pixel.r > 235 and pixel.g > 190 and pixel.b < 150 }
+pub fn is_gold(pixel: TestColor) -> Bool { pixel.r > 235 and pixel.g > 190 and pixel.b < 150 }
 
 fn is_frost(pixel: TestColor) -> Bool { pixel.b > 200 and pixel.b > pixel.r + 25 }
 
@@ -155,7 +155,7 @@ test "a whole day passes, and the evening light shows what survived" {
 }
 
 // How many separate dark lines a walk down a column crosses.
-fn furrows_in(tab: BrowserTab, x: Int, from: Int, to: Int) -> Int {
+pub fn furrows_in(tab: BrowserTab, x: Int, from: Int, to: Int) -> Int {
   flat = brightness(tab, x, from)
   is_furrow = List.filled_by(to - from, k => brightness(tab, x, from + k) < flat - 25)
   List.filled_by(to - from - 1, k => is_furrow[k + 1] and not is_furrow[k]).count(starts => starts)
@@ -243,7 +243,7 @@ test "holding A down sends the artist away, and doesn't ask her back" {
 test "no shortcut does more when it's held than when it's pressed" {
   set_time_limit(3m)
   tab = open_shore()
-  for key in ["1", "2", "3", "4", "c", "g", "l", "o", "a", "k", "t", "s", "b"] {
+  for key in ["1", "2", "3", "4", "c", "g", "l", "o", "a", "u", "k", "t", "s", "b"] {
     tab.key_down(key)
     pressed = tab.screen()
     tab.key_repeat(key)
@@ -301,7 +301,7 @@ test "lively waves leave broad ripples, whose crests cast shadows in the evening
 
 // ## With only a keyboard
 
-fn press_times(tab: BrowserTab, key: Str, times: Int) {
+pub fn press_times(tab: BrowserTab, key: Str, times: Int) {
   for _ in 0..times { tab.press(key) }
 }
 

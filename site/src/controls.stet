@@ -2,11 +2,13 @@
 import icons { Icon }
 import shading { Vec2, saturate, vec2 }
 import widgets/shortcuts { Command, Keys }
+import widgets/toasts
+import ./forks
 import ./rake { Rake }
 import ./sea { Swell }
 import ./sketch { Sketch }
 import ./sketchbook
-import ./world { World }
+import ./world { CantUndo, World }
 
 type Tool = rake(Rake) | stone
 
@@ -17,7 +19,15 @@ pub var shows_outline = false
 
 // What the viewer has done since the last frame. Places run from (0, 0) to (1, 1) across the
 // window.
-type Input = press(Vec2) | drag(Vec2) | release | call_tide | call_storm | keep | rake_again(Sketch)
+type Input =
+  | press(Vec2)
+  | drag(Vec2)
+  | release
+  | undo
+  | call_tide
+  | call_storm
+  | keep
+  | rake_again(Sketch)
 
 var inputs: List<Input> = []
 
@@ -33,12 +43,26 @@ pub fn apply(edit world: World, window: Vec2) {
       :press(at) => use_tool(edit world, camera.top_left + at * camera.size)
       :drag(to) => world.pull_rake(camera.top_left + to * camera.size)
       :release => world.lift_rake()
+      :undo => undo(edit world)
       :call_tide => world.call_tide()
       :call_storm => world.call_storm()
       :keep => sketchbook.keep(world)
       :rake_again(sketch) => if world.rake_again(sketch) { sketchbook.close() }
     }
   }
+
+  // Undo may have lifted it.
+  if not world.is_rake_down() { let_go(:keys) }
+}
+
+table why_not_undone(reason: CantUndo) -> Text {
+  :sea_is_in    => "Undo only works at low tide"
+  :no_stroke    => "you have no stroke from this low tide"
+  :too_far_back => "Undo only reaches your last {forks.most_strokes} strokes"
+}
+
+fn undo(edit world: World) {
+  world.undo() catch reason { toasts.show("Nothing taken back: {why_not_undone(reason)}.") }
 }
 
 pub fn rake_again(take sketch: Sketch) { @inputs.push(:rake_again(sketch)) }
@@ -157,6 +181,7 @@ table Choice  | label: Str        | keys: Keys | tip: Str {
   medium_rake | "Medium rake"     | "2"        | "Two tines, which suit gentle waves"
   broad_hoe   | "Broad hoe"       | "3"        | "One wide furrow, which suits lively waves"
   stone       | "Stone"           | "4"        | "Set down a stone to shelter the sand behind it, or lift one"
+  undo        | "Undo"            | "u"        | "Take back your latest stroke, at low tide"
   artist      | "Artist"          | "a"        | "Without the artist, the sea waits until you call it"
   calm        | "Calm"            | "c"        | "Fine ripples. Too weak to move black grains"
   gentle      | "Gentle"          | "g"        | "Middling ripples"
@@ -174,6 +199,7 @@ fn choose(choice: Choice) {
     :medium_rake => @tool = :rake(:medium)
     :broad_hoe => @tool = :rake(:broad)
     :stone => @tool = :stone
+    :undo => if not sketchbook.is_open { @inputs.push(:undo) }
     :artist => @has_artist = not @has_artist
     :calm => @swell = :calm
     :gentle => @swell = :gentle
@@ -207,7 +233,8 @@ pub fn press_key_in_book(event: KeyEvent) {
 }
 
 fn press_shortcut(event: KeyEvent, choices: [Choice]) {
-  commands = choices.map(choice => Command { id: choice, label: choice.label, keys: choice.keys })
+  var commands = choices.map(choice => Command { id: choice, label: choice.label, keys: choice.keys })
+  commands.push(Command { id: Choice.undo, label: Choice.undo.label, keys: "mod+z" })
   if @listener.press(event, commands) is some(choice) and not event.repeat { choose(choice) }
 }
 
@@ -225,6 +252,7 @@ pub view Toolbar(is_low_tide: Bool) {
           <Icon name={icons.shovel}/>
         </Button>
         <Button choice={:stone} is_on={@tool == :stone}><Icon name={icons.stone}/></Button>
+        <Button choice={:undo} disabled={not is_low_tide}><Icon name={icons.undo_2}/></Button>
       </div>
       <div class="panel">
         <Button choice={:artist} is_on={@has_artist}><Icon name={icons.person_standing}/></Button>

@@ -5,7 +5,7 @@ import ./app { all_the_grains, caption, drag, open_shore, survived }
 with test_tabs
 
 // A small shore, the morning after a storm, with the artist sent away.
-fn open_bare_shore(width: Int = 190, height: Int = 460) -> BrowserTab {
+pub fn open_bare_shore(width: Int = 190, height: Int = 460) -> BrowserTab {
   tab = open_shore(width: width, height: height)
   for name in ["a", "s"] { tab.press(name) }
   wait(20s)
@@ -13,7 +13,7 @@ fn open_bare_shore(width: Int = 190, height: Int = 460) -> BrowserTab {
 }
 
 // Presses K, and returns what the page says to that.
-fn press_keep(tab: BrowserTab) -> Text {
+pub fn press_keep(tab: BrowserTab) -> Text {
   wait(6s)
   tab.press("k")
   wait(100ms)
@@ -21,7 +21,7 @@ fn press_keep(tab: BrowserTab) -> Text {
 }
 
 // Opens the book, reads each sketch's figures for Calm, Gentle and Lively, and closes it.
-fn listed(tab: BrowserTab) -> List<Text> {
+pub fn listed(tab: BrowserTab) -> List<Text> {
   tab.press("b")
   figures = tab.texts(css(".book dd")).chunks(3).map(three => three.join(" "))
   tab.press("b")
@@ -186,10 +186,10 @@ test "on a phone, every button of eight sketches can be reached, and nothing run
 
 // ## Raking again
 
-fn verdict_on(tab: BrowserTab) -> Text { tab.texts(css(".verdict")).join("") }
+pub fn verdict_on(tab: BrowserTab) -> Text { tab.texts(css(".verdict")).join("") }
 
 // Chooses the first sketch by the keys alone, and waits until the artist has raked it.
-fn rake_first_again(tab: BrowserTab) {
+pub fn rake_first_again(tab: BrowserTab) {
   for name in ["b", "tab", "enter"] { tab.press(name) }
   wait(500ms)
   expect tab.count(css(".book")) == 0 and caption(tab).contains("A storm")
@@ -198,7 +198,7 @@ fn rake_first_again(tab: BrowserTab) {
   expect becomes_true(39s, () => caption(tab).contains("Drag to rake the sand"))
 }
 
-fn run_tide(tab: BrowserTab) {
+pub fn run_tide(tab: BrowserTab) {
   tab.press("t")
   wait(58.5s)
   expect caption(tab).contains("Low tide.")

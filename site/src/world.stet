@@ -162,6 +162,8 @@ pub fn World.pull_rake(edit self, to: Vec2) {
 
 pub fn World.lift_rake(edit self) { @hand = none }
 
+pub fn World.is_rake_down(self) -> Bool { @hand is not none }
+
 pub type CantUndo = sea_is_in | no_stroke | too_far_back
 
 // Takes back the viewer's latest stroke, as if it had never been made.
