@@ -1,3 +1,4 @@
+import math
 import test_tabs { BrowserTab, TestColor, becomes_true, css, open_blank_tab, open_tab, role, wait }
 
 with test_tabs
@@ -152,6 +153,33 @@ test "a whole day passes, and the evening light shows what survived" {
   tab.click("Outline")
   draw_a_frame(tab)
   expect count_in(tab, (168, 230), (200, 234), 2, is_frost) >= 2
+}
+
+// Even the faint gold in a furrow has far less blue than the dim sand around it.
+fn is_gilded(pixel: TestColor) -> Bool { pixel.g * 10 > pixel.b * 14 }
+
+// How many points on a circle around a phone's labyrinth are gilded. They leave a gap at its foot,
+// where her line leads out.
+fn gilded_around(tab: BrowserTab, radius: F64) -> Int {
+  angles = List.filled_by(84, k => F64(k + 28) / 90 * math.tau)
+  angles.count(angle => {
+    is_gilded(tab.color_at(css("canvas"), 195 + angle.cos() * radius, 424 + angle.sin() * radius))
+  })
+}
+
+test "after a calm tide, the gold keeps to the artist's lines, and off the sand beside them" {
+  set_time_limit(10m)
+  tab = open_shore(width: 390, height: 800)
+  tab.press("c")
+  wait(30s)
+  tab.press("t")
+  wait(64s)
+  draw_a_frame(tab)
+  expect survived(tab) == 47 and gilded_around(tab, 136) > 50
+  expect [157.0, 160.0, 164.0].map(radius => gilded_around(tab, radius)) == [0, 0, 0]
+
+  // Nor was the way in to the stone raked.
+  expect count_in(tab, (194, 484), (208, 498), 3, is_gilded) == 0
 }
 
 // How many separate dark lines a walk down a column crosses.

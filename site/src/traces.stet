@@ -74,7 +74,8 @@ pub fn Traces.of(edit frame: Frame, findings: Findings) -> Traces {
   relief = frame.render_to_texture(columns, rows, transparent, (edit pass) => {
     pass.fill(pixel => {
       cell = pixel.row() * columns + pixel.column()
-      rgb(F32(counted[cell]) / 500, F32(waiting[cell]) / 500, 0)
+      raked = raked_share(counted, columns, rows, pixel.column(), pixel.row())
+      rgb(F32(counted[cell]) / 500, F32(waiting[cell]) / 500, raked)
     })
   })
 
@@ -85,19 +86,41 @@ pub fn Traces.of(edit frame: Frame, findings: Findings) -> Traces {
   Traces { relief, kept, size: vec2(F32(columns), F32(rows)) }
 }
 
+// How much of the sand within two cells of this one is furrow or bank, from 0.0 to 1.0. Where the
+// two meet the sand is level, so one cell alone can't tell.
+fn raked_share(relief: [i16], columns: sand.Side, rows: sand.Side, x: Int, y: Int) -> F32 {
+  var raked: F32 = 0, all: F32 = 0
+  for dy in -2..=2 {
+    for dx in -2..=2 {
+      cell = (y + dy).clamp(0, rows - 1) * columns + (x + dx).clamp(0, columns - 1)
+      weight = max(F32(7 - dx * dx - dy * dy), 0)
+      raked += min(F32(relief[cell]).abs() / 100, 1) * weight
+      all += weight
+    }
+  }
+
+  raked / all
+}
+
 // About 1.0 on top of a bank that the rake left, and -1.0 on the floor of a furrow. x is for the
 // strokes that count, and y for those that wait.
 fn Traces.relief_at(self, at: Vec2) -> Vec2 { @relief.sample((at + 0.5) / @size).rg() }
+
+// It's 1.0 in the lines that count, and fades to 0.0 down the far side of their banks.
+fn Traces.raked_at(self, at: Vec2) -> F32 {
+  smoothstep(0.15, 0.85, @relief.sample((at + 0.5) / @size).b)
+}
 
 fn Traces.kept_at(self, at: Vec2) -> F32 {
   covered = vec2(F32(@kept.width), F32(@kept.height)) * survival.patch_side
   smoothstep(0.15, 0.5, @kept.sample((at + 0.5) / covered).r)
 }
 
-// The low sun gilds the banks that have survived, and leaves the rest of the shore a little dim.
+// The low sun gilds the lines that have survived, most of all their banks, and leaves the rest of
+// the shore a little dim. A patch is square, so its share only goes to the sand that was raked.
 // `strength` runs from 0.0 to 1.0, and `height` is the sand's.
 pub fn Traces.gild(self, color: Rgb, at: Vec2, height: F32, strength: F32) -> Rgb {
-  kept = @kept_at(at)
+  kept = @kept_at(at) * @raked_at(at)
   ridge = smoothstep(0, 0.6, @relief_at(at).x) * smoothstep(0, 0.7, height) * kept
   lit = color * rgb(0.7, 0.72, 0.8).mix(rgb(1.05, 0.95, 0.7), kept) + gold * (ridge * 1.2)
   color.mix(lit, strength)
