@@ -76,8 +76,13 @@ canvas:focus-visible { outline-offset: -3px; }
   padding: 0;
   list-style: none;
 }
-.book li { display: grid; gap: 0.4rem; margin: 0; }
-.book li > svg { width: 100%; height: 8rem; border-radius: 0.5rem; background: rgb(255 255 255 / 0.05); }
+.book li { display: grid; grid-template-rows: auto 1fr; gap: 0.4rem; margin: 0; }
+.book li > svg {
+  width: 100%;
+  height: clamp(8rem, 9rem * var(--tallness), 28rem);
+  border-radius: 0.5rem;
+  background: rgb(255 255 255 / 0.05);
+}
 .book li rect { fill: #e3cfa4; }
 .book li path { fill: none; stroke: #6b5232; stroke-linecap: round; stroke-linejoin: round; }
 .book li circle { fill: #59636b; stroke: #f8f0e0; stroke-width: 2; }

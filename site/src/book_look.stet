@@ -64,12 +64,17 @@ view Card(page: Page, number: Int, is_low_tide: Bool, on.rake_again) {
   </li>
 }
 
-// It's measured in cells, as the sketch's own shore was.
+// It's measured in cells, as the sketch's own shore was. The style sheet gives a tall one more room.
 view Thumbnail(sketch: Sketch) {
   shore = sketch.shore
   counts = "{sketch.lines.size.with_noun("stroke", "strokes")} and {sketch.stones.size.with_noun("stone", "stones")}"
 
-  <svg viewBox="0 0 {shore.columns} {shore.rows}" role="img" aria-label={counts}>
+  <svg
+    viewBox="0 0 {shore.columns} {shore.rows}"
+    role="img"
+    aria-label={counts}
+    style.--tallness={F64(shore.rows) / F64(shore.columns)}
+  >
     <svg width={shore.columns} height={shore.rows}>
       <rect width={shore.columns} height={shore.rows}/>
       for rake in Rake.all {

@@ -6,7 +6,6 @@ import ./sea { Swell }
 import ./shores {
   bare_shore, line_sketch, rake_again, rake_line, rake_row, run_for, run_tide, run_until, strip,
 }
-import ./traces { Findings }
 import ./world { CantUndo, World }
 
 fn rake_the_line(edit world: World) { rake_row(edit world, :medium, 190) }

@@ -184,6 +184,17 @@ test "on a phone, every button of eight sketches can be reached, and nothing run
   expect tab.count(css(".book")) == 0
 }
 
+test "on a phone, the picture of a sketch drawn there shows a shore at least 128 pixels wide" {
+  set_time_limit(5m)
+  tab = open_shore(width: 390, height: 800)
+  expect press_keep(tab) == "Kept in the sketchbook."
+  tab.press("b")
+  wait(1s)
+  (shore, picture) = (tab.bounding_box(css(".book rect")), tab.bounding_box(css(".book li > svg")))
+  expect shore.width >= 128 and shore.height > shore.width * 1.9
+  expect shore.height <= picture.height + 1 and not tab.overflows_horizontally(css(".book"))
+}
+
 // ## Raking again
 
 pub fn verdict_on(tab: BrowserTab) -> Text { tab.texts(css(".verdict")).join("") }
