@@ -13,16 +13,18 @@ import ./journal { Journal }
 import ./panels
 import ./picture
 import ./report { Report }
-import ./ripples
+import ./ripples { Wash }
 import ./sand { Bed }
 import ./sketchbook
 import ./world { World }
 
-// Nothing on the page touches the sand or its record but a rake, the call of the tide and the
+// Nothing on the page touches the sand or its record but a rake, Undo, the call of the tide and the
 // world's step, whose claims say what they can do.
 claim never uses Bed.rake except [World.pull_rake, World.give_head_start, World.step]
 claim never uses Bed.carry except [World.step]
 claim never uses Bed.carry except [ripples.rock]
+claim never uses Bed.set_shallows except [Wash.repeat]
+claim never uses Wash.repeat except [World.step]
 claim never uses Bed.set_ceilings except [World.step]
 claim never uses Bed.cap_touched except [World.pull_rake]
 claim never uses Bed.make_strokes_wait except [World.step]

@@ -95,7 +95,9 @@ pub fn Artist.is_raking_sketch(self) -> Bool { @has_sketch and @next_rake() is n
 
 pub fn Artist.step(edit self, edit bed: Bed, seconds: F32) -> ignorable List<Scrape> {
   claim is_rake_work(old bed, bed)
-  claim if not old @has_more_to_rake() { identical(bed, old bed) and not @has_more_to_rake() }
+  claim if not old @has_more_to_rake() {
+    identical(bed, old bed) and result.is_empty() and not @has_more_to_rake()
+  }
 
   var scrapes = List<Scrape>()
   @partway += seconds * @speed

@@ -64,7 +64,8 @@ view Card(page: Page, number: Int, is_low_tide: Bool, on.rake_again) {
   </li>
 }
 
-// It's measured in cells, as the sketch's own shore was. The style sheet gives a tall one more room.
+// It's measured in cells, as the sketch's own shore was. The style sheet gives a tall one more
+// room.
 view Thumbnail(sketch: Sketch) {
   shore = sketch.shore
   counts = "{sketch.lines.size.with_noun("stroke", "strokes")} and {sketch.stones.size.with_noun("stone", "stones")}"

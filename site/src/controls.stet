@@ -62,6 +62,9 @@ table why_not_undone(reason: CantUndo) -> Text {
 }
 
 fn undo(edit world: World) {
+  // Undo never changes what's in the sketchbook, since every change to that is saved first.
+  claim never uses Storage
+
   world.undo() catch reason { toasts.show("Nothing taken back: {why_not_undone(reason)}.") }
 }
 
@@ -233,7 +236,8 @@ pub fn press_key_in_book(event: KeyEvent) {
 }
 
 fn press_shortcut(event: KeyEvent, choices: [Choice]) {
-  var commands = choices.map(choice => Command { id: choice, label: choice.label, keys: choice.keys })
+  var commands =
+    choices.map(choice => Command { id: choice, label: choice.label, keys: choice.keys })
   commands.push(Command { id: Choice.undo, label: Choice.undo.label, keys: "mod+z" })
   if @listener.press(event, commands) is some(choice) and not event.repeat { choose(choice) }
 }

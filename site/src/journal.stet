@@ -61,6 +61,9 @@ pub fn Journal.drawing(self) -> Sketch {
 }
 
 pub fn Journal.follow_rake(edit self, raker: Raker, scrapes: [Scrape]) {
+  claim identical(@first_tide, old @first_tide)
+    or (not scrapes.is_empty() and @first_tide is :spoiled(_))
+
   if not scrapes.is_empty() { @spoil(:raking) }
   for scrape in scrapes {
     (from, to) = (@shore.point_at(scrape.from), @shore.point_at(scrape.to))
@@ -85,6 +88,9 @@ pub fn Journal.has_latest_moved_sand(self, raker: Raker) -> Bool {
 
 // Takes on the strokes of another journal, and keeps its own stones.
 pub fn Journal.take_strokes_of(edit self, take other: Journal) {
+  claim identical(@drawing().lines, other.drawing().lines)
+  claim identical(@drawing().stones, (old self).drawing().stones)
+
   @spoil(:raking)
   @entries = other.entries
 }

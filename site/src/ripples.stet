@@ -84,10 +84,28 @@ pub fn rock(edit bed: Bed, flows: [Flow], waves: Waves, step: u32) {
 
 // What one step's water did to a bed. It does just the same to any other with the same shallows.
 pub type Wash { before: Shallows, after: Shallows }
+  claim @after.has_grains_of(@before)
+
+pub spec fn Wash.is_work_of(self, flows: [Flow]) -> Bool {
+  @before.pale.size <= flows.size and every cell in 0..@before.pale.size {
+    (flow, was, now) = (
+      flows[cell],
+      @before.pale[cell] + @before.black[cell],
+      @after.pale[cell] + @after.black[cell],
+    )
+
+    (@after.pale[cell] >= @before.pale[cell] or flow.abs() >= Grain.pale.weight)
+      and (@after.black[cell] >= @before.black[cell] or flow.abs() >= Grain.black.weight)
+      and (now == was or flow != 0)
+      and now <= max(was, sand.highest_heap)
+  }
+}
 
 // How many cells, from the first, have any part in what the water does. It feels the slope of the
 // sand up to half a ripple past its edge.
 pub fn shallow_cells(flows: [Flow], columns: sand.Side, waves: Waves) -> Size {
+  claim result <= flows.size and every cell in result..flows.size { flows[cell] == 0 }
+
   var wet = flows.size
   while wet > 0 and flows[wet - 1] == 0 { wet -= 1 }
   min(wet + ((waves.spacing / 2).to_int_clamped(0, 99) + 2) * columns, flows.size)
@@ -95,13 +113,23 @@ pub fn shallow_cells(flows: [Flow], columns: sand.Side, waves: Waves) -> Size {
 
 // Rocks a bed, and remembers that. `cells` comes from `shallow_cells`.
 pub fn Wash.of(edit bed: Bed, cells: Size, flows: [Flow], waves: Waves, step: u32) -> Wash {
+  proved require flows.size == bed.size() and cells <= flows.size
+  proved require every cell in cells..flows.size { flows[cell] == 0 }
+  claim is_water_work(old bed, bed, flows) and has_same_record(old bed, bed)
+  claim result.is_work_of(flows)
+
   before = bed.shallows(cells)
   rock(edit bed, flows, waves, step)
   Wash { before, after: bed.shallows(cells) }
 }
 
-// Does the same to another bed, or returns false if its shallows are different.
-pub fn Wash.repeat(self, edit bed: Bed) -> Bool {
+// Does the same to another bed, or returns false if its shallows are different. `flows` is only
+// for the claims.
+pub fn Wash.repeat(self, edit bed: Bed, flows: [Flow]) -> Bool {
+  proved require flows.size == bed.size() and @is_work_of(flows)
+  claim is_water_work(old bed, bed, flows) and has_same_record(old bed, bed)
+  claim result or identical(bed, old bed)
+
   if not bed.has_shallows(@before) { return false }
   bed.set_shallows(@after)
   true

@@ -140,7 +140,7 @@ test "a wash is only repeated on a bed that the water would have treated just th
     for x in 0..16 { bed.rake(:pale, bed.cell(x, row), bed.cell(x, 59), 900) }
     var rocked = copy bed
     rock(edit rocked, flows, waves, step)
-    if wash.repeat(edit bed) {
+    if wash.repeat(edit bed, flows) {
       expect bed == rocked
       repeats += 1
     }

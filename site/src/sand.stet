@@ -264,6 +264,12 @@ pub inline fn Bed.carry(edit self, flows: [Flow], grain: Grain, from: Size, to: 
 // The grains in a bed's first cells, which are those nearest the sea.
 pub data Shallows { pale: List<u16>, black: List<u16> } where black.size == pale.size
 
+pub spec fn Shallows.has_grains_of(self, other: Shallows) -> Bool {
+  @pale.size == other.pale.size
+    and @pale.sum() == other.pale.sum()
+    and @black.sum() == other.black.sum()
+}
+
 pub fn Bed.shallows(self, cells: Size) -> Shallows {
   Shallows { pale: @pale[..cells], black: @black[..cells] }
 }
@@ -275,6 +281,9 @@ pub fn Bed.has_shallows(self, shallows: Shallows) -> Bool {
 
 // Rearranges the grains that are there.
 pub fn Bed.set_shallows(edit self, shallows: Shallows) {
+  proved require shallows.pale.size <= @size()
+  proved require shallows.has_grains_of(@shallows(shallows.pale.size))
+
   cells = shallows.pale.size
   @pale[..cells].copy_from(shallows.pale)
   @black[..cells].copy_from(shallows.black)

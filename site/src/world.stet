@@ -72,6 +72,14 @@ pub type World {
     :night => true
   }
 
+  // No stroke can be taken back once the sea has turned, even at the next low tide.
+  claim (@day.is_low_tide() or @forks.all.is_empty()) and @forks.are_of(@bed)
+
+  // In the evening, Undo can't alter the drawing that the sand is judged by.
+  claim if @day.phase == :evening {
+    every fork in @forks.all { fork.bed.drawing == @bed.drawing }
+  }
+
 // A shore that fills a window of this many CSS pixels.
 pub fn World.for_window(window: Vec2, seed: u16) -> World {
   cells = window / max((window.x * window.y / most_cells).sqrt(), 1.7) + hidden_border * 2
@@ -141,6 +149,10 @@ pub fn World.pull_rake(edit self, to: Vec2) {
     @bed.pale == old @bed.pale and @bed.black == old @bed.black
   }
 
+  // The viewer's rake never marks a fork. A new one is the shore as it was just before.
+  claim identical(@forks, old @forks)
+    or forks.is_added(old @forks, @forks, Fork { bed: old @bed, journal: old @journal })
+
   if @day.phase == :night { @lift_rake() }
   edit stroke = @hand else return
   (low, high) = stroke.reach(to)
@@ -168,6 +180,25 @@ pub type CantUndo = sea_is_in | no_stroke | too_far_back
 
 // Takes back the viewer's latest stroke, as if it had never been made.
 pub fn World.undo(edit self) {
+  claim succeeds == (old @day.is_low_tide() and not old @forks.all.is_empty())
+  claim if fails { identical(self, old self) }
+
+  // The sand, its record and the day's strokes are the latest fork's, and the page's figures
+  // follow.
+  claim if succeeds {
+    latest = (old @forks.all)[old @forks.all.size - 1]
+    identical(@bed, latest.bed)
+      and identical(@journal.drawing().lines, latest.journal.drawing().lines)
+      and identical(@forks.all[..], (old @forks.all)[..old @forks.all.size - 1])
+      and @findings.are_of(@bed)
+      and @hand is none
+  }
+
+  // It takes no stone, doesn't stop the artist, and neither makes nor alters a trial.
+  claim identical(@stones, old @stones) and identical(@artist, old @artist)
+  claim identical(@journal.drawing().stones, (old @journal).drawing().stones)
+  claim identical(@journal.trial(), (old @journal).trial())
+
   if not @day.is_low_tide() { fail CantUndo.sea_is_in }
   fork = @forks.take_latest() else {
     fail if @forks.has_dropped { CantUndo.too_far_back } else { CantUndo.no_stroke }
@@ -288,6 +319,11 @@ pub fn World.step(edit self) {
     }
   }
 
+  // The same goes for the forks, for as long as the tide stays out.
+  claim if not is_raking and not @forks.all.is_empty() {
+    forks.is_washed(old @forks, @forks, @flows)
+  }
+
   // The flows are those of the sea as it now is, apart from what stones take away.
   claim @has_fresh_flows() and @swell == old @swell
   claim every flow in @flows { flow.abs() <= @running_swell().strongest_flow() }
@@ -322,6 +358,7 @@ pub fn World.step(edit self) {
   @let_artist_work(step_seconds)
   spec raked = @bed
   @pass_time()
+  prove @journal.first_tide is not :fair(_) or old @journal.first_tide is :fair(_)
   @stones.step(step_seconds)
   @move_water()
   for edit bird in @birds { bird.step(@sea, @hand?.at, step_seconds) }
@@ -372,6 +409,7 @@ fn World.pass_time(edit self) {
 
 fn World.move_water(edit self) {
   claim is_water_work(old @bed, @bed, @flows) and has_same_record(old @bed, @bed)
+  claim forks.is_washed(old @forks, @forks, @flows)
   claim @has_fresh_flows()
   claim every flow in @flows { flow.abs() <= @running_swell().strongest_flow() }
   claim if @running_swell() == :calm { @bed.black == old @bed.black }
