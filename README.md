@@ -1,6 +1,6 @@
 # Raked Lines, Rising Tide
 
-A shore seen from above, drawn in the browser by WebGPU. Each morning an artist rakes a new labyrinth into pale and black sand. The tide comes in, and its waves rock the grains into ripples: furrows that suit the waves' spacing grow, others fork, join or fade, and black grains collect in the troughs. At low tide the evening sun gilds whatever survived. At night a storm planes the same sand flat for tomorrow. A day takes about two and a half minutes.
+A shore seen from above, drawn in the browser by WebGPU. Each morning an artist rakes a new labyrinth into pale and black sand. The tide comes in, and its waves rock the grains into ripples: furrows that suit the waves' spacing grow, others fork, join or fade, and black grains collect in the troughs. At low tide the evening sun gilds the lines that survived, and their banks. At night a storm planes the same sand flat for tomorrow. A day takes about two and a half minutes.
 
     stet run     # serves it at http://127.0.0.1:8080
     stet test    # runs the tests
@@ -41,21 +41,24 @@ With only a keyboard, the arrow keys move a ring over the shore, and two at once
 - **A line at the very top or bottom of the shore is worn unevenly,** since the waves linger on the one at low tide and the bed ends at the other. On 376 rows, a first tide leaves from 19 to 49% of a medium line on row 20, and as little as 43% of a hoe's on rows 56 and 360.
 - **If the artist was already sent away when she came for a sketch,** stopping her takes two presses of A: one to invite her, and one to send her away.
 - **Her 40 seconds are the shore's.** On a machine that can't keep up with 60 steps a second, they take longer, as the tide does.
+- **Strokes that can still be taken back slow the low tide a little.** Each has a fork, which is a copy of the shore without it, and the artist and the waves work there too. In JavaScript on a slow machine, a low tide's step on the largest shore takes about 4 ms. With ten strokes on dry sand it takes 7, and with ten that reach into the sea, 20. If the artist is raking the longest sketch as well, that's about 43.
 - **The gold takes a few seconds to fade when a tide is called,** so a stroke that then starts to count gleams for a moment.
 
 ## The rules that it keeps
 
 ### Proved
-- **Pale and black grains are each conserved.** The shore always has exactly the number of each that it began with, whatever the rakes, tides and storms do, and those are the totals that the page is given to show. Other modules can't write the sand's fields, so this covers code that's added later. (sand.stet, report.stet)
-- **Only rakes and water move sand.** In a step of the whole world, the artist may rake, and then the water does its work. She only rakes in the morning, and the viewer can't at night. The compiler checks that nothing else on the page calls the methods that change the sand. (world.stet, app.stet)
+- **Pale and black grains are each conserved.** The shore always has exactly the number of each that it began with, whatever the rakes, tides, storms and Undo do, and those are the totals that the page is given to show. Other modules can't write the sand's fields, so this covers code that's added later. (sand.stet, report.stet)
+- **Only rakes, water and Undo move sand.** In a step of the whole world, the artist may rake, and then the water does its work. She only rakes in the morning, and the viewer can't at night. The compiler checks that nothing else on the page calls the methods that change the sand. (world.stet, app.stet)
 - **Water only moves grains that it's strong enough to lift.** No cell loses pale grains to a flow of less than 20, or black ones to less than 45, and a cell with no flow keeps its height and its grains. From the first step after Calm is chosen, no water but the night's storm moves a black grain. (ripples.stet, world.stet)
 - **Water heaps no cell above 4,000 grains,** which is twice the level. A rake can. (ripples.stet)
 - **The flows are the sea's, and a stone never strengthens or reverses one.** They're worked out afresh for every step. They're never stronger than the swell, and there's none past the water's edge. With no stone down, they have their full strength. That this edge and these strengths are those of the water you see is only tested. (sea.stet, stones.stet, world.stet)
 - **The record of a drawing is of the heights that the rake really left.** After any stroke, the artist's or the viewer's, each cell is either just as it was or recorded at its new height. A cell is only recorded when a rake moves a grain into it or out of it. A new morning clears the record, the waiting strokes and the ceilings. (sand.stet, rake.stet, artist.stet, world.stet)
 - **A stroke waits from the ebb until the next tide.** A waiting stroke doesn't alter the drawing that the sand is compared with, and raises no ceiling. Calling the tide in the evening makes every such stroke count, at the heights that it left, and takes the ceiling from just those patches that it's in. Calling it at any other time counts nothing. That the ebb begins when the water starts to fall is only tested. (sand.stet, world.stet)
 - **Raking after the ebb earns nothing.** No move of a waiting stroke lifts any patch's score. Wherever it changes a height, that patch and the eight around it get ceilings no higher than they scored just before. That it caps no other patch is only tested. (survival.stet, sand.stet, world.stet)
-- **Until another stroke counts, no patch scores more than a tide left it, and nor does the whole figure.** That's whatever happens to the sand, so it covers evening raking, later tides and the storm. As a tide ends, no ceiling rises, and each becomes its patch's figure. (survival.stet, sand.stet, world.stet)
+- **Until another stroke counts, no patch scores more than a tide left it, and nor does the whole figure.** That's whatever happens to the sand, so it covers evening raking, later tides and the storm. An evening's Undo keeps the drawing that counts, and only gives back ceilings that stood earlier that evening. As a tide ends, no ceiling rises, and each becomes its patch's figure. (survival.stet, sand.stet, world.stet)
 - **Survival is measured against the strokes that count.** The whole figure, and each patch's, are exactly those described below, for any sand. There's a figure whenever such a stroke has left some cell above or below level. If every raked cell is at its recorded height, every drawn patch scores its ceiling, or 100% if it has none, and on a flat shore they score 0%. A patch with nothing drawn in it always scores 0%. Every twentieth step, and in the step that ends a tide or a night, the world takes its figure, each patch's share of gold and whether any stroke is waiting from a new survey. The evening's caption speaks of gold exactly when some patch's share is a quarter or more. Drawing the gold and the outline, and the words for waiting strokes, are only tested. (survival.stet, traces.stet, world.stet, report.stet)
+- **Undo brings back a shore that your latest stroke never touched.** A fork starts as the sand, the record and the journal just before a move of your rake, and your rake never marks it. Its sand then keeps the rules above for rakes and water. Undo makes the latest fork the real shore, with that fork's strokes as today's drawing and a new survey, and lifts your rake. It works exactly when the tide is out and there's a fork, and otherwise changes nothing. There are at most ten, and none lasts into a tide or a storm. That each stroke makes one fork as it begins, and that the artist and the waves do there just what they would have done, are only tested. (forks.stet, world.stet)
+- **Undo leaves the stones, the artist, the day's trial and the sketchbook alone.** The compiler checks that it can't reach the browser's storage. (world.stet, controls.stet)
 - **A trial is a first tide that nobody interfered with.** Only the tide that ends a morning can be one. While it runs, the journal of the day's strokes and stones stays as it began, and the trial doesn't outlast a grain moved by your rake, a stone set down or lifted, or a step under other waves. Its figure is the page's in the step that ends that tide, and the journal never alters it. That the journal has every stroke and stone in the sand, and that an undisturbed tide does make a trial, are only tested. (journal.stet, world.stet)
 - **Only a trial notes a figure,** under its own waves, and for a sketch with exactly its strokes and stones. No other figure changes. Whether part of a sketch fell off the shore is only tested, and so is the page's passing each trial to the book. (book.stet, journal.stet)
 - **Nothing but Remove loses, alters or reorders a sketch,** and that takes only the one asked for, after a yes. The book takes a drawing exactly when it has 1 to 20,000 cells of strokes, is new, and there are fewer than eight, and a refusal changes nothing. Saving the book and reading it back are only tested. (book.stet, app.stet)
@@ -83,6 +86,8 @@ Indexes and sums that the compiler couldn't prove safe have guards, which stop t
 - That the survey agrees with a plain model, on random sand and on the artist's work through real tides. That checks the formula in the proof, too. The model also keeps its own waiting strokes and ceilings, through whatever raking and calling of the sea. site/src/traces.tests watches the figure and the gold at every step.
 - That the artist rakes any drawing again exactly, to a 64th of a cell, on its own shore or a larger one, and 20,000 cells within 40 seconds. What falls off a smaller shore, and what stops her.
 - The sketchbook on the page: its figures, pictures and words, the keyboard, a phone, reloads, two tabs, full storage, damaged data, and that the sea waits for it.
+- That after any Undo the shore is, grain for grain, that of a twin world where those strokes were never made, with the artist at work and in the wash too. That the sea waits. Its button, keys and words, on a phone and with the book open.
+- That the gold keeps off the sand beside the lines.
 - The rakes' furrows, that a stone shelters the sand and where, the round of the day, and the birds.
 - That a labyrinth is one path, which visits every part of every ring and never crosses itself, and that no spiral is raked over it.
 - That each tool leaves the same marks by the keys as by a pointer.
@@ -99,6 +104,7 @@ It's all in site/src. The sand moves on the CPU, in whole grains, which is what 
 | What acts on the sand | rake, sea, stones, day |
 | The artist | labyrinth, design, artist |
 | Sketches and their trials | sketch, journal, book |
+| Undo | forks |
 | Putting them together | world |
 | Drawing | picture, and then ground, water, traces, light, patterns, artist_look, stone_look, specks and sanderlings |
 | The page | app, controls, panels, report, sketchbook, book_look |
