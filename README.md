@@ -47,23 +47,38 @@ With only a keyboard, the arrow keys move a ring over the shore, and two at once
 ## The rules that it keeps
 
 ### Proved
-- **Pale and black grains are each conserved.** The shore always has exactly the number of each that it began with, whatever the rakes, tides, storms and Undo do, and those are the totals that the page is given to show. Other modules can't write the sand's fields, so this covers code that's added later. (sand.stet, report.stet)
-- **Only rakes, water and Undo move sand.** In a step of the whole world, the artist may rake, and then the water does its work. She only rakes in the morning, and the viewer can't at night. The compiler checks that nothing else on the page calls the methods that change the sand. (world.stet, app.stet)
-- **Water only moves grains that it's strong enough to lift.** No cell loses pale grains to a flow of less than 20, or black ones to less than 45, and a cell with no flow keeps its height and its grains. From the first step after Calm is chosen, no water but the night's storm moves a black grain. (ripples.stet, world.stet)
-- **Water heaps no cell above 4,000 grains,** which is twice the level. A rake can. (ripples.stet)
-- **The flows are the sea's, and a stone never strengthens or reverses one.** They're worked out afresh for every step. They're never stronger than the swell, and there's none past the water's edge. With no stone down, they have their full strength. That this edge and these strengths are those of the water you see is only tested. (sea.stet, stones.stet, world.stet)
-- **The record of a drawing is of the heights that the rake really left.** After any stroke, the artist's or the viewer's, each cell is either just as it was or recorded at its new height. A cell is only recorded when a rake moves a grain into it or out of it. A new morning clears the record, the waiting strokes and the ceilings. (sand.stet, rake.stet, artist.stet, world.stet)
-- **A stroke waits from the ebb until the next tide.** A waiting stroke doesn't alter the drawing that the sand is compared with, and raises no ceiling. Calling the tide in the evening makes every such stroke count, at the heights that it left, and takes the ceiling from just those patches that it's in. Calling it at any other time counts nothing. That the ebb begins when the water starts to fall is only tested. (sand.stet, world.stet)
-- **Raking after the ebb earns nothing.** No move of a waiting stroke lifts any patch's score. Wherever it changes a height, that patch and the eight around it get ceilings no higher than they scored just before. That it caps no other patch is only tested. (survival.stet, sand.stet, world.stet)
-- **Until another stroke counts, no patch scores more than a tide left it, and nor does the whole figure.** That's whatever happens to the sand, so it covers evening raking, later tides and the storm. An evening's Undo keeps the drawing that counts, and only gives back ceilings that stood earlier that evening. As a tide ends, no ceiling rises, and each becomes its patch's figure. (survival.stet, sand.stet, world.stet)
-- **Survival is measured against the strokes that count.** The whole figure, and each patch's, are exactly those described below, for any sand. There's a figure whenever such a stroke has left some cell above or below level. If every raked cell is at its recorded height, every drawn patch scores its ceiling, or 100% if it has none, and on a flat shore they score 0%. A patch with nothing drawn in it always scores 0%. Every twentieth step, and in the step that ends a tide or a night, the world takes its figure, each patch's share of gold and whether any stroke is waiting from a new survey. The evening's caption speaks of gold exactly when some patch's share is a quarter or more. Drawing the gold and the outline, and the words for waiting strokes, are only tested. (survival.stet, traces.stet, world.stet, report.stet)
-- **Undo brings back a shore that your latest stroke never touched.** A fork starts as the sand, the record and the journal just before a move of your rake, and your rake never marks it. Its sand then keeps the rules above for rakes and water. Undo makes the latest fork the real shore, with that fork's strokes as today's drawing and a new survey, and lifts your rake. It works exactly when the tide is out and there's a fork, and otherwise changes nothing. There are at most ten, and none lasts into a tide or a storm. That each stroke makes one fork as it begins, and that the artist and the waves do there just what they would have done, are only tested. (forks.stet, world.stet)
-- **Undo leaves the stones, the artist, the day's trial and the sketchbook alone.** The compiler checks that it can't reach the browser's storage. (world.stet, controls.stet)
-- **A trial is a first tide that nobody interfered with.** Only the tide that ends a morning can be one. While it runs, the journal of the day's strokes and stones stays as it began, and the trial doesn't outlast a grain moved by your rake, a stone set down or lifted, or a step under other waves. Its figure is the page's in the step that ends that tide, and the journal never alters it. That the journal has every stroke and stone in the sand, and that an undisturbed tide does make a trial, are only tested. (journal.stet, world.stet)
-- **Only a trial notes a figure,** under its own waves, and for a sketch with exactly its strokes and stones. No other figure changes. Whether part of a sketch fell off the shore is only tested, and so is the page's passing each trial to the book. (book.stet, journal.stet)
-- **Nothing but Remove loses, alters or reorders a sketch,** and that takes only the one asked for, after a yes. The book takes a drawing exactly when it has 1 to 20,000 cells of strokes, is new, and there are fewer than eight, and a refusal changes nothing. Saving the book and reading it back are only tested. (book.stet, app.stet)
+The *record* is the height at which a rake left each cell. A *patch* is 8 cells by 8, and its *ceiling* is the most that it can score. A stroke *counts* once the sand is compared with it, and until then it *waits*. Scoring is described after the rules.
 
-The rules about moving sand say what can't happen, so a rake or a sea that did nothing would keep them. They don't say where a rake may dig, and they say nothing of a step that panics. The figures 10, 20, 45 and 4,000 and each swell's strength are the code's own, so only tests would notice if one changed.
+The sand and the water:
+- **Pale and black grains are each conserved,** whatever the rakes, tides, storms and Undo do. The page is given the true totals. (sand.stet, report.stet)
+- **Only rakes, water and Undo move sand.** The artist only rakes in the morning, and you can't rake at night. (world.stet, app.stet)
+- **Water only moves grains that it's strong enough to lift.** That takes a flow of 20 for pale grains and 45 for black ones, and it leaves sand with no flow alone. From the moment that you choose Calm, no water but the night's storm moves a black grain. (ripples.stet, world.stet)
+- **Water heaps no cell above 4,000 grains,** which is twice the height of flat sand. A rake can. (ripples.stet)
+- **The sand never feels stronger waves than you chose,** except in the storm, and feels none past the water's edge. A stone can only weaken them, and with no stone down they have their full strength. (sea.stet, stones.stet, world.stet)
+
+The figure:
+- **The record has the heights that the rake really left.** Every cell that a stroke changes is recorded at its new height, and a cell is only recorded when a rake moves a grain into it or out of it. A new morning clears the record, the waiting strokes and the ceilings. (sand.stet, rake.stet, artist.stet, world.stet)
+- **A stroke made after the ebb waits for the next tide.** It counts when you call the tide that evening, at the heights that it left, and just the patches that it's in lose their ceilings. That the ebb begins when the water starts to fall is only tested. (sand.stet, world.stet)
+- **Raking after the ebb earns nothing.** No move of a waiting stroke lifts any patch's score. Where it changes a height, that patch and the eight around it get ceilings no higher than they scored just before. That it caps no other patch is only tested. (survival.stet, sand.stet, world.stet)
+- **Until another stroke counts, no patch scores more than a tide left it, and nor does the whole figure.** That holds through evening raking, Undo, later tides and the storm. (survival.stet, sand.stet, world.stet)
+- **Survival is measured against the strokes that count,** exactly as described below. There's a figure whenever one of them has left a cell above or below level. A drawing that's just as it was raked scores 100%, unless a ceiling holds it down. Flat sand scores 0%, and so does a patch with nothing drawn in it. (survival.stet)
+- **The figure and the gold keep up with the sand.** They're worked out afresh every third of a second, and as a tide or a night ends. The evening's caption speaks of gold exactly when some patch scores 25% or more. (traces.stet, world.stet, report.stet)
+
+Undo:
+- **Undo goes back to the latest fork.** A *fork* is a copy of the shore from just before a move of your rake, and your rake never marks it. The sand, the record and today's strokes become the fork's, the figure follows, and your rake is lifted. That this takes back the whole of your latest stroke and nothing else, so that the artist's lines and the waves' work stay, is only tested. (forks.stet, world.stet)
+- **Undo works exactly when the tide is out and there's a fork,** and otherwise changes nothing. There are at most ten forks, and none lasts into a tide or a storm. That each stroke gets one is only tested. (forks.stet, world.stet)
+- **Undo moves no stone, doesn't stop the artist, and leaves the day's trial and the saved sketchbook alone.** (world.stet, controls.stet)
+
+The sketchbook:
+- **Only a day's first tide can be a trial, and only if nobody interferes.** Raking a grain, setting down or lifting a stone, or changing the waves spoils it. Its figure is the page's as that tide ends. That an undisturbed tide does make a trial is only tested. (journal.stet, world.stet)
+- **Only a trial notes a figure,** under its own waves, and for a sketch with exactly the day's strokes and stones. No other figure changes. Listing the day's strokes and stones, and telling whether any fell off the shore, are only tested. Strokes are compared by their paths and not by their marks, so one that ran off its own shore can leave more on a larger one, and still be noted (see REVIEWS.md). (book.stet, journal.stet)
+- **Keep takes a drawing exactly when it's new, has 1 to 20,000 cells of strokes, and the book has fewer than eight.** A refusal changes nothing. Telling that it's new is only tested. (book.stet)
+- **Nothing but Remove loses, alters or reorders a sketch,** and that takes no other sketch, and only after a yes. Saving the book and reading it back are only tested, and if any of what's saved can't be read, the whole book is empty. (book.stet, app.stet)
+
+These gaps are shared:
+- The rules are about the shore and the book. It's only tested that the page passes on your keys, your drags and each trial, and that the water, gold, outline and words that you see match them.
+- The rules about moving sand say what can't happen, so a rake or a sea that did nothing would keep them. They don't say where a rake may dig, and they say nothing of a step that panics.
+- The flows of 20 and 45, the heap of 4,000, the hop of 10 below, the gold's 25% and the strength of each kind of wave are the code's own numbers, so only tests would notice if one changed.
 
 Survival compares recorded heights with present ones, measured from level, over the raked cells in a patch of 8 by 8 and the eight patches around it. Depth is the slope of the line that best fits the new heights to the old, and shape is the square of their correlation. The formula gives a patch the lesser of the two, rounded down and kept from 0 to 100%. So new ripples that cross the old lines don't count, and nor does a stain of black grains. The whole figure is the patches' average, weighted by the squares of the heights that were drawn in each. Sand that's raked again is measured against its new heights, once the stroke counts.
 
