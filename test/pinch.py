@@ -1,0 +1,161 @@
+#!/usr/bin/env python3
+"""Real touches on the built page, in Chromium's phone mode.
+
+A page test can't see a pinch's zoom, since its tab undoes that when the last finger lifts.
+"""
+import functools
+import http.server
+import json
+import os
+import shutil
+import subprocess
+import tempfile
+import threading
+import time
+
+WIDTH, HEIGHT = 390, 800
+
+# The software GPU is slow, and nothing here looks at the picture.
+DRAW_NOTHING = "GPURenderPassEncoder.prototype.draw = GPURenderPassEncoder.prototype.drawIndexed = () => {}"
+
+
+class Phone:
+    def __init__(self, profile):
+        chromium = os.environ.get("CHROME_PATH") or shutil.which("chromium") or "chrome"
+        self.browser = subprocess.Popen(
+            # Chromium reads commands from descriptor 3, and answers on 4.
+            ["sh", "-c", 'exec "$@" 3<&0 4>&1 </dev/null >/dev/null 2>&1', "sh", chromium,
+             "--headless", "--no-sandbox", "--remote-debugging-pipe", f"--user-data-dir={profile}",
+             "--enable-unsafe-webgpu", "--use-webgpu-adapter=swiftshader", "--use-angle=swiftshader",
+             "--enable-features=Vulkan", "--use-vulkan=swiftshader", "--disable-background-networking"],
+            stdin=subprocess.PIPE, stdout=subprocess.PIPE)
+        self.sent, self.unread, self.session = 0, b"", {}
+        tab = self.send("Target.createTarget", url="about:blank")
+        self.session = self.send("Target.attachToTarget", **tab, flatten=True)
+        self.send("Emulation.setDeviceMetricsOverride", width=WIDTH, height=HEIGHT, deviceScaleFactor=1, mobile=True)
+        self.send("Emulation.setTouchEmulationEnabled", enabled=True, maxTouchPoints=5)
+        self.send("Page.enable")
+        self.send("Page.addScriptToEvaluateOnNewDocument", source=DRAW_NOTHING)
+
+    def send(self, method, **params):
+        self.sent += 1
+        command = {"id": self.sent, "method": method, "params": params, **self.session}
+        self.browser.stdin.write(json.dumps(command).encode() + b"\0")
+        self.browser.stdin.flush()
+        while True:
+            while b"\0" not in self.unread:
+                more = self.browser.stdout.read1()
+                assert more, "Chromium has gone"
+                self.unread += more
+            text, self.unread = self.unread.split(b"\0", 1)
+            answer = json.loads(text)
+            if answer.get("id") == self.sent:
+                assert "result" in answer, answer
+                return answer["result"]
+
+    def ask(self, code):
+        answer = self.send("Runtime.evaluate", expression=code, returnByValue=True, awaitPromise=True)
+        assert "exceptionDetails" not in answer, answer
+        return answer["result"].get("value")
+
+    def wait_until(self, code):
+        deadline = time.monotonic() + 120
+        while not self.ask(f"!!({code})"):
+            assert time.monotonic() < deadline, f"never true: {code}"
+            time.sleep(0.05)
+
+    def settle(self):
+        self.ask("Promise.allSettled(document.getAnimations().map(it => it.finished))")
+        self.ask("new Promise(done => requestAnimationFrame(() => requestAnimationFrame(done)))")
+
+    def touch(self, *moments):
+        """Each moment has a place for every finger."""
+        for k, places in enumerate(moments):
+            fingers = [{"x": x, "y": y, "id": n} for n, (x, y) in enumerate(places)]
+            self.send("Input.dispatchTouchEvent", type="touchMove" if k else "touchStart", touchPoints=fingers)
+        self.send("Input.dispatchTouchEvent", type="touchEnd", touchPoints=[])
+        self.settle()
+
+    def spread(self, x, y):
+        self.touch(*[[(x - half, y), (x + half, y)] for half in range(50, 91, 10)])
+
+    def middle_of(self, element):
+        box = self.ask(f"{element}.getBoundingClientRect().toJSON()")
+        return box["x"] + box["width"] / 2, box["y"] + box["height"] / 2
+
+    def tap(self, label):
+        self.wait_until(button(label))
+        self.settle()
+        self.touch([self.middle_of(button(label))])
+
+    def out_of_view(self, selector):
+        return self.ask(f"""[...document.querySelectorAll({selector!r})].filter(element => {{
+            const box = element.getBoundingClientRect(), view = visualViewport
+            return box.left < view.offsetLeft || box.right > view.offsetLeft + view.width
+                || box.top < view.offsetTop || box.bottom > view.offsetTop + view.height
+        }}).map(element => element.textContent)""")
+
+
+def button(label):
+    return f"[...document.querySelectorAll('button')].find(it => (it.ariaLabel ?? it.textContent) == {label!r} && !it.disabled)"
+
+
+def expect_all_in_view(phone, after):
+    phone.wait_until("!document.querySelector('dialog')")
+    assert phone.ask("document.querySelectorAll('.bar button').length") == 14
+    lost = phone.out_of_view(".bar button, .heading, .tally")
+    assert not lost, f"out of view after {after}: {lost}"
+
+
+def keep_a_sketch(phone):
+    phone.tap("Artist")
+    phone.tap("Keep")
+    phone.wait_until("document.querySelector('.toast')")
+
+
+def the_buttons_stay_in_view(phone):
+    phone.spread(*phone.middle_of("document.querySelector('[aria-label=Tools]')"))
+    expect_all_in_view(phone, "a spread on the tools")
+
+    phone.tap("Sketchbook")
+    phone.spread(290, 330)
+    phone.tap("Close")
+    expect_all_in_view(phone, "a spread on the book, and Close")
+
+    phone.tap("Sketchbook")
+    phone.tap("Remove")
+    phone.wait_until(button("No"))
+    phone.spread(*phone.middle_of("document.querySelector('dialog.confirm')"))
+    phone.tap("No")
+    phone.wait_until(f"!{button('No')}")
+    phone.tap("Close")
+    expect_all_in_view(phone, "a spread on Remove's question")
+
+    phone.tap("Sketchbook")
+    phone.spread(195, 440)
+    phone.tap("Rake again")
+    expect_all_in_view(phone, "a spread on the picture, and Rake again")
+
+
+class QuietFiles(http.server.SimpleHTTPRequestHandler):
+    def log_message(self, *_):
+        pass
+
+
+def main():
+    files = functools.partial(QuietFiles, directory=os.environ["SITE"])
+    server = http.server.ThreadingHTTPServer(("127.0.0.1", 0), files)
+    threading.Thread(target=server.serve_forever, daemon=True).start()
+    with tempfile.TemporaryDirectory(ignore_cleanup_errors=True) as profile:
+        phone = Phone(profile)
+        try:
+            phone.send("Page.navigate", url=f"http://127.0.0.1:{server.server_port}/")
+            keep_a_sketch(phone)
+            the_buttons_stay_in_view(phone)
+        finally:
+            phone.browser.terminate()
+            phone.browser.wait()
+
+
+if __name__ == "__main__":
+    main()
