@@ -137,6 +137,67 @@ def the_buttons_stay_in_view(phone):
     expect_all_in_view(phone, "a spread on the picture, and Rake again")
 
 
+def a_pinch_on_the_sand_undoes_any_zoom(phone):
+    """A browser may be set to zoom whatever a page says, and a reload keeps the zoom."""
+    phone.wait_until(button("Undo"))
+    phone.send("Emulation.setPageScaleFactor", pageScaleFactor=1.4)
+    phone.settle()
+    assert phone.out_of_view(".bar button")
+    phone.touch(*[[(140 - half, 300), (140 + half, 300)] for half in range(110, 19, -10)])
+    expect_all_in_view(phone, "a pinch on the sand")
+    phone.tap("Undo")
+    phone.wait_until("document.body.innerText.includes('you have no stroke')")
+
+
+def fill_the_book(phone):
+    phone.ask("""
+        const key = Object.keys(localStorage).find(key => key.endsWith('sketchbook'))
+        const [page] = JSON.parse(localStorage[key]).pages
+        localStorage[key] = JSON.stringify({ pages: Array(8).fill(page) })
+        document.body.replaceChildren()""")
+    phone.send("Page.reload")
+
+
+def one_finger_scrolls_to_the_last_sketch(phone):
+    phone.tap("Sketchbook")
+    phone.wait_until("document.querySelectorAll('.book li').length == 8")
+    for _ in range(20):
+        if not phone.out_of_view(".book li:last-child button"):
+            return
+        phone.touch(*[[(195, y)] for y in range(650, 149, -50)])
+    assert False, "one finger doesn't scroll the book"
+
+
+def no_touch_zooms(phone, scene):
+    """Spreads two fingers from all over the screen, and from each part that shows."""
+    places = phone.ask("""[...document.querySelectorAll('.toast, .panel, dialog, dialog button')]
+        .map(element => element.getBoundingClientRect())
+        .map(box => [box.x + box.width / 2, box.y + box.height / 2])
+        .filter(([x, y]) => 0 < y && y < innerHeight)
+        .reverse()""")
+    places += [(x, y) for x in (4, 130, 260, 386) for y in range(4, HEIGHT, 158)]
+    for x, y in places:
+        # The second finger starts beside the first, so that both are on the same part.
+        way = 1 if x < WIDTH / 2 else -1
+        phone.touch(*[[(x, y), (x + way * apart, y)] for apart in range(2, 183, 45)])
+        zoom = phone.ask("visualViewport.scale")
+        assert zoom == 1, f"a spread from ({x:.0f}, {y:.0f}) zoomed {scene} to {zoom:.1f} times"
+
+
+def no_touch_zooms_anywhere(phone):
+    no_touch_zooms(phone, "the book")
+    phone.ask("document.querySelector('.book').scrollTo(0, 0)")
+    phone.tap("Remove")
+    phone.wait_until(button("No"))
+    no_touch_zooms(phone, "Remove's question")
+    phone.tap("No")
+    phone.wait_until(f"!{button('No')}")
+    phone.tap("Close")
+    phone.tap("Keep")
+    phone.wait_until("document.querySelector('.toast')")
+    no_touch_zooms(phone, "the shore")
+
+
 class QuietFiles(http.server.SimpleHTTPRequestHandler):
     def log_message(self, *_):
         pass
@@ -152,6 +213,10 @@ def main():
             phone.send("Page.navigate", url=f"http://127.0.0.1:{server.server_port}/")
             keep_a_sketch(phone)
             the_buttons_stay_in_view(phone)
+            a_pinch_on_the_sand_undoes_any_zoom(phone)
+            fill_the_book(phone)
+            one_finger_scrolls_to_the_last_sketch(phone)
+            no_touch_zooms_anywhere(phone)
         finally:
             phone.browser.terminate()
             phone.browser.wait()
