@@ -3,7 +3,7 @@
 A shore seen from above, drawn in the browser by WebGPU. Each morning an artist rakes a new labyrinth into pale and black sand. The tide comes in, and its waves rock the grains into ripples: furrows that suit the waves' spacing grow, others fork, join or fade, and black grains collect in the troughs. At low tide the evening sun gilds the lines that survived, and their banks. At night a storm planes the same sand flat for tomorrow. A day takes about two and a half minutes.
 
     stet run     # serves it at http://127.0.0.1:8080
-    stet test    # runs the tests
+    stet test    # runs the tests, and with --scripts those in test/
     stet prove   # proves the claims
 
 ## Playing
@@ -21,6 +21,8 @@ A shore seen from above, drawn in the browser by WebGPU. Each morning an artist 
 | Open or close the sketchbook | B | Each sketch has its picture, its figures, "Rake again" and "Remove", which asks first. While it's open at low tide, the sea waits, and T, S and Undo do nothing. |
 
 With only a keyboard, the arrow keys move a ring over the shore, and two at once move it diagonally. Space lowers or lifts the rake there, or a stone.
+
+On a touch screen, a pinch doesn't zoom the page, and one finger scrolls the book. If a browser is set to zoom anyway, then for as long as it's zoomed a finger moves the view and doesn't rake, and a pinch anywhere brings the page back.
 
 ## Undo
 **Undo takes back your latest stroke as if you had never made it.** The sand goes back at once, and the figure, the gold, the outline and today's drawing follow. Whatever the artist and the low tide's waves have done since stays done, as they would have done it without that stroke. Pressed again, it takes back the one before, for your last ten strokes. If your rake is down, it's lifted. A press that moved no sand isn't a stroke. The sea then waits, as it does after a stroke. Undo never takes back a stone or a stroke of the artist's, never changes the sketchbook, and has no redo.
@@ -102,6 +104,7 @@ Indexes and sums that the compiler couldn't prove safe have guards, which stop t
 - That the artist rakes any drawing again exactly, to a 64th of a cell, on its own shore or a larger one, and 20,000 cells within 40 seconds. What falls off a smaller shore, and what stops her.
 - The sketchbook on the page: its figures, pictures and words, the keyboard, a phone, reloads, two tabs, full storage, damaged data, and that the sea waits for it.
 - That after any Undo the shore is, grain for grain, that of a twin world where those strokes were never made, with the artist at work and in the wash too. That the sea waits. Its button, keys and words, on a phone and with the book open.
+- That no pinch leaves a button out of reach. test/pinch.py touches the built page in Chromium's phone mode. It hasn't been tried on a real phone.
 - That the gold keeps off the sand beside the lines.
 - The rakes' furrows, that a stone shelters the sand and where, the round of the day, and the birds.
 - That a labyrinth is one path, which visits every part of every ring and never crosses itself, and that no spiral is raked over it.

@@ -4,8 +4,12 @@
 
 :root { color-scheme: dark; --font-heading: "Iowan Old Style", Palatino, Georgia, serif; }
 html, body { margin: 0; height: 100%; overflow: hidden; background: #1d2528; }
-canvas { position: fixed; inset: 0; width: 100%; height: 100%; touch-action: none; cursor: crosshair; }
+canvas { position: fixed; inset: 0; width: 100%; height: 100%; cursor: crosshair; }
 canvas:focus-visible { outline-offset: -3px; }
+
+/* A touch on the sand is a stroke, and so couldn't undo a zoom that was made anywhere else. */
+main:not(.zoomed) *, main:not(.zoomed) ::backdrop { touch-action: pan-x pan-y; }
+main:not(.zoomed) canvas { touch-action: none; }
 
 .ring {
   position: fixed;

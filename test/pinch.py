@@ -15,8 +15,13 @@ import time
 
 WIDTH, HEIGHT = 390, 800
 
-# The software GPU is slow, and nothing here looks at the picture.
-DRAW_NOTHING = "GPURenderPassEncoder.prototype.draw = GPURenderPassEncoder.prototype.drawIndexed = () => {}"
+# The software GPU is slow, and nothing here looks at the picture. So the page draws nothing, and
+# gets few frames.
+SAVE_WORK = """
+    GPURenderPassEncoder.prototype.draw = GPURenderPassEncoder.prototype.drawIndexed = () => {}
+    window.nextFrame = requestAnimationFrame.bind(window)
+    window.requestAnimationFrame = then => setTimeout(() => nextFrame(then), 300)
+"""
 
 
 class Phone:
@@ -35,7 +40,7 @@ class Phone:
         self.send("Emulation.setDeviceMetricsOverride", width=WIDTH, height=HEIGHT, deviceScaleFactor=1, mobile=True)
         self.send("Emulation.setTouchEmulationEnabled", enabled=True, maxTouchPoints=5)
         self.send("Page.enable")
-        self.send("Page.addScriptToEvaluateOnNewDocument", source=DRAW_NOTHING)
+        self.send("Page.addScriptToEvaluateOnNewDocument", source=SAVE_WORK)
 
     def send(self, method, **params):
         self.sent += 1
@@ -59,20 +64,24 @@ class Phone:
         return answer["result"].get("value")
 
     def wait_until(self, code):
-        deadline = time.monotonic() + 120
+        deadline = time.monotonic() + 60
         while not self.ask(f"!!({code})"):
             assert time.monotonic() < deadline, f"never true: {code}"
             time.sleep(0.05)
 
     def settle(self):
         self.ask("Promise.allSettled(document.getAnimations().map(it => it.finished))")
-        self.ask("new Promise(done => requestAnimationFrame(() => requestAnimationFrame(done)))")
+        self.ask("new Promise(done => nextFrame(() => nextFrame(done)))")
 
     def touch(self, *moments):
         """Each moment has a place for every finger."""
         for k, places in enumerate(moments):
             fingers = [{"x": x, "y": y, "id": n} for n, (x, y) in enumerate(places)]
             self.send("Input.dispatchTouchEvent", type="touchMove" if k else "touchStart", touchPoints=fingers)
+
+        # Fingers that lift while they move start a fling, which the next tap would only stop.
+        if len(moments) > 1:
+            time.sleep(0.1)
         self.send("Input.dispatchTouchEvent", type="touchEnd", touchPoints=[])
         self.settle()
 
@@ -86,7 +95,9 @@ class Phone:
     def tap(self, label):
         self.wait_until(button(label))
         self.settle()
-        self.touch([self.middle_of(button(label))])
+        middle = self.middle_of(button(label))
+        self.wait_until(f"{button(label)}.contains(document.elementFromPoint{middle})")
+        self.touch([middle])
 
     def out_of_view(self, selector):
         return self.ask(f"""[...document.querySelectorAll({selector!r})].filter(element => {{
@@ -139,7 +150,6 @@ def the_buttons_stay_in_view(phone):
 
 def a_pinch_on_the_sand_undoes_any_zoom(phone):
     """A browser may be set to zoom whatever a page says, and a reload keeps the zoom."""
-    phone.wait_until(button("Undo"))
     phone.send("Emulation.setPageScaleFactor", pageScaleFactor=1.4)
     phone.settle()
     assert phone.out_of_view(".bar button")
@@ -212,8 +222,8 @@ def main():
         try:
             phone.send("Page.navigate", url=f"http://127.0.0.1:{server.server_port}/")
             keep_a_sketch(phone)
-            the_buttons_stay_in_view(phone)
             a_pinch_on_the_sand_undoes_any_zoom(phone)
+            the_buttons_stay_in_view(phone)
             fill_the_book(phone)
             one_finger_scrolls_to_the_last_sketch(phone)
             no_touch_zooms_anywhere(phone)

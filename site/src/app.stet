@@ -99,7 +99,11 @@ task play {
 }
 
 view Page() {
-  <main on.keydown={controls.press_key(event)} on.keyup={controls.release_key(event)}>
+  <main
+    class.zoomed={controls.is_zoomed}
+    on.keydown={controls.press_key(event)}
+    on.keyup={controls.release_key(event)}
+  >
     <canvas
       id="shore"
       role="application"

@@ -1,4 +1,5 @@
 // What the viewer has chosen and done, and the buttons and keys for it.
+import browser
 import icons { Icon }
 import shading { Vec2, saturate, vec2 }
 import widgets/shortcuts { Command, Keys }
@@ -100,8 +101,20 @@ fn let_go(who: Holder) {
   @inputs.push(:release)
 }
 
+// The style sheet forbids a pinch, but a browser can be set to zoom anyway. Then a finger or a pen
+// is left to the browser, so that it can bring the buttons back.
+pub var is_zoomed = false
+
+task follow_zoom {
+  shown = window.visual_viewport else return
+  loop {
+    @is_zoomed = shown.width < F64(document.document_element.client_width - 1)
+    _ = await shown.next_resize()
+  }
+}
+
 pub fn press(event: PointerEvent) {
-  if event.button != 0 { return }
+  if event.button != 0 or (@is_zoomed and (event.touch or event.pen)) { return }
   put_ring_away()
   take_hold(:pointer(event.id), place_of(event))
 }
