@@ -1,9 +1,9 @@
 // The book, with the tides that it notes. sketchbook.tests has what the page makes of it.
-import shading { vec2 }
+import shading { Vec2, vec2 }
 import ./report { why_not_noted }
 import ./shores {
-  bare_shore, begin_again, line_sketch, rake_again, rake_line, rake_row, run_for, run_tide,
-  run_until, strip,
+  bare_shore, begin_again, line_sketch, rake_again, rake_line, rake_path, rake_row, run_for,
+  run_tide, run_until, strip,
 }
 import ./world { World }
 
@@ -185,4 +185,71 @@ test "a book reads back just as it was saved" {
   run_until(edit world, :evening)
   keep_today(edit book, world)
   expect book.pages[0].figures.size == 1 and json.try_decode<Book>(json.encode(book)) == book
+}
+
+// ## A stroke that ran off the shore
+
+fn is_raked_in(world: World, low: Vec2, high: Vec2) -> Bool {
+  for cell, left in world.bed.drawing {
+    at = vec2(F32(cell % world.bed.columns), F32(cell / world.bed.columns))
+    if left is not none and at.max(low).min(high) == at { return true }
+  }
+
+  false
+}
+
+// A shore of 200 columns, where she has raked the book's first sketch, which is already kept.
+fn raked_wider(edit book: Book) -> World {
+  var world = bare_shore(200, 376, :gentle)
+  rake_again(edit world, book.pages[0].sketch)
+  expect keep_today(edit book, world) fails Refusal.already_kept
+  world
+}
+
+// As the page saved it when it compared strokes by their whole paths.
+fn older_book() -> Book {
+  moves = List<Text>.filled(120, "[64,0]") + List<Text>.filled(130, "[0,-64]")
+  line = `{"rake":"medium","start":{"x":-3168,"y":160},"moves":[MOVES]}`
+  sketch = `{"shore":{"columns":120,"rows":376},"lines":[LINE],"stones":[]}`
+  saved = `{"pages":[{"sketch":SKETCH,"figures":[["gentle",65]]}]}`
+  json.decode<Book>(
+    saved.replace("SKETCH", sketch).replace("LINE", line).replace("MOVES", moves.join(","))
+  )
+}
+
+test "on a wider shore she leaves out a leg that was off the shore, and the tide is noted" {
+  set_time_limit(4m)
+  var world = strip(:gentle), book = Book()
+  rake_path(edit world, :medium, [vec2(10, 190), vec2(130, 190), vec2(130, 60)])
+  run_tide(edit world)
+  keep_today(edit book, world)
+  expect book == older_book()
+
+  var wide = raked_wider(edit book)
+  drawing = wide.journal.drawing()
+  expect drawing.lines.map(line => drawing.shore.place_of(line.start)) == [vec2(50, 190)]
+  expect is_raked_in(wide, vec2(158, 190), vec2(158, 190))
+  expect not is_raked_in(wide, vec2(0, 0), vec2(199, 165))
+  expect not is_raked_in(wide, vec2(181, 0), vec2(199, 375))
+  expect finish_tide(edit book, edit wide) and 60 <= (figures(book)[1] else 0) <= 72
+  expect figures(book) == [none, wide.findings.survived, none]
+  expect book.pages[0].sketch == older_book().pages[0].sketch
+}
+
+test "a stroke that comes back onto the shore is one for Undo, and two lines on a wider shore" {
+  set_time_limit(4m)
+  var world = strip(:gentle), book = Book()
+  before = copy world.bed
+  rake_path(edit world, :medium, [vec2(10, 190), vec2(130, 190), vec2(130, 60), vec2(10, 60)])
+  keep_today(edit book, world)
+  world.undo()
+  expect world.bed == before
+
+  var wide = raked_wider(edit book)
+  for x in [F32(52), 158] {
+    for y in [F32(60), 190] { expect is_raked_in(wide, vec2(x, y), vec2(x, y)) }
+  }
+
+  expect not is_raked_in(wide, vec2(0, 85), vec2(199, 165))
+  expect finish_tide(edit book, edit wide) and 53 <= (figures(book)[1] else 0) <= 66
 }

@@ -29,8 +29,12 @@ pub fn rake_row(edit world: World, rake: Rake, row: Int) {
 }
 
 pub fn rake_line(edit world: World, rake: Rake, from: Vec2, to: Vec2) {
-  world.lower_rake(rake, from)
-  world.pull_rake(to)
+  rake_path(edit world, rake, [from, to])
+}
+
+pub fn rake_path(edit world: World, rake: Rake, corners: [Vec2]) {
+  world.lower_rake(rake, corners[0])
+  for corner in corners[1..] { world.pull_rake(corner) }
   world.lift_rake()
 }
 
