@@ -1,6 +1,10 @@
 // Sketches, as the artist rakes them again.
+import ./rake { Scrape, Stroke }
 import ./report { Report }
-import ./shores { bare_shore, begin_again, line_sketch, rake_again, rake_line, run_for, run_until }
+import ./sand { Bed }
+import ./shores {
+  bare_shore, begin_again, line_sketch, rake_again, rake_line, rake_path, run_for, run_until,
+}
 import ./world { World }
 
 fn is_furrow(world: World, x: Int, y: Int) -> Bool {
@@ -84,6 +88,60 @@ test "any drawing comes back exactly, on its own shore or a larger one" (
   again = later.journal.drawing()
   expect again.lines == sketch.lines and again.stones == sketch.stones
   expect sketch.fits(again.shore)
+}
+
+// How far a place is outside a shore of 40 by 40, across and down.
+fn beyond_shore(at: Vec2) -> Vec2 { (at - 19.5).map(F32.abs) - 20 }
+
+// A sketch's moves are rounded, so she can't tell to within a fifth of a cell.
+fn had_tine_on_shore(scrape: Scrape) -> Bool {
+  List.filled_by(scrape.rake.tines, tine => scrape.rake.tine_offset(tine)).any(offset => {
+    beyond = beyond_shore(scrape.to + scrape.heading.perpendicular() * offset)
+    max(beyond.x, beyond.y) < 0.2
+  })
+}
+
+// In a corner, a rake's middle can be on the shore with no tine.
+fn was_well_on_shore(scrape: Scrape) -> Bool {
+  beyond = beyond_shore(scrape.to)
+  max(beyond.x, beyond.y) < -0.1 and min(beyond.x, beyond.y) < -5
+}
+
+type Pulls = List<(Rake, [Place; 4])> where 1 <= it.size <= 2
+
+test "on any shore she rakes where the rake was on its own shore, and nowhere else" (
+  pulls: Pulls,
+  growth: (Growth, Growth),
+) {
+  set_time_limit(2m)
+  var world = bare_shore(40, 40, :gentle), bed = Bed.flat(40, 40), made = List<Scrape>()
+  for (rake, places) in pulls {
+    corners = places.map(at => vec2(F32(at.0), F32(at.1)) * 0.31 - 20)
+    rake_path(edit world, rake, corners)
+    var stroke = Stroke { rake, at: corners[0] }
+    for corner in corners { made.append(stroke.pull_to(edit bed, corner)) }
+  }
+
+  sketch = world.journal.drawing()
+  var later = bare_shore(40 + growth.0 * 5, 40 + growth.1 * 5, :gentle)
+  rake_again(edit later, sketch)
+  again = later.journal.drawing()
+  raked = again.lines.flat_map(line => line.points()[1..].map(point => (line.rake, point)))
+  on_shore =
+    made.filter(had_tine_on_shore).map(scrape => (scrape.rake, sketch.shore.point_at(scrape.to)))
+  for move in raked { expect on_shore.has(move) }
+  for scrape in made.filter(was_well_on_shore) {
+    expect raked.has((scrape.rake, sketch.shore.point_at(scrape.to)))
+  }
+
+  // Her journal has all that she did to the sand, which is within half a rake's width.
+  for cell, left in later.bed.drawing {
+    if left is none { continue }
+    at = vec2(F32(cell % later.bed.columns), F32(cell / later.bed.columns))
+    expect raked.any(((_, point)) => (again.shore.place_of(point) - at).length() < 16)
+  }
+
+  expect again.is_same_drawing(sketch) and sketch.fits(again.shore)
 }
 
 test "her own labyrinth comes back as it was, with its stone, and the morning after is ordinary" {
