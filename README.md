@@ -32,7 +32,7 @@ On a touch screen, a pinch doesn't zoom the page, and one finger scrolls the boo
 ## The sketchbook
 **A sketch** is every stroke that has moved sand today and hasn't been taken back, the artist's or yours, counted or waiting, in the order that they began, and the stones now down. In the storm, it has the stones as they stood when that began. Keep refuses, and says why, if there's no stroke, if the book already has this drawing or eight others, if the strokes total over 20,000 cells, or if the browser can't save. Sketches and their figures last through a reload. If what's saved can't be read, the book is empty and says so, and the next Keep puts the old text aside under the key `sketchbook.unread`.
 
-**Rake again** works only at low tide, and brings on the storm. Next morning the artist sets down the sketch's stones and rakes its strokes, in place of a new design and her own stone, even if she has been sent away. She takes at most 40 seconds. Calling the tide or the storm, or sending her away, stops her. If she's asked back that morning, she starts the sketch again if she was stopped, and otherwise adds nothing. A sketch is never scaled: the middle of its shore goes on the middle of this one, and whatever falls off is left out.
+**Rake again** works only at low tide, and brings on the storm. Next morning the artist sets down the sketch's stones and rakes its strokes, in place of a new design and her own stone, even if she has been sent away. She takes at most 40 seconds. Calling the tide or the storm, or sending her away, stops her. If she's asked back that morning, she starts the sketch again if she was stopped, and otherwise adds nothing. A sketch is never scaled: the middle of its shore goes on the middle of this one, and whatever falls off is left out. Where your whole rake was off its own shore, she rakes nothing, on any shore. Drawings are pictured and compared without those parts too, so one that differs from a sketch only there is already kept.
 
 **A day's first tide is a trial of a sketch** if the day's strokes and stones were exactly the sketch's when it began, with not even one tine fallen off the shore, and if until it ended nobody raked, no stone was set down or lifted, and one choice of waves stood. As it ends, the page's figure is noted for that sketch under those waves, in place of any earlier one. Keeping a drawing later that day, unchanged since such a tide, notes that figure too. Nothing else notes one. On a day when she rakes a sketch, the first evening says "Noted in the sketchbook", or "Not noted" and why. On other days it only speaks if the tide was a trial of a sketch in the book.
 
@@ -41,6 +41,7 @@ On a touch screen, a pinch doesn't zoom the page, and one finger scrolls the boo
 - **A reload or a storm takes a drawing that you haven't kept.** S starts the storm without asking, and unless the artist is away, the storm comes by itself 26 seconds after the tide.
 - **A second tide leaves less of a line, and how much depends on when it's called.** Ripples still creep, and a line that has slid doesn't count. Under the waves that suit it, a fine line along the shore goes from about 72% to between 48 and 66, a hoe's from about 60% to between 11 and 64, and a medium line from about 63% to between 0 and 54.
 - **A line at the very top or bottom of the shore is worn unevenly,** since the waves linger on the one at low tide and the bed ends at the other. On 376 rows, a first tide leaves from 19 to 49% of a medium line on row 20, and as little as 43% of a hoe's on rows 56 and 360.
+- **Where only part of your rake was off the shore, she rakes its whole width** on a shore that has room, and the tide is still noted. Where it came back onto the shore, she lowers hers facing along the stroke, and so leaves out any dab that a tine made only as the head swung round beyond the edge.
 - **If the artist was already sent away when she came for a sketch,** stopping her takes two presses of A: one to invite her, and one to send her away.
 - **Her 40 seconds are the shore's.** On a machine that can't keep up with 60 steps a second, they take longer, as the tide does.
 - **Strokes that can still be taken back slow the low tide a little.** Each has a fork, which is a copy of the shore without it, and the artist and the waves work there too. In JavaScript on a slow machine, a low tide's step on the largest shore takes about 4 ms. With ten strokes on dry sand it takes 7, and with ten that reach into the sea, 20. If the artist is raking the longest sketch as well, that's about 43.
@@ -73,7 +74,7 @@ Undo:
 
 The sketchbook:
 - **Only a day's first tide can be a trial, and only if nobody interferes.** Raking a grain, setting down or lifting a stone, or changing the waves spoils it. Its figure is the page's as that tide ends. That an undisturbed tide does make a trial is only tested. (journal.stet, world.stet)
-- **Only a trial notes a figure,** under its own waves, and for a sketch with exactly the day's strokes and stones. No other figure changes. Listing the day's strokes and stones, and telling whether any fell off the shore, are only tested. Strokes are compared by their paths and not by their marks, so one that ran off its own shore can leave more on a larger one, and still be noted (see REVIEWS.md). (book.stet, journal.stet)
+- **Only a trial notes a figure,** under its own waves, and for a sketch with exactly the day's strokes and stones. No other figure changes. Listing the day's strokes and stones, leaving out the parts where the whole rake was off its own shore, and telling whether anything fell off this one, are only tested. (book.stet, journal.stet)
 - **Keep takes a drawing exactly when it's new, has 1 to 20,000 cells of strokes, and the book has fewer than eight.** A refusal changes nothing. Telling that it's new is only tested. (book.stet)
 - **Nothing but Remove loses, alters or reorders a sketch,** and that takes no other sketch, and only after a yes. Saving the book and reading it back are only tested, and if any of what's saved can't be read, the whole book is empty. (book.stet, app.stet)
 
@@ -101,7 +102,7 @@ Indexes and sums that the compiler couldn't prove safe have guards, which stop t
 - Which way a line lasts best, under the waves that suit each rake and under finer ones.
 - That sand only moves under the water that's drawn, whatever the viewer does, and that no sand is drawn dry while water runs over it.
 - That the survey agrees with a plain model, on random sand and on the artist's work through real tides. That checks the formula in the proof, too. The model also keeps its own waiting strokes and ceilings, through whatever raking and calling of the sea. site/src/traces.tests watches the figure and the gold at every step.
-- That the artist rakes any drawing again exactly, to a 64th of a cell, on its own shore or a larger one, and 20,000 cells within 40 seconds. What falls off a smaller shore, and what stops her.
+- That the artist rakes any drawing again exactly, to a 64th of a cell, on its own shore or a larger one, and nothing where the whole rake was off the shore. That she rakes 20,000 cells within 40 seconds. What falls off a smaller shore, and what stops her.
 - The sketchbook on the page: its figures, pictures and words, the keyboard, a phone, reloads, two tabs, full storage, damaged data, and that the sea waits for it.
 - That after any Undo the shore is, grain for grain, that of a twin world where those strokes were never made, with the artist at work and in the wash too. That the sea waits. Its button, keys and words, on a phone and with the book open.
 - That no pinch leaves a button out of reach. test/pinch.py touches the built page in Chromium's phone mode. It hasn't been tried on a real phone.

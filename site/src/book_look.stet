@@ -67,7 +67,7 @@ view Card(page: Page, number: Int, is_low_tide: Bool, on.rake_again) {
 // It's measured in cells, as the sketch's own shore was. The style sheet gives a tall one more
 // room.
 view Thumbnail(sketch: Sketch) {
-  shore = sketch.shore
+  (shore, marks) = (sketch.shore, sketch.marks())
   counts = "{sketch.lines.size.with_noun("stroke", "strokes")} and {sketch.stones.size.with_noun("stone", "stones")}"
 
   <svg
@@ -79,7 +79,7 @@ view Thumbnail(sketch: Sketch) {
     <svg width={shore.columns} height={shore.rows}>
       <rect width={shore.columns} height={shore.rows}/>
       for rake in Rake.all {
-        lines = sketch.lines.filter(line => line.rake == rake)
+        lines = marks.filter(line => line.rake == rake)
         if not lines.is_empty() {
           <path
             d={lines.map(line => outline(line, shore)).join("")}

@@ -7,7 +7,7 @@ import ./survival { Percent }
 
 pub type Raker = artist | viewer
 
-data Entry { raker: Raker, line: Line, has_moved_sand: Bool = false }
+data Entry { raker: Raker, line: Line, is_stroke: Bool = false }
 
 // What a first tide left of a drawing, when nobody interfered with it. Only a journal can make one.
 pub type Trial {
@@ -18,7 +18,7 @@ pub type Trial {
 
 pub fn Trial.is_of(self, sketch: Sketch) -> Bool {
   claim if result {
-    @drawing.lines == sketch.lines and @drawing.stones == sketch.stones
+    @drawing.marks() == sketch.marks() and @drawing.stones == sketch.stones
   }
 
   @drawing.is_same_drawing(sketch) and sketch.fits(@drawing.shore)
@@ -56,7 +56,7 @@ pub fn Journal.new(shore: Shore) -> Journal { Journal { shore } }
 
 // Today's drawing, as Keep would save it.
 pub fn Journal.drawing(self) -> Sketch {
-  lines = @entries.filter(entry => entry.has_moved_sand).map(entry => entry.line)
+  lines = @entries.filter(entry => entry.is_stroke).map(entry => entry.line)
   Sketch { shore: @shore, lines, stones: @stones }
 }
 
@@ -77,13 +77,16 @@ pub fn Journal.follow_rake(edit self, raker: Raker, scrapes: [Scrape]) {
 
     edit entry = @entries[latest]
     entry.line.add_move(from, to)
-    if scrape.moved_sand { entry.has_moved_sand = true }
+
+    // A piece of a sketch's stroke belongs to it, even where earlier ones have left nothing to dig.
+    is_her_mark = raker == :artist and @shore.has_a_tine(scrape.rake, scrape.to, scrape.heading)
+    if scrape.moved_sand or is_her_mark { entry.is_stroke = true }
   }
 }
 
 // Whether the latest pull of this raker's has moved any sand, and so is a stroke.
 pub fn Journal.has_latest_moved_sand(self, raker: Raker) -> Bool {
-  @entries.last_where(entry => entry.raker == raker)?.has_moved_sand == true
+  @entries.last_where(entry => entry.raker == raker)?.is_stroke == true
 }
 
 // Takes on the strokes of another journal, and keeps its own stones.

@@ -56,10 +56,14 @@ pub fn Stroke.step_to(edit self, edit bed: Bed, to: Vec2) -> Scrape {
 
 // The rake's head swings round gradually, as a real one does, so that a shaky hand still draws a
 // smooth curve.
+pub fn swing(heading: Vec2?, toward: Vec2) -> Vec2 {
+  (heading else toward).mix(toward, 0.3).normalize() else toward
+}
+
 fn Stroke.scrape(edit self, edit bed: Bed, to: Vec2, toward: Vec2) -> Scrape {
   claim is_rake_work(old bed, bed)
 
-  heading = (@heading else toward).mix(toward, 0.3).normalize() else toward
+  heading = swing(@heading, toward)
   scrape = Scrape { rake: @rake, from: @at, to, heading, is_first: @heading is none }
   @at = to
   @heading = heading

@@ -1,7 +1,7 @@
 // A drawing, as the strokes and stones that made it. Places are whole numbers, measured from the
 // middle of the shore, so a drawing that's raked again on any shore comes out exactly equal.
 import shading { Vec2, vec2 }
-import ./rake { Rake }
+import ./rake { Rake, swing }
 import ./sand { Side }
 import ./stones { Stone }
 
@@ -29,6 +29,14 @@ pub fn Shore.place_of(self, point: Point) -> Vec2 {
 
 fn Shore.has(self, point: Point) -> Bool {
   point.x.abs() * 2 < @columns * parts_per_cell and point.y.abs() * 2 < @rows * parts_per_cell
+}
+
+pub fn Shore.has_a_tine(self, rake: Rake, at: Vec2, heading: Vec2) -> Bool {
+  for tine in 0..rake.tines {
+    if @has(@point_at(at + heading.perpendicular() * rake.tine_offset(tine))) { return true }
+  }
+
+  false
 }
 
 // One stroke. Each of its moves takes the rake about a cell, by so many parts across and down.
@@ -64,7 +72,35 @@ pub data Sketch { shore: Shore, lines: List<Line>, stones: List<Pebble> }
 // The length of all its strokes.
 pub fn Sketch.cells(self) -> Int { @lines.sum(line => line.moves.size) }
 
-// A stroke may have run off its own shore, and that part has nothing to lose.
+// What it looks like. A stroke is saved with its whole path, so here it's cut wherever no tine was
+// on its own shore. The artist lowers her rake facing along each piece, so a piece also needs a
+// tine there as she would hold it. That way, what she rakes of these is never cut again.
+pub fn Sketch.marks(self) -> List<Line> {
+  var marks = List<Line>()
+  for line in @lines {
+    points = line.points()
+    var as_drawn: Vec2? = none, as_raked_again: Vec2? = none
+    for k in 1..points.size {
+      (from, to) = (points[k - 1], points[k])
+      at = @shore.place_of(to)
+      toward = (at - @shore.place_of(from)).normalize_or_zero()
+      headings = [swing(as_drawn, toward), swing(as_raked_again, toward)]
+      as_drawn = headings[0]
+      if not headings.all(heading => @shore.has_a_tine(line.rake, at, heading)) {
+        as_raked_again = none
+        continue
+      }
+
+      if as_raked_again is none { marks.push(Line { rake: line.rake, start: from }) }
+      as_raked_again = headings[1]
+      marks[marks.size - 1].add_move(from, to)
+    }
+  }
+
+  marks
+}
+
+// Part of a rake may have been off its own shore, and that part has nothing to lose.
 fn Sketch.falls_off(self, point: Point, shore: Shore) -> Bool {
   @shore.has(point) and not shore.has(point)
 }
@@ -72,7 +108,7 @@ fn Sketch.falls_off(self, point: Point, shore: Shore) -> Bool {
 // What's left of it on another shore. A stroke is cut wherever it falls off.
 pub fn Sketch.moved_to(self, shore: Shore) -> Sketch {
   var lines = List<Line>()
-  for line in @lines {
+  for line in @marks() {
     points = line.points()
     var is_cut = true
     for k in 1..points.size {
@@ -94,7 +130,7 @@ pub fn Sketch.moved_to(self, shore: Shore) -> Sketch {
 // tine all along it.
 pub fn Sketch.fits(self, shore: Shore) -> Bool {
   if @stones.any(stone => @falls_off(stone.at, shore)) { return false }
-  for line in @lines {
+  for line in @marks() {
     points = line.points()
     if points.any(point => @falls_off(point, shore)) { return false }
     places = points.map(point => @shore.place_of(point))
@@ -111,5 +147,5 @@ pub fn Sketch.fits(self, shore: Shore) -> Bool {
 }
 
 pub fn Sketch.is_same_drawing(self, other: Sketch) -> Bool {
-  @lines == other.lines and @stones == other.stones
+  @stones == other.stones and @marks() == other.marks()
 }

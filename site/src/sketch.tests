@@ -66,7 +66,7 @@ type Growth = Int where 0 <= it <= 9
 // Most of these are between cells, and some are off the shore.
 fn place(at: Place) -> Vec2 { vec2(F32(at.0), F32(at.1)) * 0.21 - 7 }
 
-test "any drawing comes back exactly, on its own shore or a larger one" (
+test "any drawing's marks come back exactly, on its own shore or a larger one" (
   marks: Marks,
   growth: (Growth, Growth),
 ) {
@@ -86,7 +86,7 @@ test "any drawing comes back exactly, on its own shore or a larger one" (
   var later = bare_shore(40 + growth.0, 40 + growth.1, :gentle)
   rake_again(edit later, sketch)
   again = later.journal.drawing()
-  expect again.lines == sketch.lines and again.stones == sketch.stones
+  expect again.lines == sketch.marks() and again.stones == sketch.stones
   expect sketch.fits(again.shore)
 }
 
@@ -142,6 +142,18 @@ test "on any shore she rakes where the rake was on its own shore, and nowhere el
   }
 
   expect again.is_same_drawing(sketch) and sketch.fits(again.shore)
+}
+
+test "a stroke that's scrubbed on and off the shore many times comes back as the same drawing" {
+  set_time_limit(2m)
+  for rake in Rake.all {
+    for ends in [[vec2(30, 20), vec2(52, 20)], [vec2(-4, -3.45), vec2(-2, 5.9)]] {
+      var world = bare_shore(40, 40, :gentle), later = bare_shore(40, 40, :gentle)
+      rake_path(edit world, rake, List.filled_by(400, k => ends[k % 2]))
+      rake_again(edit later, world.journal.drawing())
+      expect later.journal.drawing().is_same_drawing(world.journal.drawing())
+    }
+  }
 }
 
 test "her own labyrinth comes back as it was, with its stone, and the morning after is ordinary" {

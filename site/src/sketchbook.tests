@@ -284,3 +284,16 @@ test "only a first evening speaks of the book, and it says why a tide wasn't not
   expect verdict_on(tab) == "Not noted: this browser can't save, and its storage may be full."
   expect listed(tab) == kept
 }
+
+test "a sketch's picture has only what was on its shore" {
+  set_time_limit(5m)
+  tab = open_shore(width: 190, height: 460)
+
+  // Both cells of this stroke are in the last two columns, or else one is past them.
+  for (start, path) in [("3680", "M117,188 119,188 "), ("3744", "M118,188 119,188 ")] {
+    tab.store(:unsent, saved_key, saved_book([1]).replace(`"x":0`, `"x":` + start))
+    tab.press("b")
+    expect tab.attribute(css(".book li path"), "d") == path
+    tab.press("b")
+  }
+}
