@@ -253,3 +253,59 @@ test "a stroke that comes back onto the shore is one for Undo, and two lines on 
   expect not is_raked_in(wide, vec2(0, 85), vec2(199, 165))
   expect finish_tide(edit book, edit wide) and 53 <= (figures(book)[1] else 0) <= 66
 }
+
+// ## Waves that were chosen before the tide
+
+// A strip where a fine line has been left to the low tide's waves for a minute.
+fn waited_over(row: Int, swell: Swell) -> World {
+  var world = strip(swell)
+  rake_row(edit world, :fine, row)
+  run_for(edit world, 60)
+  world
+}
+
+fn waited_again(sketch: Sketch, swell: Swell) -> World {
+  var world = strip(swell)
+  rake_again(edit world, sketch)
+  run_for(edit world, 60)
+  world
+}
+
+fn is_about(figure: Percent?, expected: Int) -> Bool {
+  figure is some(percent) and (percent - expected).abs() <= 2
+}
+
+test "a sketch that Lively has worn isn't noted under Calm, and is under Lively" {
+  set_time_limit(5m)
+  var drawn = strip(:gentle), book = Book()
+  rake_row(edit drawn, :fine, 50)
+  keep_today(edit book, drawn)
+  sketch = drawn.journal.drawing()
+  var calm = waited_again(sketch, :calm)
+  expect finish_tide(edit book, edit calm) and is_about(figures(book)[0], 72)
+
+  var lively = waited_again(sketch, :lively)
+  expect is_about(lively.findings.survived, 25)
+  var calmed = copy lively
+  before = copy book
+  calmed.swell = :calm
+  expect not finish_tide(edit book, edit calmed) and book == before
+  expect why_not_noted(calmed, sketch) == "other waves had already worn the drawing"
+  expect finish_tide(edit book, edit lively)
+  expect figures(book) == [calm.findings.survived, none, lively.findings.survived]
+}
+
+test "a drawing is kept with the figure of waves that were chosen late, unless others had worn it" {
+  set_time_limit(5m)
+  var dry = waited_over(190, :lively), worn = waited_over(50, :lively), book = Book()
+  expect dry.findings.survived == 100 and is_about(worn.findings.survived, 34)
+  for world in [dry, worn] {
+    var calmed = copy world
+    calmed.swell = :calm
+    run_tide(edit calmed)
+    keep_today(edit book, calmed)
+  }
+
+  expect is_about(figures(book)[0], 74) and figures(book)[1..] == [none, none]
+  expect figures(book, page: 1) == [none, none, none]
+}
