@@ -136,3 +136,76 @@ test "a tide over a blank shore is no trial, and nor is the next, whatever is ra
   run_tide(edit world)
   expect world.journal.trial() is none and world.findings.survived is not none
 }
+
+// ## Waves that were chosen before it
+
+type Waves = Swell where it != :storm
+type Errand = rake_in_wash | rake_on_dry_sand | undo | artist
+type Pause = Int where 0 <= it <= 3
+type Morning = List<(Errand, Waves, Pause)> where 1 <= it.size <= 4
+
+// The model has a list of the waves since each of the viewer's strokes that still stands, and one
+// of those since the artist began.
+data Model { strokes: List<List<Swell>> = [], hers: List<Swell> = [], figure: Percent? = none }
+
+fn Model.follow(edit self, world: World) {
+  for edit since in @strokes { since.push(world.swell) }
+  if world.journal.drawing().lines.size > @strokes.size { @hers.push(world.swell) }
+  @figure = world.findings.survived
+}
+
+fn Model.wait(edit self, edit world: World, steps: Int) {
+  for _ in 0..steps {
+    world.step()
+    if world.day.phase != :morning { return }
+    @follow(world)
+  }
+}
+
+// Each errand is run under its own waves, and followed by a pause. Returns whether it's a trial.
+fn expect_fair_start(morning: [(Errand, Waves, Pause)], last: Waves, is_called: Bool) -> Bool {
+  var world = bare_shore(40, 200, :gentle), model = Model {}
+  for k, (errand, waves, pause) in morning {
+    world.swell = waves
+    match errand {
+      :rake_in_wash | :rake_on_dry_sand => {
+        row = F32(k) + if errand == :rake_in_wash { 12 } else { 170 }
+        rake_line(edit world, :fine, vec2(2, row), vec2(38, row))
+        model.strokes.push([waves])
+      }
+      :undo => if model.strokes.pop() is not none { world.undo() }
+      :artist => world.invite_artist(true)
+    }
+
+    model.wait(edit world, pause * 100 + 1)
+    world.invite_artist(false)
+  }
+
+  world.swell = last
+  if is_called { world.call_tide() } else { world.invite_artist(true) }
+  while world.day.phase == :morning { model.wait(edit world, 1) }
+  since_first = model.hers + model.strokes.flat_map(since => since)
+  is_worn = since_first.any(swell => swell != last) and (model.figure else 100) < 95
+  expect (world.journal.first_tide is :running(_, _)) == not is_worn
+  not is_worn
+}
+
+test "a tide starts as a trial unless other waves stood over the drawing and it's under 95%" (
+  morning: Morning,
+  last: Waves,
+  is_called: Bool,
+) {
+  set_time_limit(3m)
+  _ = expect_fair_start(morning, last, is_called)
+}
+
+test "waves only count from the first stroke that still stands, even if a later one is taken back" {
+  set_time_limit(2m)
+  worn = (Errand.rake_in_wash, Waves(:lively), Pause(3))
+  slip = (Errand.rake_on_dry_sand, Waves(:calm), Pause(0))
+  undo = (Errand.undo, Waves(:lively), Pause(0))
+  expect expect_fair_start([worn], :lively, true)
+  expect not expect_fair_start([worn], :calm, false)
+  expect expect_fair_start([slip, undo, worn], :lively, true)
+  expect not expect_fair_start([worn, slip, undo], :lively, true)
+}
