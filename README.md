@@ -34,13 +34,14 @@ On a touch screen, a pinch doesn't zoom the page, and one finger scrolls the boo
 
 **Rake again** works only at low tide, and brings on the storm. Next morning the artist sets down the sketch's stones and rakes its strokes, in place of a new design and her own stone, even if she has been sent away. She takes at most 40 seconds. Calling the tide or the storm, or sending her away, stops her. If she's asked back that morning, she starts the sketch again if she was stopped, and otherwise adds nothing. A sketch is never scaled: the middle of its shore goes on the middle of this one, and whatever falls off is left out. Where your whole rake was off its own shore, she rakes nothing, on any shore. Drawings are pictured and compared without those parts too, so one that differs from a sketch only there is already kept.
 
-**A day's first tide is a trial of a sketch** if the day's strokes and stones were exactly the sketch's when it began, with not even one tine fallen off the shore, and if until it ended nobody raked, no stone was set down or lifted, and one choice of waves stood. As it ends, the page's figure is noted for that sketch under those waves, in place of any earlier one. Keeping a drawing later that day, unchanged since such a tide, notes that figure too. Nothing else notes one. On a day when she rakes a sketch, the first evening says "Noted in the sketchbook", or "Not noted" and why. On other days it only speaks if the tide was a trial of a sketch in the book.
+**A day's first tide is a trial of a sketch** if the day's strokes and stones were exactly the sketch's when it began, with not even one tine fallen off the shore, and if until it ended nobody raked, no stone was set down or lifted, and one choice of waves stood. It isn't one if other waves have worn the drawing: that is, if they were the choice at any time since its first stroke began, and the page's figure is under 95% as the tide begins. A stroke that was taken back doesn't count as the first. As a trial ends, the page's figure is noted for that sketch under those waves, in place of any earlier one. Keeping a drawing later that day, unchanged since such a tide, notes that figure too. Nothing else notes one. On a day when she rakes a sketch, the first evening says "Noted in the sketchbook", or "Not noted" and why. On other days it only speaks if the tide was a trial of a sketch in the book.
 
 ## Limits
 - **The shore takes its shape from the window when the page loads,** and is cropped around the labyrinth if the window changes shape later. So a turned phone shows a band through the labyrinth's middle, and the figure still counts what's out of view.
 - **A reload or a storm takes a drawing that you haven't kept.** S starts the storm without asking, and unless the artist is away, the storm comes by itself 26 seconds after the tide.
 - **A second tide leaves less of a line, and how much depends on when it's called.** Ripples still creep, and a line that has slid doesn't count. Under the waves that suit it, a fine line along the shore goes from about 72% to between 48 and 66, a hoe's from about 60% to between 11 and 64, and a medium line from about 63% to between 0 and 54.
 - **A line at the very top or bottom of the shore is worn unevenly,** since the waves linger on the one at low tide and the bed ends at the other. On 376 rows, a first tide leaves from 19 to 49% of a medium line on row 20, and as little as 43% of a hoe's on rows 56 and 360.
+- **A stroke through the low tide's wash is measured against the heights that the rake left, old ripples and all.** Such a stroke keeps 0% of a lively tide if it's raked at once, and 20% after a quarter of an hour of Lively.
 - **Where only part of your rake was off the shore, she rakes its whole width** on a shore that has room, and the tide is still noted. Where it came back onto the shore, she lowers hers facing along the stroke, and so leaves out any dab that a tine made only as the head swung round beyond the edge.
 - **If the artist was already sent away when she came for a sketch,** stopping her takes two presses of A: one to invite her, and one to send her away.
 - **Her 40 seconds are the shore's.** On a machine that can't keep up with 60 steps a second, they take longer, as the tide does.
@@ -74,6 +75,7 @@ Undo:
 
 The sketchbook:
 - **Only a day's first tide can be a trial, and only if nobody interferes.** Raking a grain, setting down or lifting a stone, or changing the waves spoils it. Its figure is the page's as that tide ends. That an undisturbed tide does make a trial is only tested. (journal.stet, world.stet)
+- **A first tide starts as a trial unless the figure is under 95% and other waves are listed for the drawing,** whether it's called or comes by itself. Listing the waves since the first stroke, through Undo too, is only tested. (journal.stet, world.stet)
 - **Only a trial notes a figure,** under its own waves, and for a sketch with exactly the day's strokes and stones. No other figure changes. Listing the day's strokes and stones, leaving out the parts where the whole rake was off its own shore, and telling whether anything fell off this one, are only tested. (book.stet, journal.stet)
 - **Keep takes a drawing exactly when it's new, has 1 to 20,000 cells of strokes, and the book has fewer than eight.** A refusal changes nothing. Telling that it's new is only tested. (book.stet)
 - **Nothing but Remove loses, alters or reorders a sketch,** and that takes no other sketch, and only after a yes. Saving the book and reading it back are only tested, and if any of what's saved can't be read, the whole book is empty. (book.stet, app.stet)

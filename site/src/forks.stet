@@ -5,6 +5,7 @@ import ./journal { Journal }
 import ./rake { Scrape }
 import ./ripples { Wash, Waves, is_water_work }
 import ./sand { Bed, Flow, has_same_record, is_rake_work }
+import ./sea { Swell }
 
 pub const most_strokes = 10
 
@@ -63,6 +64,13 @@ fn Fork.follow_artist(edit self, scrapes: [Scrape]) {
   var made = List<Scrape>()
   for scrape in scrapes { made.push(scrape.dig(edit @bed)) }
   @journal.follow_rake(:artist, made)
+}
+
+pub fn Forks.follow_waves(edit self, swell: Swell) {
+  claim @all.size == old @all.size
+  claim every k, fork in old @all { identical(@all[k].bed, fork.bed) }
+
+  for edit fork in @all { fork.journal.follow_waves(swell) }
 }
 
 // Each fork's sand has only been moved as water may move it, and its record is as it was.

@@ -24,16 +24,21 @@ pub fn Trial.is_of(self, sketch: Sketch) -> Bool {
   @drawing.is_same_drawing(sketch) and sketch.fits(@drawing.shore)
 }
 
-pub type Fault = raking | stones | waves | nothing_drawn
+// Other waves have worn a drawing if they've left less of it than this.
+const least_unworn = 95
+
+pub type Fault = worn | raking | stones | waves | nothing_drawn
 
 // While it runs, it has the drawing and the waves that it began with.
 pub type FirstTide = to_come | running(Sketch, Swell) | spoiled(Fault) | fair(Trial)
 
 // The entries are in the order that their strokes began. The storm takes no stone from `stones`.
+// `swells` has each choice of waves that has stood since the first stroke began.
 pub type Journal {
   pub readonly shore: Shore,
   pub readonly first_tide: FirstTide = :to_come,
   pub readonly tides_ended: Int = 0,
+  pub readonly swells: List<Swell> = [],
   entries: List<Entry> = [],
   stones: List<Pebble> = [],
 }
@@ -45,7 +50,7 @@ pub type Journal {
 
 spec fn is_next_stage(before: FirstTide, after: FirstTide) -> Bool {
   identical(after, before) or match (before, after) {
-    (:to_come, :running(_, _)) | (:running(_, _), :spoiled(_)) => true
+    (:to_come, :running(_, _) | :spoiled(:worn)) | (:running(_, _), :spoiled(_)) => true
     (:running(drawing, swell), :fair(trial)) =>
       identical(trial.drawing, drawing) and trial.swell == swell
     else => false
@@ -89,12 +94,13 @@ pub fn Journal.has_latest_moved_sand(self, raker: Raker) -> Bool {
   @entries.last_where(entry => entry.raker == raker)?.is_stroke == true
 }
 
-// Takes on the strokes of another journal, and keeps its own stones.
+// Takes on the strokes of another journal and the waves that they've had, and keeps its own stones.
 pub fn Journal.take_strokes_of(edit self, take other: Journal) {
   claim identical(@drawing().lines, other.drawing().lines)
   claim identical(@drawing().stones, (old self).drawing().stones)
 
   @spoil(:raking)
+  @swells = other.swells
   @entries = other.entries
 }
 
@@ -109,12 +115,24 @@ pub fn Journal.follow_stones(edit self, stones: Stones) {
 
 // ## The first tide
 
-// It does nothing once the first tide has begun.
-pub fn Journal.begin_tide(edit self, swell: Swell) {
-  if @first_tide is :to_come { @first_tide = :running(@drawing(), swell) }
+// It does nothing once the first tide has begun. `survived` is the page's figure.
+pub fn Journal.begin_tide(edit self, swell: Swell, survived: Percent?) {
+  claim if old @first_tide is :to_come {
+    (@first_tide is :running(_, _)) == is_fair_start(old @swells, swell, survived)
+  }
+
+  if @first_tide is not :to_come { return }
+  is_worn = @swells.any(other => other != swell) and (survived else 100) < least_unworn
+  @first_tide = if is_worn { :spoiled(:worn) } else { :running(@drawing(), swell) }
+}
+
+// Either the drawing has had no waves but the tide's, or they've done it next to no harm.
+pub spec fn is_fair_start(earlier: [Swell], swell: Swell, survived: Percent?) -> Bool {
+  every other in earlier { other == swell } or if survived is some(figure) { figure >= 95 }
 }
 
 pub fn Journal.follow_waves(edit self, swell: Swell) {
+  if not @swells.has(swell) and @entries.any(entry => entry.is_stroke) { @swells.push(swell) }
   if @first_tide is :running(_, chosen) and chosen != swell { @spoil(:waves) }
 }
 

@@ -177,7 +177,8 @@ fn expect_fair_start(morning: [(Errand, Waves, Pause)], last: Waves, is_called: 
       :artist => world.invite_artist(true)
     }
 
-    model.wait(edit world, pause * 100 + 1)
+    // A stroke counts the waves that it began under, even if they don't last a step.
+    model.wait(edit world, pause * 100 + if errand is :undo | :artist { 1 } else { 0 })
     world.invite_artist(false)
   }
 
@@ -202,7 +203,7 @@ test "a tide starts as a trial unless other waves stood over the drawing and it'
 test "waves only count from the first stroke that still stands, even if a later one is taken back" {
   set_time_limit(2m)
   worn = (Errand.rake_in_wash, Waves(:lively), Pause(3))
-  slip = (Errand.rake_on_dry_sand, Waves(:calm), Pause(0))
+  slip = (Errand.rake_on_dry_sand, Waves(:calm), Pause(1))
   undo = (Errand.undo, Waves(:lively), Pause(0))
   expect expect_fair_start([worn], :lively, true)
   expect not expect_fair_start([worn], :calm, false)

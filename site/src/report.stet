@@ -55,6 +55,7 @@ pub fn why_not_noted(world: World, sketch: Sketch) -> Str {
   if not sketch.fits(world.journal.shore) { return "part of the sketch fell off this shore" }
   if world.artist.was_stopped { return "the artist was stopped before she had finished" }
   match world.journal.first_tide {
+    :spoiled(:worn) => "other waves had already worn the drawing"
     :spoiled(:raking) => "the sand was raked during the tide"
     :spoiled(:stones) => "a stone was set down or lifted during the tide"
     :spoiled(:waves) => "the waves were changed during the tide"

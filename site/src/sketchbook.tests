@@ -285,6 +285,21 @@ test "only a first evening speaks of the book, and it says why a tide wasn't not
   expect listed(tab) == kept
 }
 
+test "the evening says when other waves had already worn a sketch, and K then notes nothing" {
+  set_time_limit(10m)
+  tab = open_bare_shore()
+  for name in ["1", "l"] { tab.press(name) }
+  drag(tab, (20, 60), (170, 60))
+  expect press_keep(tab) == "Kept in the sketchbook."
+  rake_first_again(tab)
+  wait(10s)
+  expect survived(tab) < 95
+  tab.press("c")
+  run_tide(tab)
+  expect verdict_on(tab) == "Not noted: other waves had already worn the drawing."
+  expect press_keep(tab) == "Not kept: this drawing is already kept." and listed(tab) == ["– – –"]
+}
+
 test "a sketch's picture has only what was on its shore" {
   set_time_limit(5m)
   tab = open_shore(width: 190, height: 460)

@@ -164,6 +164,7 @@ pub fn World.pull_rake(edit self, to: Vec2) {
   fork = if needs_fork { some(Fork { bed: @bed, journal: @journal }) } else { none }
   scrapes = stroke.pull_to(edit @bed, to)
   @journal.follow_rake(:viewer, scrapes)
+  @journal.follow_waves(@swell)
   if take fork is some(unraked) and scrapes.any(scrape => scrape.moved_sand) { @forks.add(unraked) }
   spec raked = @bed
   if scores is some(before) {
@@ -229,11 +230,19 @@ pub fn World.call_tide(edit self) {
     identical(@bed, old @bed)
   }
 
+  claim if old @day.phase == :morning { starts_fairly(old self, self) }
+
   @artist.leave()
   if @day.phase == :evening { @bed.count_strokes() }
-  if @day.phase == :morning { @journal.begin_tide(@swell) }
+  if @day.phase == :morning { @journal.begin_tide(@swell, @findings.survived) }
   @day.call_tide()
   @forks = Forks()
+}
+
+// A first tide starts as a trial unless other waves have worn the drawing.
+spec fn starts_fairly(before: World, after: World) -> Bool {
+  (after.journal.first_tide is :running(_, _))
+    == journal.is_fair_start(before.journal.swells, before.swell, before.findings.survived)
 }
 
 pub fn World.call_storm(edit self) {
@@ -333,6 +342,8 @@ pub fn World.step(edit self) {
     @bed.black == old @bed.black
   }
 
+  claim if old @day.phase == :morning and @day.phase == :tide { starts_fairly(old self, self) }
+
   // A trial only goes on under the waves that it began with. It ends with its tide, and then its
   // figure is the page's.
   claim if @journal.first_tide is :running(_, swell) {
@@ -366,6 +377,7 @@ pub fn World.step(edit self) {
   if is_tide_over { @bed.set_ceilings() }
   if @steps % steps_per_survey == 0 or @day.phase != phase { @findings = Findings.of(@bed) }
   @journal.follow_waves(@swell)
+  @forks.follow_waves(@swell)
   if is_tide_over { @journal.end_tide(@findings.survived) }
   @steps = @steps +% 1
 }
@@ -392,7 +404,7 @@ fn World.pass_time(edit self) {
   yesterday = @day.number
   @day.step(step_seconds)
   if not @day.is_low_tide() { @forks = Forks() }
-  if @day.phase == :tide { @journal.begin_tide(@swell) }
+  if @day.phase == :tide { @journal.begin_tide(@swell, @findings.survived) }
   if @day.has_ebbed() { @bed.make_strokes_wait() }
   if @day.number != yesterday {
     // The night's storm has smoothed the shore, so there's no drawing left to measure.
