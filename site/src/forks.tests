@@ -149,6 +149,30 @@ test "a stroke begins when it first moves sand, and can't be taken back after th
   expect pulled.bed == smooth and pulled.journal.drawing().lines.is_empty()
 }
 
+test "a slip that began in the tide's last second is taken back as far as the evening" {
+  set_time_limit(2m)
+  var world = strip(:gentle)
+  rake_the_line(edit world)
+  world.call_tide()
+  run_for(edit world, 57)
+  world.lower_rake(:broad, vec2(60, 150))
+  world.pull_rake(vec2(60, 156))
+  var lifted = copy world
+  lifted.lift_rake()
+  run_until(edit world, :evening)
+  run_until(edit lifted, :evening)
+  expect world.findings.survived == 64
+  world.pull_rake(vec2(60, 230))
+  run_for(edit world, 1)
+  run_for(edit lifted, 1)
+  expect world.findings.survived == 52
+  expect world.undo() succeeds
+  expect not world.is_rake_down() and world.findings.survived == 64 and world.bed == lifted.bed
+  expect world.journal.drawing().lines.map(line => line.moves.size) == [100, 6]
+  expect kept(world) == (2, none)
+  expect_refusal(edit world, :no_stroke)
+}
+
 test "the sea waits six seconds after an Undo, and then no stroke can be taken back" {
   var world = World.new(80, 80, 1)
   while world.artist.is_here() { world.step() }
