@@ -173,6 +173,44 @@ test "a slip that began in the tide's last second is taken back as far as the ev
   expect_refusal(edit world, :no_stroke)
 }
 
+type Turn = tide | storm
+type Turns = List<Turn> where 1 <= it.size <= 2
+
+// Before the sea turns, as it rises, after the ebb, and in a tide's last step.
+type Stage = Int where 0 <= it <= 3
+
+test "a rake that's held until any low tide starts a new stroke there, which Undo takes back" (
+  rake: Rake,
+  turns: Turns,
+  pulled_at: Stage,
+  row: Spot,
+) {
+  set_time_limit(3m)
+  var world = bare_shore(16, 40, :gentle)
+  world.lower_rake(rake, vec2(2, F32(row) * 6))
+  if pulled_at == 0 { world.pull_rake(vec2(12, F32(row) * 6)) }
+  for turn in turns {
+    if turn == :tide { world.call_tide() } else { world.call_storm() }
+    var steps = 0
+    while not world.day.is_low_tide() {
+      if turn == :tide and steps == [-1, 100, 2500, 3479][pulled_at] {
+        world.pull_rake(vec2(12, F32(row) * 6))
+      }
+
+      world.step()
+      steps += 1
+    }
+  }
+
+  before = copy world
+  for corner in [vec2(8, 30), vec2(8, 15), vec2(14, 15)] { world.pull_rake(corner) }
+  lines = world.journal.drawing().lines
+  expect world.bed != before.bed and lines[..lines.size - 1] == before.journal.drawing().lines[..]
+  world.undo()
+  expect world.bed == before.bed and world.journal.drawing() == before.journal.drawing()
+  expect_refusal(edit world, :no_stroke)
+}
+
 test "the sea waits six seconds after an Undo, and then no stroke can be taken back" {
   var world = World.new(80, 80, 1)
   while world.artist.is_here() { world.step() }
