@@ -27,7 +27,7 @@ On a touch screen, a pinch doesn't zoom the page, and one finger scrolls the boo
 ## Undo
 **Undo takes back your latest stroke as if you had never made it.** The sand goes back at once, and the figure, the gold, the outline and today's drawing follow. Whatever the artist and the low tide's waves have done since stays done, as they would have done it without that stroke. Pressed again, it takes back the one before, for your last ten strokes. If your rake is down, it's lifted. A press that moved no sand isn't a stroke. The sea then waits, as it does after a stroke. Undo never takes back a stone or a stroke of the artist's, never changes the sketchbook, and has no redo.
 
-**It works at low tide, on the strokes that you've made since that low tide began.** A stroke begins when it first moves sand, so one that you began during the tide can't be taken back, even if it ran on into the evening. When Undo takes nothing back, it changes nothing, leaves your rake down, and says why. During a tide or a storm its button is disabled, and its keys say why. While the book is open it does nothing, and says nothing.
+**It works at low tide, on the strokes that you've made since that low tide began.** A stroke begins when it first moves sand. If your rake is down as a tide ends, whatever it rakes from then on is a new stroke, which Undo takes back, and what it raked before stays. When Undo takes nothing back, it changes nothing, leaves your rake down, and says why. During a tide or a storm its button is disabled, and its keys say why. While the book is open it does nothing, and says nothing.
 
 ## The sketchbook
 **A sketch** is every stroke that has moved sand today and hasn't been taken back, the artist's or yours, counted or waiting, in the order that they began, and the stones now down. In the storm, it has the stones as they stood when that began. Keep refuses, and says why, if there's no stroke, if the book already has this drawing or eight others, if the strokes total over 20,000 cells, or if the browser can't save. Sketches and their figures last through a reload. If what's saved can't be read, the book is empty and says so, and the next Keep puts the old text aside under the key `sketchbook.unread`.
@@ -70,7 +70,7 @@ The figure:
 
 Undo:
 - **Undo goes back to the latest fork.** A *fork* is a copy of the shore from just before a move of your rake, and your rake never marks it. The sand, the record and today's strokes become the fork's, the figure follows, and your rake is lifted. That this takes back the whole of your latest stroke and nothing else, so that the artist's lines and the waves' work stay, is only tested. (forks.stet, world.stet)
-- **Undo works exactly when the tide is out and there's a fork,** and otherwise changes nothing. There are at most ten forks, and none lasts into a tide or a storm. That each stroke gets one is only tested. (forks.stet, world.stet)
+- **Undo works exactly when the tide is out and there's a fork,** and otherwise changes nothing. There are at most ten forks, and none lasts into a tide or a storm. That each stroke gets one, and that a rake which is down as a tide ends starts a new stroke, are only tested. (forks.stet, world.stet)
 - **Undo moves no stone, doesn't stop the artist, and leaves the day's trial and the saved sketchbook alone.** (world.stet, controls.stet)
 
 The sketchbook:

@@ -137,7 +137,11 @@ test "a stroke begins when it first moves sand, and can't be taken back after th
   pressed.pull_rake(vec2(25, 40))
   pulled.pull_rake(vec2(25, 40))
   expect pressed.undo() succeeds
-  expect_refusal(edit pulled, :no_stroke)
+  expect pressed.journal.drawing().lines.size == 1
+  var undone = copy pulled
+  undone.undo()
+  expect undone.journal.drawing().lines.map(line => line.moves.size) == [20, 10]
+  expect_refusal(edit undone, :no_stroke)
 
   // A rake that's held still all night starts a new stroke in the morning.
   pulled.call_storm()

@@ -155,3 +155,21 @@ test "on a phone, a tap reaches Undo, and no button overlaps another or runs off
 
   expect tab.bounding_box(css(".bar.bottom")).height < 110
 }
+
+test "U takes back what a rake that was down as the tide ended has raked since" {
+  set_time_limit(5m)
+  tab = open_bare_shore()
+  rake_the_line(tab)
+  for name in ["3", "t"] { tab.press(name) }
+  wait(57s)
+  tab.point_at(css("canvas"), 95, 170)
+  tab.pointer_down()
+  tab.point_at(css("canvas"), 95, 180)
+  wait(2s)
+  figure = survived(tab)
+  tab.point_at(css("canvas"), 95, 290)
+  wait(1s)
+  expect survived(tab) < figure
+  expect answer_to(tab, "u") == "" and survived(tab) == figure
+  expect answer_to(tab, "u") == no_stroke
+}

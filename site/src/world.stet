@@ -375,6 +375,12 @@ pub fn World.step(edit self) {
   for edit bird in @birds { bird.step(@sea, @hand?.at, step_seconds) }
   is_tide_over = phase == :tide and @day.phase == :evening
   if is_tide_over { @bed.set_ceilings() }
+
+  // A rake that's still down starts a new stroke, which Undo can take back.
+  if is_tide_over {
+    @hand = @hand.map(held => Stroke { rake: held.rake, at: held.at })
+  }
+
   if @steps % steps_per_survey == 0 or @day.phase != phase { @findings = Findings.of(@bed) }
   @journal.follow_waves(@swell)
   @forks.follow_waves(@swell)
