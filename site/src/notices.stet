@@ -1,0 +1,1 @@
+// The notices that answer Undo, Keep and Remove.
