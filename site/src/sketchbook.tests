@@ -48,6 +48,8 @@ fn figures_for(rows: [Int]) -> List<Text> { rows.map(row => "– {row}% –") }
 
 const eight: List<Int> = [1, 2, 3, 4, 5, 6, 7, 8]
 
+pub fn store_full_book(tab: BrowserTab) { tab.store(:unsent, saved_key, saved_book(eight)) }
+
 test "K keeps nothing, and says why, with no stroke, no room in the browser, or no room in the book" {
   set_time_limit(5m)
   tab = open_bare_shore()
