@@ -22,6 +22,8 @@ A shore seen from above, drawn in the browser by WebGPU. Each morning an artist 
 
 With only a keyboard, the arrow keys move a ring over the shore, and two at once move it diagonally. Space lowers or lifts the rake there, or a stone.
 
+Undo, Keep and Remove answer with a notice, which takes the place of the last one. It shows under the caption, or above the book while that's open, and from 320 pixels wide it covers no button.
+
 On a touch screen, a pinch doesn't zoom the page, and one finger scrolls the book. If a browser is set to zoom anyway, then for as long as it's zoomed a finger moves the view and doesn't rake, and a pinch anywhere brings the page back.
 
 ## Undo
@@ -108,6 +110,7 @@ Indexes and sums that the compiler couldn't prove safe have guards, which stop t
 - The sketchbook on the page: its figures, pictures and words, the keyboard, a phone, reloads, two tabs, full storage, damaged data, and that the sea waits for it.
 - That after any Undo the shore is, grain for grain, that of a twin world where those strokes were never made, with the artist at work and in the wash too. That the sea waits. Its button, keys and words, on a phone and with the book open.
 - That no pinch leaves a button out of reach. test/pinch.py touches the built page in Chromium's phone mode. It hasn't been tried on a real phone.
+- That only one notice shows, and that it covers no button, in 30 windows from 320 by 320 to 1280 by 800.
 - That the gold keeps off the sand beside the lines.
 - The rakes' furrows, that a stone shelters the sand and where, the round of the day, and the birds.
 - That a labyrinth is one path, which visits every part of every ring and never crosses itself, and that no spiral is raked over it.
@@ -128,6 +131,6 @@ It's all in site/src. The sand moves on the CPU, in whole grains, which is what 
 | Undo | forks |
 | Putting them together | world |
 | Drawing | picture, and then ground, water, traces, light, patterns, artist_look, stone_look, specks and sanderlings |
-| The page | app, controls, panels, report, sketchbook, book_look |
+| The page | app, controls, panels, report, notices, sketchbook, book_look |
 
 The page uses Stet's look, icons, tooltips, shortcuts, dialog and toasts. It leaves out extra/gestures, since a drag here is a stroke of the rake, and the shore doesn't pan or zoom. It leaves out extra/data_table, since the book is at most eight pictures in a fixed order, with nothing to sort or filter. It saves through `Storage`, since a `storage.slot` would show a sketch that it had failed to save.

@@ -32,7 +32,7 @@ main:not(.zoomed) canvas { touch-action: none; }
   padding: 0.75rem;
   pointer-events: none;
 }
-.bar.top { top: 0; align-items: start; }
+.bar.top { top: 0; align-items: start; anchor-name: --words; }
 
 .panel {
   padding: 0.45rem 0.85rem;
@@ -48,7 +48,7 @@ main:not(.zoomed) canvas { touch-action: none; }
 .tally { text-align: end; font-variant-numeric: tabular-nums; }
 .tally strong { font: 500 1.15rem / 1.35 var(--font-heading); color: #ffc968; }
 .grains { font-size: 0.75rem; opacity: 0.8; }
-.bar.bottom { bottom: 0; align-items: end; }
+.bar.bottom { bottom: 0; align-items: end; anchor-name: --buttons; }
 .cluster { display: flex; flex-direction: column; align-items: start; gap: 0.4rem; }
 .cluster:last-child { align-items: end; }
 .cluster .panel { display: flex; gap: 0.15rem; padding: 0.25rem; pointer-events: auto; }
@@ -67,7 +67,17 @@ main:not(.zoomed) canvas { touch-action: none; }
 .panel button[aria-pressed="true"]:enabled { color: #2a2013; background: #f3dcae; }
 
 .notice { position: fixed; inset: 45% 1rem auto; text-align: center; }
-.toasts { --toasts-inset: auto 0.75rem 6.75rem auto; }
+
+/* A notice goes under the caption, clear of the labyrinth, and higher if the buttons need the room.
+   While the book is open, it has the top of the window to itself. The room is for three lines. */
+main { --notice-room: 5.25rem; --notice-top: 6rem; }
+@supports (anchor-name: --words) {
+  main { --notice-top: min(anchor(--words bottom, 6rem), anchor(--buttons top, 100%) - var(--notice-room)); }
+}
+main:has(.book) { --notice-top: 0.25rem; }
+.toasts { --toasts-inset: var(--notice-top) 0.4rem auto auto; }
+.toast { padding-block: 0.4rem; font-size: 0.85rem; line-height: 1.35; }
+dialog { top: var(--notice-room); max-height: calc(100dvh - var(--notice-room) - 1rem); }
 
 .book { width: min(56rem, 100vw - 1rem); max-width: none; }
 .book header { display: flex; justify-content: space-between; align-items: center; }

@@ -3,8 +3,8 @@ import browser
 import icons { Icon }
 import shading { Vec2, saturate, vec2 }
 import widgets/shortcuts { Command, Keys }
-import widgets/toasts
 import ./forks
+import ./notices
 import ./rake { Rake }
 import ./sea { Swell }
 import ./sketch { Sketch }
@@ -66,7 +66,9 @@ fn undo(edit world: World) {
   // Undo never changes what's in the sketchbook, since every change to that is saved first.
   claim never uses Storage
 
-  world.undo() catch reason { toasts.show("Nothing taken back: {why_not_undone(reason)}.") }
+  world.undo() catch reason {
+    notices.show("Nothing taken back: {why_not_undone(reason)}.")
+  }
 }
 
 pub fn rake_again(take sketch: Sketch) { @inputs.push(:rake_again(sketch)) }

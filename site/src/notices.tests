@@ -37,6 +37,7 @@ test "in any window, no notice covers a button of the shore, the book or Remove'
   set_time_limit(10m)
   tab = open_shore(width: 190, height: 460)
   store_full_book(tab)
+  tab.set_storage_full(true)
   for width in [320, 340, 359, 390, 520, 521, 568, 761, 1001, 1280] {
     for height in [320, 568, 800] {
       tab.resize(width, height)
@@ -48,8 +49,14 @@ test "in any window, no notice covers a button of the shore, the book or Remove'
 
       tab.click(in_row("Sketch 1", "Remove"))
       expect_clear_buttons(tab, width, height)
-      tab.click("No")
+      tab.click("Yes, remove it")
+      wait(100ms)
+
+      // These are the longest words.
+      expect tab.has_text(css(".toast"), "Not removed: this browser can't save")
+      expect_clear_buttons(tab, width, height)
       tab.click("Close")
+      expect_clear_buttons(tab, width, height)
     }
   }
 }

@@ -3,8 +3,8 @@ import json
 import page
 import storage
 import widgets/dialog
-import widgets/toasts
 import ./book { Book, NoSuchSketch, Refusal }
+import ./notices
 import ./report
 import ./sketch { Sketch }
 import ./world { World }
@@ -61,10 +61,10 @@ pub fn keep(world: World) {
       CantSave(_) => cant_save
     }
 
-    return toasts.show("Not kept: {why}.")
+    return notices.show("Not kept: {why}.")
   }
 
-  toasts.show("Kept in the sketchbook.", kind: :success)
+  notices.show("Kept in the sketchbook.", kind: :success)
 }
 
 pub action ask_to_remove(take sketch: Sketch, number: Int) {
@@ -83,7 +83,7 @@ pub action ask_to_remove(take sketch: Sketch, number: Int) {
 
 fn remove(sketch: Sketch) {
   change((edit it) => it.remove(sketch)) catch CantSave {} {
-    toasts.show("Not removed: {cant_save}.")
+    notices.show("Not removed: {cant_save}.")
   }
 }
 
