@@ -1,4 +1,5 @@
 # Reviews
+Both bugs below have since been fixed, and the owner has settled each question. README.md says what holds today.
 
 ## 2027-01-09, at 2c5227c, after Undo
 

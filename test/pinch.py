@@ -96,7 +96,7 @@ class Phone:
         self.wait_until(button(label))
         self.settle()
         middle = self.middle_of(button(label))
-        self.wait_until(f"{button(label)}.contains(document.elementFromPoint{middle})")
+        assert self.ask(f"{button(label)}.contains(document.elementFromPoint{middle})"), f"{label} is covered"
         self.touch([middle])
 
     def out_of_view(self, selector):
