@@ -96,6 +96,7 @@ test "a stroke that's taken back spoils neither a sketch's trial nor its evening
   expect press_keep(tab) == "Kept in the sketchbook."
   rake_first_again(tab)
   expect answer_to(tab, "u") == no_stroke and survived(tab) == 100
+  tab.click("Dismiss")
   rake_the_slip(tab)
   tab.press("u")
   run_tide(tab)
