@@ -32,11 +32,11 @@ On a touch screen, a pinch doesn't zoom the page, and one finger scrolls the boo
 **It works at low tide, on the strokes that you've made since that low tide began.** A stroke begins when it first moves sand. If your rake is down as a tide ends, whatever it rakes from then on is a new stroke, which Undo takes back, and what it raked before stays. When Undo takes nothing back, it changes nothing, leaves your rake down, and says why. During a tide or a storm its button is disabled, and its keys say why. While the book is open it does nothing, and says nothing.
 
 ## The sketchbook
-**A sketch** is every stroke that has moved sand today and hasn't been taken back, the artist's or yours, counted or waiting, in the order that they began, and the stones now down. In the storm, it has the stones as they stood when that began. Keep refuses, and says why, if there's no stroke, if the book already has this drawing or eight others, if the strokes total over 20,000 cells, or if the browser can't save. Sketches and their figures last through a reload. If what's saved can't be read, the book is empty and says so, and the next Keep puts the old text aside under the key `sketchbook.unread`.
+**A sketch** is every stroke that has moved sand today and hasn't been taken back, the artist's or yours, counted or waiting, in the order that they began, and the stones now down. It has each stroke of the artist's that had a tine on the shore, even if it moved no sand. In the storm, it has the stones as they stood when that began. Keep refuses, and says why, if there's no stroke, if the book already has this drawing or eight others, if the strokes total over 20,000 cells, or if the browser can't save. Sketches and their figures last through a reload. If what's saved can't be read, the book is empty and says so, and the next Keep puts the old text aside under the key `sketchbook.unread`. A second unreadable book replaces the one that was put aside.
 
 **Rake again** works only at low tide, and brings on the storm. Next morning the artist sets down the sketch's stones and rakes its strokes, in place of a new design and her own stone, even if she has been sent away. She takes at most 40 seconds. Calling the tide or the storm, or sending her away, stops her. If she's asked back that morning, she starts the sketch again if she was stopped, and otherwise adds nothing. A sketch is never scaled: the middle of its shore goes on the middle of this one, and whatever falls off is left out. Where your whole rake was off its own shore, she rakes nothing, on any shore. Drawings are pictured and compared without those parts too, so one that differs from a sketch only there is already kept.
 
-**A day's first tide is a trial of a sketch** if the day's strokes and stones were exactly the sketch's when it began, with not even one tine fallen off the shore, and if until it ended nobody raked, no stone was set down or lifted, and one choice of waves stood. It isn't one if other waves have worn the drawing: that is, if they were the choice at any time since its first stroke began, and the page's figure is under 95% as the tide begins. A stroke that was taken back doesn't count as the first. As a trial ends, the page's figure is noted for that sketch under those waves, in place of any earlier one. Keeping a drawing later that day, unchanged since such a tide, notes that figure too. Nothing else notes one. On a day when she rakes a sketch, the first evening says "Noted in the sketchbook", or "Not noted" and why. On other days it only speaks if the tide was a trial of a sketch in the book.
+**A day's first tide is a trial of a sketch** if the day's strokes and stones were exactly the sketch's when it began, with not even one tine fallen off the shore, and if until it ended nobody raked, no stone was set down or lifted, and one choice of waves stood. It isn't one if other waves have worn the drawing: that is, if they were the choice at any time since its first stroke began, and the page's figure is under 95% as the tide begins. A stroke that was taken back doesn't count as the first. As a trial ends, the page's figure is noted for that sketch under those waves, in place of any earlier one. Keeping a drawing later that day, unchanged since such a tide, notes that figure too. Nothing else notes one. A false figure that an older page noted stays until a new trial replaces it. On a day when she rakes a sketch, the first evening says "Noted in the sketchbook", or "Not noted" and why. On other days it only speaks if the tide was a trial of a sketch in the book.
 
 ## Limits
 - **The shore takes its shape from the window when the page loads,** and is cropped around the labyrinth if the window changes shape later. So a turned phone shows a band through the labyrinth's middle, and the figure still counts what's out of view.
