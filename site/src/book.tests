@@ -125,6 +125,21 @@ test "a tide is noted on a shore that holds the whole sketch, and not on one tha
   }
 }
 
+test "of thirteen stones a sketch has the last twelve, and they're all down for its trial" {
+  set_time_limit(3m)
+  var world = strip(:gentle), book = Book()
+  places = List.filled_by(13, k => vec2(60, F32(60 + k * 25)))
+  for at in places { world.toggle_stone(at) }
+  rake_row(edit world, :medium, 190)
+  keep_today(edit book, world)
+  sketch = copy book.pages[0].sketch
+  expect sketch.stones.map(stone => sketch.shore.place_of(stone.at))[..] == places[1..]
+
+  rake_again(edit world, sketch)
+  expect finish_tide(edit book, edit world) and figures(book) == [none, 77, none]
+  expect world.stones.all.map(stone => stone.at)[..] == places[1..]
+}
+
 fn small_shore(row: Int) -> World {
   var world = bare_shore(24, 64, :gentle)
   rake_line(edit world, :medium, vec2(2, F32(row)), vec2(22, F32(row)))
@@ -254,6 +269,16 @@ test "a stroke that comes back onto the shore is one for Undo, and two lines on 
   expect finish_tide(edit book, edit wide) and 53 <= (figures(book)[1] else 0) <= 66
 }
 
+test "a drawing that only differs off the shore is already kept, and one that stops short isn't" {
+  var first = strip(:gentle), longer = strip(:gentle), shorter = strip(:gentle), book = Book()
+  rake_path(edit first, :medium, [vec2(10, 190), vec2(130, 190), vec2(130, 60)])
+  keep_today(edit book, first)
+  rake_line(edit longer, :medium, vec2(10, 190), vec2(160, 190))
+  expect keep_today(edit book, longer) fails Refusal.already_kept
+  rake_line(edit shorter, :medium, vec2(10, 190), vec2(115, 190))
+  expect keep_today(edit book, shorter) succeeds
+}
+
 // ## Waves that were chosen before the tide
 
 // A strip where a fine line has been left to the low tide's waves for a minute.
@@ -308,4 +333,18 @@ test "a drawing is kept with the figure of waves that were chosen late, unless o
 
   expect is_about(figures(book)[0], 74) and figures(book)[1..] == [none, none]
   expect figures(book, page: 1) == [none, none, none]
+}
+
+test "other waves may leave 95% of a drawing before its trial, and not 94%" {
+  set_time_limit(3m)
+  for (row, left, noted) in [(50, 95, some(63)), (54, 94, none)] {
+    var world = strip(:lively), book = Book()
+    rake_row(edit world, :fine, row)
+    while (world.findings.survived else 100) > left { world.step() }
+    expect world.findings.survived == left
+    world.swell = :calm
+    run_tide(edit world)
+    keep_today(edit book, world)
+    expect figures(book) == [noted.map(figure => Percent(figure)), none, none]
+  }
 }

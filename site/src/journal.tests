@@ -1,6 +1,7 @@
 import shading { Vec2, vec2 }
+import ./day { Phase }
 import ./rake { Rake }
-import ./shores { bare_shore, rake_line, run_for, run_tide, run_until }
+import ./shores { bare_shore, rake_again, rake_line, run_for, run_tide, run_until }
 import ./world { World }
 
 // The rake, the ends and the length of each of the day's strokes.
@@ -67,6 +68,32 @@ test "a rake that's held still all night starts a new stroke in the morning" {
   run_until(edit world, :morning)
   world.pull_rake(vec2(35, 30))
   expect strokes(world) == [(:medium, vec2(15, 30), vec2(35, 30), 20)]
+}
+
+test "a rake's head keeps its facing through a night, and loses it as a tide ends" {
+  for turn in [Phase.night, :tide] {
+    var held = bare_shore(40, 60, :gentle)
+    held.lower_rake(:medium, vec2(5, 30))
+    held.pull_rake(vec2(15, 30))
+    if turn == :night { held.call_storm() } else { held.call_tide() }
+    while not held.day.is_low_tide() { held.step() }
+    var lowered = copy held
+    lowered.lower_rake(:medium, vec2(15, 30))
+    held.pull_rake(vec2(15, 50))
+    lowered.pull_rake(vec2(15, 50))
+    expect strokes(held) == strokes(lowered) and (held.bed == lowered.bed) == (turn == :tide)
+  }
+}
+
+test "a stroke of the artist's is in the drawing even if it moved no sand, and the viewer's isn't" {
+  var world = bare_shore(40, 60, :gentle)
+  rake_line(edit world, :fine, vec2(20, 30), vec2(21, 30))
+  dab = world.journal.drawing()
+  scrubbed = Sketch { ..dab, lines: List.filled(600, dab.lines[0]) }
+  for _ in 1..600 { rake_line(edit world, :fine, vec2(20, 30), vec2(21, 30)) }
+  expect strokes(world).size < 600
+  rake_again(edit world, scrubbed)
+  expect world.journal.drawing() == scrubbed
 }
 
 // ## The first tide

@@ -1,5 +1,5 @@
 import shading { vec2 }
-import ./shores { bare_shore, rake_line, run_tide }
+import ./shores { bare_shore, rake_line, rake_row, run_for, run_tide, run_until, strip }
 
 fn best_patch(world: World) -> Int { survival.survey(world.bed).patches.max() else 0 }
 
@@ -31,4 +31,20 @@ test "the artist isn't said to be raking once she has been sent away" {
   world.invite_artist(false)
   expect world.artist.is_here()
   expect Report.of(world).caption == "Drag to rake the sand, and then call the tide."
+}
+
+test "the caption follows a tide over a blank shore, to the second" {
+  set_time_limit(2m)
+  var world = strip(:gentle), passed = 0
+  world.call_tide()
+  for (seconds, words) in [
+    (17, "The tide is rising."),
+    (18, "The waves rock the grains to and fro."),
+    (41, "The waves rock the grains to and fro."),
+    (42, "The tide is going out."),
+    (59, "Low tide. There are only ripples."),
+  ] {
+    run_for(edit world, seconds - replace(edit passed, seconds))
+    expect Report.of(world).caption == words
+  }
 }

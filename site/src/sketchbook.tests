@@ -165,6 +165,23 @@ test "Remove asks first, and leaves the others in order, with room for another" 
   expect listed(tab) == figures_for([2, 4, 5, 6, 7, 9]) + ["– – –"]
 }
 
+test "with the storage full, Remove says so, and the sketch stays" {
+  set_time_limit(5m)
+  tab = open_bare_shore(width: 640, height: 440)
+  drag(tab, (100, 250), (200, 250))
+  expect press_keep(tab) == "Kept in the sketchbook."
+  tab.set_storage_full(true)
+  tab.press("b")
+  tab.click(in_row("Sketch 1", "Remove"))
+  tab.click("Yes, remove it")
+  wait(100ms)
+  expect tab.texts(css(".toast")).join(" ").replace(" ×", "")
+    == "Not removed: this browser can't save, and its storage may be full."
+  expect tab.count(css(".book li")) == 1
+  reload(tab)
+  expect listed(tab) == ["– – –"]
+}
+
 test "on a phone, every button of eight sketches can be reached, and nothing runs off the side" {
   set_time_limit(5m)
   tab = open_shore(width: 390, height: 800)

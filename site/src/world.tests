@@ -1,5 +1,5 @@
 import ./report { Report }
-import ./shores { bare_shore, rake_line, run_for, run_tide, run_until }
+import ./shores { bare_shore, rake_line, rake_row, run_for, run_tide, run_until, strip }
 import ./survival
 
 test "a window gets a shore of its own shape, and a large one gets no more cells" {
@@ -95,6 +95,24 @@ test "the artist comes back if she's asked while she's still walking away" {
   drawing = copy world.bed.drawing
   run_until(edit world, :tide)
   expect world.bed.drawing != drawing
+}
+
+test "an artist who's invited in the evening lets the storm come, and rakes the next morning" {
+  set_time_limit(2m)
+  var world = strip(:gentle), steps = 0
+  rake_row(edit world, :medium, 190)
+  run_tide(edit world)
+  run_for(edit world, 60)
+  world.invite_artist(true)
+  while world.day.phase == :evening {
+    expect not world.artist.is_here()
+    world.step()
+    steps += 1
+  }
+
+  expect steps == 6 * 60 and world.day.phase == :night and world.findings.survived == 64
+  run_until(edit world, :morning)
+  expect Report.of(world).caption == "The artist is raking. Drag to add lines of your own."
 }
 
 fn step_without_a_jump(edit world: World, edit last_seen: Vec2?) {
