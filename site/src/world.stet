@@ -2,7 +2,7 @@
 // the browser takes that away.
 import shading { Camera2d, Vec2, direction, mix, random, vec2 }
 import ./artist { Artist }
-import ./day { Day }
+import ./day { Day, Phase }
 import ./design
 import ./forks { Fork, Forks }
 import ./journal { Journal }
@@ -113,12 +113,6 @@ pub fn World.give_head_start(edit self) {
   @findings = Findings.of(@bed)
 }
 
-fn World.let_artist_work(edit self, seconds: F32) {
-  scrapes = @artist.step(edit @bed, seconds)
-  @journal.follow_rake(:artist, scrapes)
-  @forks.follow_artist(scrapes)
-}
-
 // The part of the shore that fills a window. If the window changes shape, the sea's side is kept
 // for as long as that leaves the labyrinth in view.
 pub fn World.camera(self, window: Vec2) -> Camera2d {
@@ -154,23 +148,34 @@ pub fn World.pull_rake(edit self, to: Vec2) {
     or forks.is_added(old @forks, @forks, Fork { bed: old @bed, journal: old @journal })
 
   if @day.phase == :night { @lift_rake() }
-  edit stroke = @hand else return
-  (low, high) = stroke.reach(to)
-  scores = if @bed.strokes_wait { some(survival.survey_near(@bed, low, high)) } else { none }
+  if @hand is none { return }
+  if not @day.is_low_tide() or @has_stroke_begun() { return @move_rake(to) }
 
-  // A stroke begins when it first moves sand.
-  has_begun = stroke.heading is not none and @journal.has_latest_moved_sand(:viewer)
-  needs_fork = @day.is_low_tide() and not has_begun
-  fork = if needs_fork { some(Fork { bed: @bed, journal: @journal }) } else { none }
-  scrapes = stroke.pull_to(edit @bed, to)
-  @journal.follow_rake(:viewer, scrapes)
-  @journal.follow_waves(@swell)
-  if take fork is some(unraked) and scrapes.any(scrape => scrape.moved_sand) { @forks.add(unraked) }
+  // A stroke begins when it first moves sand, and Undo goes back to just before that.
+  unraked = Fork { bed: @bed, journal: @journal }
+  @move_rake(to)
+  if @has_stroke_begun() { @forks.add(unraked) }
+}
+
+fn World.has_stroke_begun(self) -> Bool {
+  @hand?.heading is not none and @journal.has_latest_moved_sand(:viewer)
+}
+
+// A stroke that waits earns nothing, so the patches near it are capped at what they scored before.
+fn World.move_rake(edit self, to: Vec2) {
+  if not @bed.strokes_wait { return @dig_toward(to) }
+  (low, high) = @hand?.reach(to) else return
+  scores = survival.survey_near(@bed, low, high)
+  @dig_toward(to)
   spec raked = @bed
-  if scores is some(before) {
-    @bed.cap_touched(before)
-    proof survival.capping_is_enough(old @bed, raked, @bed)
-  }
+  @bed.cap_touched(scores)
+  proof survival.capping_is_enough(old @bed, raked, @bed)
+}
+
+fn World.dig_toward(edit self, to: Vec2) {
+  edit stroke = @hand else return
+  @journal.follow_rake(:viewer, stroke.pull_to(edit @bed, to))
+  @journal.follow_waves(@swell)
 }
 
 pub fn World.lift_rake(edit self) { @hand = none }
@@ -233,22 +238,16 @@ pub fn World.call_tide(edit self) {
   claim if old @day.phase == :morning { starts_fairly(old self, self) }
 
   @artist.leave()
-  if @day.phase == :evening { @bed.count_strokes() }
-  if @day.phase == :morning { @journal.begin_tide(@swell, @findings.survived) }
-  @day.call_tide()
-  @forks = Forks()
-}
-
-// A first tide starts as a trial unless other waves have worn the drawing.
-spec fn starts_fairly(before: World, after: World) -> Bool {
-  (after.journal.first_tide is :running(_, _))
-    == journal.is_fair_start(before.journal.swells, before.swell, before.findings.survived)
+  match @day.phase {
+    :morning => @begin_first_tide()
+    :evening => @begin_later_tide()
+    :tide | :night => {}
+  }
 }
 
 pub fn World.call_storm(edit self) {
   @artist.leave()
-  @day.call_storm()
-  @forks = Forks()
+  if @day.is_low_tide() { @begin_storm() }
 }
 
 // Brings on the storm, and has the artist rake a sketch after it. Returns false if the sea is in.
@@ -278,6 +277,66 @@ pub fn World.invite_artist(edit self, is_invited: Bool) {
   }
 }
 
+// ## The turns of the day
+
+// It may be called or come by itself, and it's the only tide of the day that can be a trial.
+fn World.begin_first_tide(edit self) {
+  proved require @day.phase == :morning and not @artist.has_more_to_rake()
+
+  @journal.begin_tide(@swell, @findings.survived)
+  end_low_tide(edit @day, edit @forks, :tide)
+}
+
+// A first tide starts as a trial unless other waves have worn the drawing.
+spec fn starts_fairly(before: World, after: World) -> Bool {
+  (after.journal.first_tide is :running(_, _))
+    == journal.is_fair_start(before.journal.swells, before.swell, before.findings.survived)
+}
+
+// It only comes when it's called, and the strokes that have waited for it start to count.
+fn World.begin_later_tide(edit self) {
+  proved require @day.phase == :evening
+
+  @bed.count_strokes()
+  end_low_tide(edit @day, edit @forks, :tide)
+}
+
+// The first three lines go in this order: the ceilings bound the figure, and a trial takes that.
+fn World.end_tide(edit self) {
+  proved require @day.phase == :evening and @forks.all.is_empty()
+
+  @bed.set_ceilings()
+  @findings = Findings.of(@bed)
+  @journal.end_tide(@findings.survived)
+
+  // A rake that's still down starts a new stroke, which Undo can take back.
+  if @hand is some(held) { @lower_rake(held.rake, held.at) }
+}
+
+fn World.begin_storm(edit self) {
+  proved require @day.is_low_tide() and not @artist.has_more_to_rake()
+
+  end_low_tide(edit @day, edit @forks, :night)
+}
+
+// No stroke can be taken back once the sea has turned. This is only part of a turn, so it can't
+// take a whole World, whose claims would have to hold.
+fn end_low_tide(edit day: Day, edit forks: Forks, next: Phase) {
+  forks = Forks()
+  if next == :tide { day.call_tide() } else { day.call_storm() }
+}
+
+// The storm has smoothed the shore, so there's no drawing left to measure.
+fn World.begin_morning(edit self, dawn: Day) {
+  proved require @day.phase == :night and dawn.phase == :morning
+
+  @day = dawn
+  @bed.forget_drawing()
+  @journal = Journal(@journal.shore)
+  @sketch = @next_sketch.take()
+  if @has_artist or @sketch is not none { @send_for_artist() }
+}
+
 fn World.send_for_artist(edit self) {
   proved require @day.phase == :morning
 
@@ -300,7 +359,7 @@ fn World.send_for_artist(edit self) {
   @journal.follow_stones(@stones)
 }
 
-// ## Time
+// ## One step
 
 pub fn World.step(edit self) {
   spec is_raking = old @artist.has_more_to_rake()
@@ -370,21 +429,20 @@ pub fn World.step(edit self) {
   spec raked = @bed
   @pass_time()
   prove @journal.first_tide is not :fair(_) or old @journal.first_tide is :fair(_)
-  @stones.step(step_seconds)
+  @move_stones()
   @move_water()
   for edit bird in @birds { bird.step(@sea, @hand?.at, step_seconds) }
-  is_tide_over = phase == :tide and @day.phase == :evening
-  if is_tide_over { @bed.set_ceilings() }
+  @ease_light()
 
-  // A rake that's still down starts a new stroke, which Undo can take back.
-  if is_tide_over {
-    @hand = @hand.map(held => Stroke { rake: held.rake, at: held.at })
-  }
-
-  if @steps % steps_per_survey == 0 or @day.phase != phase { @findings = Findings.of(@bed) }
+  // A tide only ends once its last step has moved the sand, and the journal has that step's waves.
   @journal.follow_waves(@swell)
   @forks.follow_waves(@swell)
-  if is_tide_over { @journal.end_tide(@findings.survived) }
+  if phase == :tide and @day.phase == :evening {
+    @end_tide()
+  } else if @steps % steps_per_survey == 0 or @day.phase != phase {
+    @findings = Findings.of(@bed)
+  }
+
   @steps = @steps +% 1
 }
 
@@ -397,6 +455,13 @@ spec fn World.has_fresh_flows(self) -> Bool {
   is_no_stronger(@flows, open_water) and (@stones.is_any_down() or @flows == open_water)
 }
 
+fn World.let_artist_work(edit self, seconds: F32) {
+  scrapes = @artist.step(edit @bed, seconds)
+  @journal.follow_rake(:artist, scrapes)
+  @forks.follow_artist(scrapes)
+}
+
+// Takes each turn of the day that's due, except the end of a tide, which waits for the water.
 fn World.pass_time(edit self) {
   claim @bed.columns == old @bed.columns and @bed.rows == old @bed.rows
   claim @bed.pale == old @bed.pale and @bed.black == old @bed.black
@@ -407,22 +472,23 @@ fn World.pass_time(edit self) {
   }
 
   if @hand is not none or @artist.is_here() or not @has_artist or @is_book_open { @day.hold() }
-  yesterday = @day.number
-  @day.step(step_seconds)
-  if not @day.is_low_tide() { @forks = Forks() }
-  if @day.phase == :tide { @journal.begin_tide(@swell, @findings.survived) }
-  if @day.has_ebbed() { @bed.make_strokes_wait() }
-  if @day.number != yesterday {
-    // The night's storm has smoothed the shore, so there's no drawing left to measure.
-    @bed.forget_drawing()
-    @journal = Journal(@journal.shore)
-    @sketch = @next_sketch.take()
-    if @has_artist or @sketch is not none { @send_for_artist() }
+  var later = @day
+  later.step(step_seconds)
+  match (@day.phase, later.phase) {
+    (:morning, :tide) => @begin_first_tide()
+    (:evening, :night) => @begin_storm()
+    (:night, :morning) => @begin_morning(later)
+    else => {
+      @day = later
+      if @day.has_ebbed() { @bed.make_strokes_wait() }
+    }
   }
+}
 
+// The storm takes them once it's well in.
+fn World.move_stones(edit self) {
   if @day.phase == :night and @day.flood() > 0.7 { @stones.clear() }
-  @light = @light.eased_toward(Light.at(@day), step_seconds)
-  @gilding = mix(@gilding, if @day.phase == :evening { 1 } else { 0 }, step_seconds * 0.8)
+  @stones.step(step_seconds)
 }
 
 fn World.move_water(edit self) {
@@ -445,4 +511,9 @@ fn World.move_water(edit self) {
 
   along = direction(@sea.waves().heading)
   for edit speck in @specks { speck.step(@bed, @flows, along, step_seconds) }
+}
+
+fn World.ease_light(edit self) {
+  @light = @light.eased_toward(Light.at(@day), step_seconds)
+  @gilding = mix(@gilding, if @day.phase == :evening { 1 } else { 0 }, step_seconds * 0.8)
 }
