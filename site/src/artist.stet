@@ -2,6 +2,7 @@
 // or along each stroke of a sketch.
 import shading { Vec2, vec2 }
 import ./design { Figure }
+import ./journal { Journal }
 import ./rake { Rake, Scrape, Stroke }
 import ./sand { Bed, is_rake_work }
 import ./sketch { Sketch }
@@ -93,13 +94,14 @@ fn Artist.next_rake(self) -> Rake? {
 
 pub fn Artist.is_raking_sketch(self) -> Bool { @has_sketch and @next_rake() is not none }
 
-pub fn Artist.step(edit self, edit bed: Bed, seconds: F32) -> ignorable List<Scrape> {
-  claim is_rake_work(old bed, bed)
-  claim if not old @has_more_to_rake() {
-    identical(bed, old bed) and result.is_empty() and not @has_more_to_rake()
-  }
+// Something that she does with her rake.
+pub type Motion = lower | pull(List<Scrape>)
 
-  var scrapes = List<Scrape>()
+// Moves her on, and returns what her rake did meanwhile, which is for `carry_out`.
+pub fn Artist.step(edit self, seconds: F32) -> List<Motion> {
+  claim if not old @has_more_to_rake() { result.is_empty() and not @has_more_to_rake() }
+
+  var motions = List<Motion>()
   @partway += seconds * @speed
   while @partway >= 1 and @is_here() {
     waypoint = @way[@done]
@@ -110,17 +112,31 @@ pub fn Artist.step(edit self, edit bed: Bed, seconds: F32) -> ignorable List<Scr
       continue
     }
 
-    var stroke = @stroke else Stroke { rake, at: waypoint.at }
-    if not @has_sketch {
-      scrapes.append(stroke.pull_to(edit bed, waypoint.at))
-    } else if @stroke is not none {
-      scrapes.push(stroke.step_to(edit bed, waypoint.at))
+    if edit @stroke is some(stroke) {
+      to = waypoint.at
+      motions.push(:pull(if @has_sketch { [stroke.step_to(to)] } else { stroke.pull_to(to) }))
+    } else {
+      @stroke = Stroke { rake, at: waypoint.at }
+      motions.push(:lower)
     }
-
-    @stroke = stroke
   }
 
-  scrapes
+  motions
+}
+
+// Does her work on one shore, which is the real one or a fork.
+pub fn carry_out(motions: [Motion], edit bed: Bed, edit journal: Journal) {
+  claim is_rake_work(old bed, bed)
+  claim if motions.is_empty() { identical(bed, old bed) }
+  claim identical(journal.first_tide, old journal.first_tide)
+    or (not motions.is_empty() and journal.first_tide is :spoiled(_))
+
+  for motion in motions {
+    match motion {
+      :lower => journal.lower_rake(:artist)
+      :pull(scrapes) => journal.dig(edit bed, :artist, scrapes)
+    }
+  }
 }
 
 pub fn Artist.leave(edit self) {

@@ -3,7 +3,8 @@ fn line(rake: Rake, y: F32) -> Figure {
 }
 
 fn work(edit artist: Artist, edit bed: Bed, steps: Int) {
-  for _ in 0..steps { artist.step(edit bed, 0.02) }
+  var journal = Journal(sketch.Shore { columns: bed.columns, rows: bed.rows })
+  for _ in 0..steps { carry_out(artist.step(0.02), edit bed, edit journal) }
 }
 
 fn is_raked(bed: Bed, x: Int, y: Int) -> Bool { bed.drawing[bed.cell(x, y)] is not none }

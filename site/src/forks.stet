@@ -1,8 +1,8 @@
 // What Undo goes back to. The artist and the waves may go on working a stroke's sand, so it can't
 // just be put back. Each stroke leaves a fork instead: the shore without that stroke or any later
 // one of the viewer's, where they do the same work as on the real one.
+import ./artist { Motion }
 import ./journal { Journal }
-import ./rake { Scrape }
 import ./ripples { Wash, Waves, is_water_work }
 import ./sand { Bed, Flow, has_same_record, is_rake_work }
 import ./sea { Swell }
@@ -47,23 +47,14 @@ pub spec fn is_added(before: Forks, after: Forks, fork: Fork) -> Bool {
 
 pub fn Forks.take_latest(edit self) -> Fork? { @all.pop() }
 
-pub fn Forks.follow_artist(edit self, scrapes: [Scrape]) {
+pub fn Forks.follow_artist(edit self, motions: [Motion]) {
   claim @all.size == old @all.size
   claim every k, fork in old @all { is_rake_work(fork.bed, @all[k].bed) }
-  claim if scrapes.is_empty() {
+  claim if motions.is_empty() {
     every k, fork in old @all { identical(@all[k].bed, fork.bed) }
   }
 
-  for edit fork in @all { fork.follow_artist(scrapes) }
-}
-
-fn Fork.follow_artist(edit self, scrapes: [Scrape]) {
-  claim is_rake_work(old @bed, @bed)
-  claim if scrapes.is_empty() { identical(@bed, old @bed) }
-
-  var made = List<Scrape>()
-  for scrape in scrapes { made.push(scrape.dig(edit @bed)) }
-  @journal.follow_rake(:artist, made)
+  for edit fork in @all { artist.carry_out(motions, edit fork.bed, edit fork.journal) }
 }
 
 pub fn Forks.follow_waves(edit self, swell: Swell) {

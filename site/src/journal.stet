@@ -1,5 +1,6 @@
 // What has been done to the shore today. Each morning starts a new journal.
 import ./rake { Scrape }
+import ./sand { Bed, is_rake_work }
 import ./sea { Swell }
 import ./sketch { Line, Pebble, Shore, Sketch }
 import ./stones { Stones }
@@ -7,7 +8,8 @@ import ./survival { Percent }
 
 pub type Raker = artist | viewer
 
-data Entry { raker: Raker, line: Line, is_stroke: Bool = false }
+// One pull of a rake. It's left out of the drawing until it has become a stroke.
+data Entry { line: Line, is_stroke: Bool = false }
 
 // What a first tide left of a drawing, when nobody interfered with it. Only a journal can make one.
 pub type Trial {
@@ -32,14 +34,17 @@ pub type Fault = worn | raking | stones | waves | nothing_drawn
 // While it runs, it has the drawing and the waves that it began with.
 pub type FirstTide = to_come | running(Sketch, Swell) | spoiled(Fault) | fair(Trial)
 
-// The entries are in the order that their strokes began. The storm takes no stone from `stones`.
-// `swells` has each choice of waves that has stood since the first stroke began.
+// The entries are in the order that their pulls began. `under_way` has the entry that each raker's
+// next scrape goes on with, and a raker who has none there starts a new one. The storm takes no
+// stone from `stones`. `swells` has each choice of waves that has stood since the first stroke
+// began.
 pub type Journal {
   pub readonly shore: Shore,
   pub readonly first_tide: FirstTide = :to_come,
   pub readonly tides_ended: Int = 0,
   pub readonly swells: List<Swell> = [],
   entries: List<Entry> = [],
+  under_way: Map<Raker, Size> = Map(),
   stones: List<Pebble> = [],
 }
   // For as long as a trial runs, the day's strokes and stones are those that it began with.
@@ -65,33 +70,41 @@ pub fn Journal.drawing(self) -> Sketch {
   Sketch { shore: @shore, lines, stones: @stones }
 }
 
-pub fn Journal.follow_rake(edit self, raker: Raker, scrapes: [Scrape]) {
+// ## Strokes
+
+// This raker's next scrape starts a new pull.
+pub fn Journal.lower_rake(edit self, raker: Raker) { _ = @under_way.swap_remove(raker) }
+
+// Makes these scrapes in a bed, and adds them to this raker's pull.
+pub fn Journal.dig(edit self, edit bed: Bed, raker: Raker, scrapes: [Scrape]) {
+  claim is_rake_work(old bed, bed)
+  claim if scrapes.is_empty() { identical(bed, old bed) }
   claim identical(@first_tide, old @first_tide)
     or (not scrapes.is_empty() and @first_tide is :spoiled(_))
 
   if not scrapes.is_empty() { @spoil(:raking) }
   for scrape in scrapes {
+    moved_sand = scrape.dig(edit bed)
     (from, to) = (@shore.point_at(scrape.from), @shore.point_at(scrape.to))
-
-    // A rake that was held down all night has no entry to go on with.
-    var latest = @entries.find_last_where(entry => entry.raker == raker) else @entries.size
-    if scrape.is_first or latest == @entries.size {
-      latest = @entries.size
-      @entries.push(Entry { raker, line: Line { rake: scrape.rake, start: from } })
+    k = @under_way.get_or_insert(raker, @entries.size)
+    if k == @entries.size {
+      @entries.push(Entry { line: Line { rake: scrape.rake, start: from } })
     }
 
-    edit entry = @entries[latest]
-    entry.line.add_move(from, to)
-
-    // A piece of a sketch's stroke belongs to it, even where earlier ones have left nothing to dig.
-    is_her_mark = raker == :artist and @shore.has_a_tine(scrape.rake, scrape.to, scrape.heading)
-    if scrape.moved_sand or is_her_mark { entry.is_stroke = true }
+    @entries[k].line.add_move(from, to)
+    if @makes_a_stroke(raker, scrape, moved_sand) { @entries[k].is_stroke = true }
   }
 }
 
-// Whether the latest pull of this raker's has moved any sand, and so is a stroke.
-pub fn Journal.has_latest_moved_sand(self, raker: Raker) -> Bool {
-  @entries.last_where(entry => entry.raker == raker)?.is_stroke == true
+// The viewer's pull becomes a stroke when it first moves sand. The artist's only needs a tine on
+// the shore, so that a sketch comes back whole even where its earlier strokes left nothing to dig.
+fn Journal.makes_a_stroke(self, raker: Raker, scrape: Scrape, moved_sand: Bool) -> Bool {
+  moved_sand or (raker == :artist and @shore.has_a_tine(scrape.rake, scrape.to, scrape.heading))
+}
+
+// Whether the pull that this raker has under way has become a stroke.
+pub fn Journal.has_stroke_begun(self, raker: Raker) -> Bool {
+  @under_way.get(raker) is some(k) and @entries[k].is_stroke
 }
 
 // Takes on the strokes of another journal and the waves that they've had, and keeps its own stones.
@@ -101,8 +114,11 @@ pub fn Journal.take_strokes_of(edit self, take other: Journal) {
 
   @spoil(:raking)
   @swells = other.swells
+  @under_way = other.under_way
   @entries = other.entries
 }
+
+// ## Stones
 
 // They're sorted, since it makes no difference which stone was set down first.
 pub fn Journal.follow_stones(edit self, stones: Stones) {

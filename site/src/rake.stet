@@ -14,7 +14,8 @@ pub table Rake | tines: Int | spacing: F32 | depth: F32 {
 // How far a tine is to the side of the rake's middle.
 pub fn Rake.tine_offset(self, tine: Int) -> F32 { (F32(tine) - F32(@tines - 1) / 2) * @spacing }
 
-// A rake that's being pulled through the sand. `heading` is the way that it's going.
+// A rake that's being pulled through the sand. `heading` is the way that its head faces, and is
+// none until it has moved.
 pub data Stroke { rake: Rake, at: Vec2, heading: Vec2? = none }
 
 // The corners of a box that holds every cell which a pull toward `goal` could touch.
@@ -24,35 +25,21 @@ pub fn Stroke.reach(self, goal: Vec2) -> (Vec2, Vec2) {
 }
 
 // One cell's length of a stroke. `heading` is the way that the rake's head was facing.
-pub data Scrape {
-  rake: Rake,
-  from: Vec2,
-  to: Vec2,
-  heading: Vec2,
-  is_first: Bool,
-  moved_sand: Bool = false,
-}
+pub data Scrape { rake: Rake, from: Vec2, to: Vec2, heading: Vec2 }
 
-// Pulls the rake toward a place, a cell at a time.
-pub fn Stroke.pull_to(edit self, edit bed: Bed, goal: Vec2) -> ignorable List<Scrape> {
-  claim is_rake_work(old bed, bed)
-  claim if result.is_empty() { identical(bed, old bed) }
-
+// Pulls the rake toward a place, a cell at a time. No sand moves until the scrapes are dug.
+pub fn Stroke.pull_to(edit self, goal: Vec2) -> List<Scrape> {
   var scrapes = List<Scrape>()
   for _ in 0..(goal - @at).length().to_int_clamped() {
     toward = (goal - @at).normalize_or_zero()
-    scrapes.push(@scrape(edit bed, @at + toward, toward))
+    scrapes.push(@scrape(@at + toward, toward))
   }
 
   scrapes
 }
 
 // Takes the rake to just this place, which is about a cell away.
-pub fn Stroke.step_to(edit self, edit bed: Bed, to: Vec2) -> Scrape {
-  claim is_rake_work(old bed, bed)
-
-  @scrape(edit bed, to, (to - @at).normalize_or_zero())
-}
+pub fn Stroke.step_to(edit self, to: Vec2) -> Scrape { @scrape(to, (to - @at).normalize_or_zero()) }
 
 // The rake's head swings round gradually, as a real one does, so that a shaky hand still draws a
 // smooth curve.
@@ -60,18 +47,14 @@ pub fn swing(heading: Vec2?, toward: Vec2) -> Vec2 {
   (heading else toward).mix(toward, 0.3).normalize() else toward
 }
 
-fn Stroke.scrape(edit self, edit bed: Bed, to: Vec2, toward: Vec2) -> Scrape {
-  claim is_rake_work(old bed, bed)
-
-  heading = swing(@heading, toward)
-  scrape = Scrape { rake: @rake, from: @at, to, heading, is_first: @heading is none }
-  @at = to
-  @heading = heading
-  scrape.dig(edit bed)
+fn Stroke.scrape(edit self, to: Vec2, toward: Vec2) -> Scrape {
+  scrape = Scrape { rake: @rake, from: @at, to, heading: swing(@heading, toward) }
+  (@at, @heading) = (to, scrape.heading)
+  scrape
 }
 
-// Makes this scrape in a bed. The result says whether it moved any of that bed's sand.
-pub fn Scrape.dig(self, edit bed: Bed) -> Scrape {
+// Makes this scrape in a bed, and returns whether it moved any sand.
+pub fn Scrape.dig(self, edit bed: Bed) -> ignorable Bool {
   claim is_rake_work(old bed, bed)
 
   var moved_sand = false
@@ -81,7 +64,7 @@ pub fn Scrape.dig(self, edit bed: Bed) -> Scrape {
     if has_dug { moved_sand = true }
   }
 
-  Scrape { ..self, moved_sand }
+  moved_sand
 }
 
 data Tine { rake: Rake, at: Vec2, heading: Vec2 }

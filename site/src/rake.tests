@@ -1,6 +1,8 @@
+import ./shores { pull_through }
+
 fn raked(rake: Rake, from: Vec2, to: Vec2) -> Bed {
   var bed = Bed.flat(80, 80), stroke = Stroke { rake, at: from }
-  stroke.pull_to(edit bed, to)
+  pull_through(edit bed, edit stroke, to)
   bed
 }
 
@@ -47,7 +49,9 @@ test "any stroke, even off the shore, records exactly the heights that it leaves
   corners: [(i8, i8); 3],
 ) {
   var bed = Bed.flat(40, 40), stroke = Stroke { rake, at: vec2(20, 20) }
-  for (x, y) in corners { stroke.pull_to(edit bed, vec2(F32(x), F32(y)) / 4 + 20) }
+  for (x, y) in corners {
+    pull_through(edit bed, edit stroke, vec2(F32(x), F32(y)) / 4 + 20)
+  }
 
   for cell, left in bed.drawing { expect bed.height(cell) == (left else sand.level) }
   expect bed.pale.sum(n => Int(n)) == 1600 * 1600 and bed.black.sum(n => Int(n)) == 1600 * 400
@@ -60,7 +64,8 @@ test "a stroke's scrapes make the same marks when they're made again in another 
   places = corners.map(((x, y)) => vec2(F32(x), F32(y)) * 0.2 - 10)
   var bed = Bed.flat(32, 32), other = Bed.flat(32, 32), stroke = Stroke { rake, at: places[0] }
   for place in places {
-    for scrape in stroke.pull_to(edit bed, place) { expect scrape.dig(edit other) == scrape }
+    scrapes = stroke.pull_to(place)
+    for scrape in scrapes { expect scrape.dig(edit bed) == scrape.dig(edit other) }
   }
 
   expect other == bed

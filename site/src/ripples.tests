@@ -1,5 +1,6 @@
 import shading { vec2 }
 import ./rake { Rake, Stroke }
+import ./shores { pull_through }
 
 const side = 64
 const straight_in = Waves { spacing: 9, heading: 1.5708 }
@@ -14,7 +15,7 @@ fn wash(edit bed: Bed, power: Flow, sweeps: Int, waves: Waves = straight_in) {
 
 fn raked(rake: Rake, from: Vec2, to: Vec2) -> Bed {
   var bed = Bed.flat(side, side), stroke = Stroke { rake, at: from }
-  stroke.pull_to(edit bed, to)
+  pull_through(edit bed, edit stroke, to)
   bed
 }
 

@@ -1,11 +1,11 @@
-// Helpers for the tests that play a whole world. They only do what a viewer could.
+// Helpers for the tests that rake a shore. To a whole world, they only do what a viewer could.
 import shading { Vec2, vec2 }
 import ./day { Phase }
-import ./rake { Rake }
+import ./rake { Rake, Stroke }
+import ./sand { Bed }
 import ./sea { Swell }
 import ./sketch { Sketch }
 import ./world { World }
-import ./sand
 
 // Flat sand, with no artist and no stone.
 pub fn bare_shore(columns: sand.Side, rows: sand.Side, swell: Swell, seed: u16 = 1) -> World {
@@ -21,6 +21,11 @@ pub fn strip(swell: Swell, seed: u16 = 1) -> World {
   var world = bare_shore(120, 376, swell, seed: seed)
   run_for(edit world, 5)
   world
+}
+
+// Pulls a rake through a bed that belongs to no world.
+pub fn pull_through(edit bed: Bed, edit stroke: Stroke, to: Vec2) {
+  for scrape in stroke.pull_to(to) { scrape.dig(edit bed) }
 }
 
 // Rakes a line along a strip.

@@ -1,7 +1,6 @@
 // Sketches, as the artist rakes them again.
 import ./rake { Scrape, Stroke }
 import ./report { Report }
-import ./sand { Bed }
 import ./shores {
   bare_shore, begin_again, line_sketch, rake_again, rake_line, rake_path, run_for, run_until,
 }
@@ -114,12 +113,12 @@ test "on any shore she rakes where the rake was on its own shore, and nowhere el
   growth: (Growth, Growth),
 ) {
   set_time_limit(2m)
-  var world = bare_shore(40, 40, :gentle), bed = Bed.flat(40, 40), made = List<Scrape>()
+  var world = bare_shore(40, 40, :gentle), made = List<Scrape>()
   for (rake, places) in pulls {
     corners = places.map(at => vec2(F32(at.0), F32(at.1)) * 0.31 - 20)
     rake_path(edit world, rake, corners)
     var stroke = Stroke { rake, at: corners[0] }
-    for corner in corners { made.append(stroke.pull_to(edit bed, corner)) }
+    for corner in corners { made.append(stroke.pull_to(corner)) }
   }
 
   sketch = world.journal.drawing()

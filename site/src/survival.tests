@@ -2,7 +2,7 @@ import random
 import shading { vec2 }
 import ./rake { Rake, Stroke }
 import ./sea { Swell }
-import ./shores { bare_shore, rake_line, run_for, run_until }
+import ./shores { bare_shore, pull_through, rake_line, run_for, run_until }
 import ./world { World }
 
 // Rakes a furrow 400 deep along each fourth row, and heaps its sand two rows on.
@@ -256,7 +256,7 @@ test "the survey agrees with a plain model, whenever the viewer rakes and calls 
       :line(rake, from, to) => if world.day.phase != :night {
         var blank = copy world.bed, stroke = Stroke { rake, at: vec2(0, F32(from)) }
         blank.forget_drawing()
-        stroke.pull_to(edit blank, vec2(19, F32(to)))
+        pull_through(edit blank, edit stroke, vec2(19, F32(to)))
         if diary.has_ebbed { diary.cap(world.bed, blank.drawing) }
         diary.strokes.push(blank.drawing)
         rake_line(edit world, rake, vec2(0, F32(from)), vec2(19, F32(to)))

@@ -124,7 +124,10 @@ pub fn World.camera(self, window: Vec2) -> Camera2d {
 
 // ## What the viewer does
 
-pub fn World.lower_rake(edit self, rake: Rake, at: Vec2) { @hand = Stroke { rake, at } }
+pub fn World.lower_rake(edit self, rake: Rake, at: Vec2) {
+  @hand = Stroke { rake, at }
+  @journal.lower_rake(:viewer)
+}
 
 // Nobody rakes in the storm, so each morning starts with a clean shore.
 pub fn World.pull_rake(edit self, to: Vec2) {
@@ -149,16 +152,12 @@ pub fn World.pull_rake(edit self, to: Vec2) {
 
   if @day.phase == :night { @lift_rake() }
   if @hand is none { return }
-  if not @day.is_low_tide() or @has_stroke_begun() { return @move_rake(to) }
+  if not @day.is_low_tide() or @journal.has_stroke_begun(:viewer) { return @move_rake(to) }
 
   // A stroke begins when it first moves sand, and Undo goes back to just before that.
   unraked = Fork { bed: @bed, journal: @journal }
   @move_rake(to)
-  if @has_stroke_begun() { @forks.add(unraked) }
-}
-
-fn World.has_stroke_begun(self) -> Bool {
-  @hand?.heading is not none and @journal.has_latest_moved_sand(:viewer)
+  if @journal.has_stroke_begun(:viewer) { @forks.add(unraked) }
 }
 
 // A stroke that waits earns nothing, so the patches near it are capped at what they scored before.
@@ -174,7 +173,7 @@ fn World.move_rake(edit self, to: Vec2) {
 
 fn World.dig_toward(edit self, to: Vec2) {
   edit stroke = @hand else return
-  @journal.follow_rake(:viewer, stroke.pull_to(edit @bed, to))
+  @journal.dig(edit @bed, :viewer, stroke.pull_to(to))
   @journal.follow_waves(@swell)
 }
 
@@ -309,7 +308,7 @@ fn World.end_tide(edit self) {
   @findings = Findings.of(@bed)
   @journal.end_tide(@findings.survived)
 
-  // A rake that's still down starts a new stroke, which Undo can take back.
+  // A rake that's still down is lowered afresh, so that Undo can take back what it does next.
   if @hand is some(held) { @lower_rake(held.rake, held.at) }
 }
 
@@ -326,7 +325,8 @@ fn end_low_tide(edit day: Day, edit forks: Forks, next: Phase) {
   if next == :tide { day.call_tide() } else { day.call_storm() }
 }
 
-// The storm has smoothed the shore, so there's no drawing left to measure.
+// The storm has smoothed the shore, so there's no drawing left to measure. The new journal has no
+// pull under way, so a rake that's still down starts a new stroke, with its head facing as it was.
 fn World.begin_morning(edit self, dawn: Day) {
   proved require @day.phase == :night and dawn.phase == :morning
 
@@ -456,9 +456,9 @@ spec fn World.has_fresh_flows(self) -> Bool {
 }
 
 fn World.let_artist_work(edit self, seconds: F32) {
-  scrapes = @artist.step(edit @bed, seconds)
-  @journal.follow_rake(:artist, scrapes)
-  @forks.follow_artist(scrapes)
+  motions = @artist.step(seconds)
+  artist.carry_out(motions, edit @bed, edit @journal)
+  @forks.follow_artist(motions)
 }
 
 // Takes each turn of the day that's due, except the end of a tide, which waits for the water.
