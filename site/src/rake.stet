@@ -14,6 +14,11 @@ pub table Rake | tines: Int | spacing: F32 | depth: F32 {
 // How far a tine is to the side of the rake's middle.
 pub fn Rake.tine_offset(self, tine: Int) -> F32 { (F32(tine) - F32(@tines - 1) / 2) * @spacing }
 
+// Where a tine is, if the rake's middle is `at` a place and its head faces along `heading`.
+pub fn Rake.tine_at(self, tine: Int, at: Vec2, heading: Vec2) -> Vec2 {
+  at + heading.perpendicular() * @tine_offset(tine)
+}
+
 // A rake that's being pulled through the sand. `heading` is the way that its head faces, and is
 // none until it has moved.
 pub data Stroke { rake: Rake, at: Vec2, heading: Vec2? = none }
@@ -59,7 +64,7 @@ pub fn Scrape.dig(self, edit bed: Bed) -> ignorable Bool {
 
   var moved_sand = false
   for tine in 0..@rake.tines {
-    at = @to + @heading.perpendicular() * @rake.tine_offset(tine)
+    at = @rake.tine_at(tine, @to, @heading)
     has_dug = Tine { rake: @rake, at, heading: @heading }.dig(edit bed)
     if has_dug { moved_sand = true }
   }
