@@ -1,41 +1,11 @@
 import math
-import test_tabs { BrowserTab, TestColor, becomes_true, css, open_blank_tab, open_tab, role, wait }
+import test_tabs { BrowserTab, TestColor, becomes_true, css, open_tab, wait }
+import ./page_helpers {
+  all_the_grains, brightness, caption, color, column, drag, draw_a_frame, furrows_in, is_gold,
+  open_shore, press_times, survived,
+}
 
 with test_tabs
-
-// The software GPU is slow, so the window is small, and it only draws when a test looks.
-pub fn open_shore(width: Int = 640, height: Int = 440) -> BrowserTab {
-  tab = open_blank_tab()
-  tab.add_gpu()
-  tab.resize(width, height)
-  tab.set_frame_rate(20)
-  tab.set_gpu_drawing(false)
-  tab.visit("/")
-  wait(200ms)
-  tab
-}
-
-pub fn draw_a_frame(tab: BrowserTab) {
-  tab.set_gpu_drawing(true)
-  wait(100ms)
-  tab.set_gpu_drawing(false)
-}
-
-fn color(tab: BrowserTab, x: Int, y: Int) -> TestColor {
-  tab.color_at(css("canvas"), F64(x), F64(y))
-}
-
-// Single grains are light or dark, so this averages a few pixels in a row.
-fn brightness(tab: BrowserTab, x: Int, y: Int) -> Int {
-  [-3, 0, 3].sum(dx => color(tab, x + dx, y).g) / 3
-}
-
-pub fn drag(tab: BrowserTab, from: (Int, Int), to: (Int, Int)) {
-  tab.point_at(css("canvas"), F64(from.0), F64(from.1))
-  tab.pointer_down()
-  tab.point_at(css("canvas"), F64(to.0), F64(to.1))
-  tab.pointer_up()
-}
 
 test "without a GPU, the page says so" {
   expect open_tab("/").is_visible("This page needs WebGPU.")
@@ -54,11 +24,6 @@ test "a drag rakes two dark furrows with a pale bank between them" {
 fn is_water(pixel: TestColor) -> Bool { pixel.b > pixel.r + 15 and pixel.g > pixel.r + 15 }
 fn is_sand(pixel: TestColor) -> Bool { pixel.r > pixel.b + 15 }
 fn is_foam(pixel: TestColor) -> Bool { min(pixel.r, min(pixel.g, pixel.b)) > 205 }
-
-// The colors down one column of the window.
-pub fn column(tab: BrowserTab, x: Int, from: Int, to: Int, apart: Int) -> List<TestColor> {
-  List.filled_by((to - from) / apart, k => color(tab, x, from + k * apart))
-}
 
 test "the tide comes in from the top, behind a line of foam, and lifts grains" {
   set_time_limit(3m)
@@ -112,18 +77,7 @@ test "the first picture has a labyrinth, the artist at work in it, and birds by 
   expect count_in(tab, (480, 84), (600, 100), 4, is_foam) == 0
 }
 
-pub fn survived(tab: BrowserTab) -> Int {
-  tab.texts(css(".survival strong"))[0].strip_suffix("%")?.to_int() else panic("not a percentage")
-}
-
-pub fn caption(tab: BrowserTab) -> Text { tab.texts(role(:status))[0] }
-
-pub fn is_gold(pixel: TestColor) -> Bool { pixel.r > 235 and pixel.g > 190 and pixel.b < 150 }
-
 fn is_frost(pixel: TestColor) -> Bool { pixel.b > 200 and pixel.b > pixel.r + 25 }
-
-// The window has 386 by 268 cells, and each starts with 1,600 pale grains and 400 black ones.
-pub const all_the_grains = "165,516,800 pale and 41,379,200 black grains"
 
 test "a whole day passes, and the evening light shows what survived" {
   set_time_limit(10m)
@@ -180,13 +134,6 @@ test "after a calm tide, the gold keeps to the artist's lines, and off the sand 
 
   // Nor was the way in to the stone raked.
   expect count_in(tab, (194, 484), (208, 498), 3, is_gilded) == 0
-}
-
-// How many separate dark lines a walk down a column crosses.
-pub fn furrows_in(tab: BrowserTab, x: Int, from: Int, to: Int) -> Int {
-  flat = brightness(tab, x, from)
-  is_furrow = List.filled_by(to - from, k => brightness(tab, x, from + k) < flat - 25)
-  List.filled_by(to - from - 1, k => is_furrow[k + 1] and not is_furrow[k]).count(starts => starts)
 }
 
 test "a storm leaves a blank shore, where each tool makes its own furrows" {
@@ -328,10 +275,6 @@ test "lively waves leave broad ripples, whose crests cast shadows in the evening
 }
 
 // ## With only a keyboard
-
-pub fn press_times(tab: BrowserTab, key: Str, times: Int) {
-  for _ in 0..times { tab.press(key) }
-}
 
 // The ring starts in the middle of the window, at (320, 220), and a press moves it ten pixels.
 fn drag_by_keys(tab: BrowserTab) {

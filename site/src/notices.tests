@@ -1,6 +1,6 @@
 // The notices that answer Undo, Keep and Remove.
 import test_tabs { BrowserTab, css, in_row, wait }
-import ./app { open_shore, press_times }
+import ./page_helpers { open_shore, press_times }
 import ./sketchbook { store_full_book }
 
 with test_tabs

@@ -1,37 +1,11 @@
 // The sketchbook on the page.
 import test_tabs { BrowserTab, becomes_true, css, in_row, wait }
-import ./app { all_the_grains, caption, drag, open_shore, survived }
+import ./page_helpers {
+  all_the_grains, caption, drag, listed, notice_on, open_bare_shore, open_shore, press_keep,
+  rake_first_again, reload, survived, verdict_on, watch_tide,
+}
 
 with test_tabs
-
-// A small shore, the morning after a storm, with the artist sent away.
-pub fn open_bare_shore(width: Int = 190, height: Int = 460) -> BrowserTab {
-  tab = open_shore(width: width, height: height)
-  for name in ["a", "s"] { tab.press(name) }
-  wait(20s)
-  tab
-}
-
-// Presses K, and returns what the page says to that.
-pub fn press_keep(tab: BrowserTab) -> Text {
-  wait(6s)
-  tab.press("k")
-  wait(100ms)
-  tab.texts(css(".toast")).join(" ").replace(" ×", "")
-}
-
-// Opens the book, reads each sketch's figures for Calm, Gentle and Lively, and closes it.
-pub fn listed(tab: BrowserTab) -> List<Text> {
-  tab.press("b")
-  figures = tab.texts(css(".book dd")).chunks(3).map(three => three.join(" "))
-  tab.press("b")
-  figures
-}
-
-fn reload(tab: BrowserTab) {
-  tab.reload()
-  wait(200ms)
-}
 
 // Each of its sketches is a line on a row of its own, whose figure under Gentle is that row.
 fn saved_book(rows: [Int]) -> Text {
@@ -175,8 +149,7 @@ test "with the storage full, Remove says so, and the sketch stays" {
   tab.click(in_row("Sketch 1", "Remove"))
   tab.click("Yes, remove it")
   wait(100ms)
-  expect tab.texts(css(".toast")).join(" ").replace(" ×", "")
-    == "Not removed: this browser can't save, and its storage may be full."
+  expect notice_on(tab) == "Not removed: this browser can't save, and its storage may be full."
   expect tab.count(css(".book li")) == 1
   reload(tab)
   expect listed(tab) == ["– – –"]
@@ -216,24 +189,6 @@ test "on a phone, the picture of a sketch drawn there shows a shore at least 128
 
 // ## Raking again
 
-pub fn verdict_on(tab: BrowserTab) -> Text { tab.texts(css(".verdict")).join("") }
-
-// Chooses the first sketch by the keys alone, and waits until the artist has raked it.
-pub fn rake_first_again(tab: BrowserTab) {
-  for name in ["b", "tab", "enter"] { tab.press(name) }
-  wait(500ms)
-  expect tab.count(css(".book")) == 0 and caption(tab).contains("A storm")
-  wait(19s)
-  expect caption(tab).ends_with("The artist is raking your sketch.")
-  expect becomes_true(39s, () => caption(tab).contains("Drag to rake the sand"))
-}
-
-pub fn run_tide(tab: BrowserTab) {
-  tab.press("t")
-  wait(58.5s)
-  expect caption(tab).contains("Low tide.")
-}
-
 test "a labyrinth, a stroke and two stones come back after a reload, to be tried under each wave" {
   set_time_limit(20m)
   tab = open_shore()
@@ -262,7 +217,7 @@ test "a labyrinth, a stroke and two stones come back after a reload, to be tried
     wait(100ms)
     expect tab.has_text(css(".toast"), "Not kept: this drawing is already kept.")
     expect verdict_on(tab) == ""
-    run_tide(tab)
+    watch_tide(tab)
     expect verdict_on(tab) == "Noted in the sketchbook."
     expect tab.texts(css(".grains")) == [all_the_grains]
     figures.push(survived(tab))
@@ -280,7 +235,7 @@ test "only a first evening speaks of the book, and it says why a tide wasn't not
   set_time_limit(10m)
   tab = open_bare_shore()
   drag(tab, (20, 200), (170, 200))
-  run_tide(tab)
+  watch_tide(tab)
   kept = ["– {survived(tab)}% –"]
   expect verdict_on(tab) == ""
     and press_keep(tab) == "Kept in the sketchbook."
@@ -294,12 +249,12 @@ test "only a first evening speaks of the book, and it says why a tide wasn't not
 
   wait(57s)
   expect verdict_on(tab) == "Not noted: the waves were changed during the tide."
-  run_tide(tab)
+  watch_tide(tab)
   expect verdict_on(tab) == "" and listed(tab) == kept
 
   rake_first_again(tab)
   tab.set_storage_full(true)
-  run_tide(tab)
+  watch_tide(tab)
   expect verdict_on(tab) == "Not noted: this browser can't save, and its storage may be full."
   expect listed(tab) == kept
 }
@@ -314,7 +269,7 @@ test "the evening says when other waves had already worn a sketch, and K then no
   wait(10s)
   expect survived(tab) < 95
   tab.press("c")
-  run_tide(tab)
+  watch_tide(tab)
   expect verdict_on(tab) == "Not noted: other waves had already worn the drawing."
   expect press_keep(tab) == "Not kept: this drawing is already kept." and listed(tab) == ["– – –"]
 }

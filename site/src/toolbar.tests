@@ -1,7 +1,6 @@
 // What the keys do to a rake that's already down.
 import test_tabs { BrowserTab, css, wait }
-import ./app { drag, draw_a_frame, furrows_in }
-import ./sketchbook { open_bare_shore, press_keep }
+import ./page_helpers { drag, draw_a_frame, furrows_in, open_bare_shore, press_keep }
 
 with test_tabs
 

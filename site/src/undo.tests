@@ -1,19 +1,13 @@
 // Undo on the page.
 import test_tabs { BrowserTab, css, wait }
-import ./app { column, drag, draw_a_frame, furrows_in, is_gold, press_times, survived }
-import ./sketchbook { listed, open_bare_shore, press_keep, rake_first_again, run_tide, verdict_on }
+import ./page_helpers {
+  answer_to, column, drag, draw_a_frame, furrows_in, is_gold, listed, open_bare_shore, press_keep,
+  press_times, rake_first_again, survived, verdict_on, watch_tide,
+}
 
 with test_tabs
 
 const no_stroke = "Nothing taken back: you have no stroke from this low tide."
-
-// Presses a key once any earlier notice has gone, and returns what the page says to it.
-fn answer_to(tab: BrowserTab, key: Str) -> Text {
-  for _ in 0..tab.count(css(".toast")) { tab.click(css(".toast:first-of-type button")) }
-  tab.press(key)
-  wait(400ms)
-  tab.texts(css(".toast")).join(" ").replace(" ×", "")
-}
 
 fn tally(tab: BrowserTab) -> Text { tab.texts(css(".survival")).join("") }
 
@@ -99,7 +93,7 @@ test "a stroke that's taken back spoils neither a sketch's trial nor its evening
   tab.click("Dismiss")
   rake_the_slip(tab)
   tab.press("u")
-  run_tide(tab)
+  watch_tide(tab)
   figure = survived(tab)
   expect verdict_on(tab) == "Noted in the sketchbook." and listed(tab) == ["– {figure}% –"]
 
