@@ -1,7 +1,7 @@
 import shading { Vec2, vec2 }
 import ./day { Phase }
 import ./rake { Rake }
-import ./shores { bare_shore, rake_again, rake_line, run_for, run_tide, run_until }
+import ./shores { bare_shore, rake_again, rake_line, run_for, run_tide, run_until, small_shore }
 import ./world { World }
 
 // The rake, the ends and the length of each of the day's strokes.
@@ -98,15 +98,9 @@ test "a stroke of the artist's is in the drawing even if it moved no sand, and t
 
 // ## The first tide
 
-fn drawn_shore() -> World {
-  var world = bare_shore(24, 64, :gentle)
-  rake_line(edit world, :medium, vec2(2, 30), vec2(22, 30))
-  world
-}
-
 test "a first tide is a trial whether it's called or comes by itself, and a second never is" {
   set_time_limit(2m)
-  var called = drawn_shore(), waited = World.new(80, 80, 1)
+  var called = small_shore(30), waited = World.new(80, 80, 1)
   run_tide(edit called)
   run_until(edit waited, :evening)
   for world in [called, waited] {
@@ -130,7 +124,7 @@ test "at any moment, a stroke, a stone or other waves spoil a trial, and nothing
   moment: Moment,
 ) {
   set_time_limit(2m)
-  var world = drawn_shore()
+  var world = small_shore(30)
   world.call_tide()
   for _ in 0..moment { world.step() }
   match deed {

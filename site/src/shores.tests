@@ -23,6 +23,13 @@ pub fn strip(swell: Swell, seed: u16 = 1) -> World {
   world
 }
 
+// A shore whose tides are quick to run, with a medium line along one row.
+pub fn small_shore(row: Int) -> World {
+  var world = bare_shore(24, 64, :gentle)
+  rake_line(edit world, :medium, vec2(2, F32(row)), vec2(22, F32(row)))
+  world
+}
+
 // Pulls a rake through a bed that belongs to no world.
 pub fn pull_through(edit bed: Bed, edit stroke: Stroke, to: Vec2) {
   for scrape in stroke.pull_to(to) { scrape.dig(edit bed) }

@@ -1,5 +1,6 @@
 // The sketchbook on the page.
 import test_tabs { BrowserTab, becomes_true, css, in_row, wait }
+import ./book_helpers { saved_page, saved_pages }
 import ./page_helpers {
   all_the_grains, caption, drag, listed, notice_on, open_bare_shore, open_shore, press_keep,
   rake_first_again, reload, survived, verdict_on, watch_tide,
@@ -9,13 +10,7 @@ with test_tabs
 
 // Each of its sketches is a line on a row of its own, whose figure under Gentle is that row.
 fn saved_book(rows: [Int]) -> Text {
-  pages = rows.map(row => {
-    line = `{"rake":"medium","start":{"x":0,"y":ROW},"moves":[[64,0],[64,0]]}`
-    sketch = `{"shore":{"columns":120,"rows":376},"lines":[LINE],"stones":[]}`.replace("LINE", line)
-    `{"sketch":SKETCH,"figures":[["gentle",ROW]]}`.replace("SKETCH", sketch).replace("ROW", "{row}")
-  })
-
-  `{"pages":[PAGES]}`.replace("PAGES", pages.join(","))
+  saved_pages(rows.map(row => saved_page((0, row), [(64, 0), (64, 0)], row)))
 }
 
 fn figures_for(rows: [Int]) -> List<Text> { rows.map(row => "– {row}% –") }
@@ -279,8 +274,8 @@ test "a sketch's picture has only what was on its shore" {
   tab = open_shore(width: 190, height: 460)
 
   // Both cells of this stroke are in the last two columns, or else one is past them.
-  for (start, path) in [("3680", "M117,188 119,188 "), ("3744", "M118,188 119,188 ")] {
-    tab.store(:unsent, saved_key, saved_book([1]).replace(`"x":0`, `"x":` + start))
+  for (start, path) in [(3680, "M117,188 119,188 "), (3744, "M118,188 119,188 ")] {
+    tab.store(:unsent, saved_key, saved_pages([saved_page((start, 1), [(64, 0), (64, 0)], 1)]))
     tab.press("b")
     expect tab.attribute(css(".book li path"), "d") == path
     tab.press("b")
