@@ -1,3 +1,7 @@
+import ./report { Report }
+import ./shores { run_for, run_until }
+import ./world { World }
+
 fn line(rake: Rake, y: F32) -> Figure {
   Figure { rake, center: vec2(60, y), points: design.traced([vec2(10, y), vec2(110, y)]) }
 }
@@ -36,4 +40,44 @@ test "when she's sent away she rakes no more, and walks off without a jump" {
   expect ((artist.pose()?.body else vec2(99, 99)) - stood).length() < 0.001
   work(edit artist, edit bed, 100)
   expect bed == before and not artist.is_here()
+}
+
+// ## In a whole world
+
+test "the artist comes back if she's asked while she's still walking away" {
+  var world = World.new(150, 150, 1)
+  run_for(edit world, 2)
+  world.invite_artist(false)
+  world.step()
+  world.invite_artist(true)
+  drawing = copy world.bed.drawing
+  run_until(edit world, :tide)
+  expect world.bed.drawing != drawing
+}
+
+fn step_without_a_jump(edit world: World, edit last_seen: Vec2?) {
+  world.step()
+  seen = world.artist.pose()?.rake_head
+  if seen is some(now) and last_seen is some(before) { expect (now - before).length() < 4 }
+  last_seen = seen
+}
+
+test "however she's sent away and asked back, the artist walks back and rakes it all" (
+  pauses: [(u8, u8); 2],
+  seed: u16,
+) {
+  set_time_limit(3m)
+  var world = World.new(90, 90, seed), last_seen: Vec2? = none
+  for (at_work, away) in pauses {
+    for _ in 0..at_work { step_without_a_jump(edit world, edit last_seen) }
+    world.invite_artist(false)
+    for _ in 0..away { step_without_a_jump(edit world, edit last_seen) }
+    expect not Report.of(world).caption.contains("is raking")
+    world.invite_artist(true)
+  }
+
+  while world.artist.is_here() { step_without_a_jump(edit world, edit last_seen) }
+  for point in design.figures(world.sea.size, seed)[0].points[2..] {
+    if world.bed.cell_at(point) is some(cell) { expect world.bed.drawing[cell] is not none }
+  }
 }

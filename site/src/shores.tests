@@ -87,3 +87,8 @@ pub fn line_sketch() -> Sketch {
   rake_row(edit world, :medium, 190)
   world.journal.drawing()
 }
+
+// How far from level the sand is, on average.
+pub fn roughness(bed: Bed) -> Int {
+  List.filled_by(bed.size(), cell => Int(bed.height(cell) - sand.level).abs()).sum() / bed.size()
+}

@@ -3,7 +3,8 @@ import shading { vec2 }
 import ./rake { Rake }
 import ./sand { Bed }
 import ./sea { Swell }
-import ./shores { bare_shore, rake_line, rake_row, run_for, run_tide, run_until, strip }
+import ./shores { bare_shore, rake_line, rake_row, roughness, run_for, run_tide, run_until, strip }
+import ./survival
 import ./world { World }
 
 fn heights(bed: Bed) -> List<Int> { List.filled_by(bed.size(), cell => Int(bed.height(cell))) }
@@ -145,6 +146,20 @@ test "under waves that are too fine for a rake, its lines last best across the s
   }
 }
 
+// How much survives of some lines along a short shore, after one tide.
+fn survival_of(rake: Rake, swell: Swell) -> Int {
+  var world = bare_shore(80, 160, swell)
+  for y in [F32(70), 104, 138] { rake_line(edit world, rake, vec2(0, y), vec2(79, y)) }
+  survival_after_tide(edit world)
+}
+
+test "each rake's lines do best under the waves that suit it" {
+  set_time_limit(3m)
+  expect survival_of(:fine, :calm) > survival_of(:fine, :gentle) + 20
+  expect survival_of(:medium, :gentle) > survival_of(:medium, :lively) + 20
+  expect survival_of(:broad, :lively) > survival_of(:broad, :gentle) + 20
+}
+
 // A strip after one tide, which was called some steps into a wave. A wave takes 192.
 fn after_first_tide(rake: Rake, row: Int, steps: Int, seed: u16 = 1) -> World {
   var world = strip(suited_swell(rake), seed: seed)
@@ -224,6 +239,20 @@ test "over six gentle tides a line's figure falls to nothing, though a crest com
   // The ripples creep, so a trough passes over the line's middle bank, and then another crest.
   expect bank[0] > 400 and bank[2..4].any(height => height < -300) and bank[4] > 100
   expect world.bed.drawing == drawing
+}
+
+test "a line lasts behind a stone, and not out in the open" {
+  set_time_limit(3m)
+  var world = bare_shore(160, 160, :gentle)
+  for x in [F32(28), 140] { rake_line(edit world, :fine, vec2(x, 100), vec2(x, 125)) }
+  world.toggle_stone(vec2(28, 90))
+  run_tide(edit world)
+  found = survival.survey(world.bed)
+  expect found.patches[14 * found.columns + 3] > 70 and found.patches[14 * found.columns + 17] < 15
+
+  world.call_storm()
+  run_until(edit world, :morning)
+  expect world.stones.all.is_empty() and roughness(world.bed) < 30
 }
 
 // Water that slows behind a stone drops its grains there, and is too weak to take them away again.

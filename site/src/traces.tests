@@ -1,6 +1,7 @@
 // The figure and the gold that a viewer is shown, through whole tides.
 import shading { vec2 }
 import ./rake { Rake }
+import ./report { Report }
 import ./sea { Swell }
 import ./shores { bare_shore, rake_line, rake_row, run_for, run_tide, run_until, strip }
 import ./world { World }
@@ -53,6 +54,19 @@ test "whatever the waves do, no patch scores more than an earlier tide left, unt
 
   world.call_storm()
   while world.day.number == 1 { step_under(edit world, edit tides_left) }
+}
+
+test "the figure on the page is never more than a third of a second old" {
+  var world = bare_shore(80, 80, :lively), surveys = List<survival.Percent?>()
+  rake_line(edit world, :fine, vec2(0, 30), vec2(79, 30))
+  world.call_tide()
+  for _ in 0..1500 {
+    world.step()
+    surveys.push(survival.survey(world.bed).whole)
+    expect surveys[max(surveys.size - 20, 0)..].has(Report.of(world).survived)
+  }
+
+  expect surveys[0] == 100 and (surveys[1499] else 100) < 20
 }
 
 // ## Raking after the ebb
