@@ -1,10 +1,10 @@
 // Which sand the water moves, in a whole world.
 import shading { Vec2, vec2 }
 import ./day { Phase }
-import ./rake { Rake }
+import ./deeds { Deed, do_deed }
 import ./report { Report }
 import ./ripples
-import ./sea { Sea, Swell }
+import ./sea { Sea }
 import ./shores { bare_shore, rake_line, run_for, run_until }
 import ./world { World }
 
@@ -61,24 +61,9 @@ test "a storm's ebb moves no sand that it has already left dry" {
 
 // ## Whatever the viewer does
 
-type Spot = Int where 0 <= it < 12
-type Tenths = Int where 1 <= it <= 40
-
-type Wish =
-  | wait(Tenths)
-  | press(Rake, Spot, Spot)
-  | drag(Spot, Spot)
-  | release
-  | stone(Spot, Spot)
-  | waves(Swell)
-  | artist(Bool)
-  | tide
-  | storm
-
-type Wishes = List<Wish> where it.size <= 12
-
-// Some of these are off the shore.
-fn place_of(x: Spot, y: Spot) -> Vec2 { vec2(F32(x), F32(y)) * 9 - 9 }
+// How long to wait after a deed, in tenths of a second.
+type Tenths = Int where 5 <= it <= 45
+type Deeds = List<(Deed, Tenths)> where it.size <= 12
 
 // How hard the water that's drawn runs at a place, with room for a wave's bend being rounded to a
 // row.
@@ -116,37 +101,25 @@ fn expect_fair_step(edit world: World) {
   }
 }
 
-fn grant(edit world: World, wish: Wish) {
+// Only a rake or Undo moves sand, and only calling an evening's tide alters the record otherwise.
+fn expect_fair_deed(edit world: World, deed: Deed) {
   (before, was_evening) = (copy world.bed, world.day.phase == :evening)
-  match wish {
-    :wait(tenths) => {
-      for _ in 0..tenths * 6 { expect_fair_step(edit world) }
-      return
-    }
-    :press(rake, x, y) => world.lower_rake(rake, place_of(x, y))
-    :drag(x, y) => world.pull_rake(place_of(x, y))
-    :release => world.lift_rake()
-    :stone(x, y) => world.toggle_stone(place_of(x, y))
-    :waves(swell) => world.swell = swell
-    :artist(is_invited) => world.invite_artist(is_invited)
-    :tide => world.call_tide()
-    :storm => world.call_storm()
-  }
+  do_deed(edit world, deed) catch _ { expect world.bed == before }
 
-  if wish == :tide and was_evening {
+  if deed == :tide and was_evening {
     expect world.bed.pale == before.pale and world.bed.black == before.black
     for cell, left in world.bed.drawing {
       expect left
         == if before.waiting[cell] is none { before.drawing[cell] } else { before.waiting[cell] }
     }
-  } else if wish is not :drag(_, _) or world.day.phase == :night {
+  } else if deed is not :drag(_, _) | :cross(_, _, _) | :undo or world.day.phase == :night {
     expect world.bed == before
   }
 }
 
 test "whatever the viewer does, sand only moves under a rake or the water that's drawn" (
   start: Phase,
-  wishes: Wishes,
+  deeds: Deeds,
   seed: u16,
 ) {
   set_time_limit(3m)
@@ -154,9 +127,9 @@ test "whatever the viewer does, sand only moves under a rake or the water that's
   world.give_head_start()
   if start == :night { world.call_storm() } else if start != :morning { world.call_tide() }
   run_until(edit world, start)
-  for wish in wishes {
-    grant(edit world, wish)
-    grant(edit world, :wait(5))
+  for (deed, tenths) in deeds {
+    expect_fair_deed(edit world, deed)
+    for _ in 0..tenths * 6 { expect_fair_step(edit world) }
   }
 
   report = Report.of(world)

@@ -1,8 +1,8 @@
 // Undo, in a whole world.
 import shading { Vec2, vec2 }
 import ./book { Book }
+import ./deeds { Deed, do_deed }
 import ./rake { Rake }
-import ./sea { Swell }
 import ./shores {
   bare_shore, line_sketch, rake_again, rake_line, rake_row, run_for, run_tide, run_until, strip,
 }
@@ -236,7 +236,10 @@ type Pause = Int where 0 <= it <= 9
 
 // The sea washes the top third of these places at low tide, and the artist works in the middle.
 data Line { rake: Rake, corners: [(Spot, Spot); 3], pause: Pause }
-type Deed = line(Line) | undo | stone(Spot, Spot) | waves(Swell) | artist(Bool) | tide | storm
+
+// The twin has to leave out whole strokes, so all the raking here is in Lines.
+type OtherDeed = Deed where it is not :press(_, _, _) | :drag(_, _) | :release | :cross(_, _, _)
+type Move = line(Line) | other(OtherDeed)
 
 fn place_of(spot: (Spot, Spot)) -> Vec2 { vec2(F32(spot.0) * 6, F32(spot.1) * 11) }
 
@@ -244,9 +247,10 @@ fn pause_for(edit world: World, pause: Pause) {
   for _ in 0..pause * 5 { world.step() }
 }
 
-// A line that isn't `made` still holds the sea for as long.
-fn do_deed(edit world: World, deed: Deed, is_made: Bool) {
-  match deed {
+// A line that isn't `made` still holds the sea for as long. Undo is left to the caller, and a tide
+// or a storm is waited out.
+fn make_move(edit world: World, move: Move, is_made: Bool) {
+  match move {
     :line(line) => {
       world.lower_rake(line.rake, place_of(line.corners[0]))
       for corner in line.corners[1..] {
@@ -256,32 +260,25 @@ fn do_deed(edit world: World, deed: Deed, is_made: Bool) {
 
       world.lift_rake()
     }
-    :undo => {}
-    :stone(x, y) => world.toggle_stone(place_of((x, y)))
-    :waves(swell) => world.swell = swell
-    :artist(is_invited) => world.invite_artist(is_invited)
-    :tide => {
-      world.call_tide()
-      run_until(edit world, :evening)
-    }
-    :storm => {
-      world.call_storm()
-      run_until(edit world, :morning)
+    :other(:undo) => {}
+    :other(deed) => {
+      do_deed(edit world, deed)
+      while not world.day.is_low_tide() { world.step() }
     }
   }
 }
 
-// The model is a list of the deeds that Undo could take back. The twin never makes those it did.
-fn expect_as_if_never_made(deeds: [(Deed, Pause)]) {
+// The model is a list of the moves that Undo could take back. The twin never makes those it did.
+fn expect_as_if_never_made(moves: [(Move, Pause)]) {
   var world = World.new(56, 100, 1), twin = World.new(56, 100, 1)
   var strokes = List<Int>(), taken_back = Set<Int>(), undos = Set<Int>()
-  for k, (deed, pause) in deeds {
-    do_deed(edit world, deed, true)
-    match deed {
+  for k, (move, pause) in moves {
+    make_move(edit world, move, true)
+    match move {
       :line(line) if line.corners.any(corner => corner != line.corners[0]) => strokes.push(k)
-      :tide | :storm => strokes.clear()
-      :undo if strokes.is_empty() => expect world.undo() fails _
-      :undo => {
+      :other(:tide | :storm) => strokes.clear()
+      :other(:undo) if strokes.is_empty() => expect world.undo() fails _
+      :other(:undo) => {
         world.undo()
         taken_back.add(strokes.pop() else panic("there's a stroke"))
         undos.add(k)
@@ -294,8 +291,8 @@ fn expect_as_if_never_made(deeds: [(Deed, Pause)]) {
     pause_for(edit world, pause)
   }
 
-  for k, (deed, pause) in deeds {
-    do_deed(edit twin, deed, not taken_back.has(k))
+  for k, (move, pause) in moves {
+    make_move(edit twin, move, not taken_back.has(k))
     if undos.has(k) { twin.lower_rake(:fine, Vec2.zero()) }
     twin.step()
     twin.lift_rake()
@@ -308,18 +305,20 @@ fn expect_as_if_never_made(deeds: [(Deed, Pause)]) {
   expect world.day == twin.day and world.stones == twin.stones
 }
 
+fn undo_times(presses: Size) -> List<Move> { List.filled(presses, Move.other(:undo)) }
+
 // Each round has some strokes, one other deed, and some presses of Undo.
-type Lines = List<Line> where it.size <= 3
+type Lines = List<Line> where it.size <= 4
 type Presses = Int where 0 <= it <= 3
-type Rounds = List<(Lines, Deed, Presses, Pause)> where 1 <= it.size <= 3
+type Rounds = List<(Lines, OtherDeed, Presses, Pause)> where 1 <= it.size <= 3
 
 test "whatever else happens, Undo leaves the shore as if those strokes had never been made" (
   rounds: Rounds,
 ) {
   set_time_limit(3m)
   expect_as_if_never_made(rounds.flat_map(((lines, deed, presses, pause)) => {
-    deeds = lines.map(line => Deed.line(line)) + [deed] + List.filled(presses, Deed.undo)
-    deeds.map(each_deed => (each_deed, pause))
+    moves = lines.map(line => Move.line(line)) + [Move.other(deed)] + undo_times(presses)
+    moves.map(move => (move, pause))
   }))
 }
 
@@ -327,13 +326,13 @@ test "strokes in the wash, on dry sand and under the artist's rake are taken bac
   set_time_limit(3m)
   lines = List.filled_by(12, k => {
     row = Spot(k * 7 % 10)
-    Deed.line(Line { rake: Rake.all[k % 3], corners: [(0, row), (5, row), (9, row)], pause: 2 })
+    Move.line(Line { rake: Rake.all[k % 3], corners: [(0, row), (5, row), (9, row)], pause: 2 })
   })
 
-  for first in [Deed.waves(:lively), :tide] {
+  for first in [Move.other(:waves(:lively)), :other(:tide)] {
     for presses in [1, 2, 5, 11] {
-      deeds = [first] + lines + List.filled(presses, Deed.undo)
-      expect_as_if_never_made(deeds.map(deed => (deed, Pause(1))))
+      moves = [first] + lines + undo_times(presses)
+      expect_as_if_never_made(moves.map(move => (move, Pause(1))))
     }
   }
 }

@@ -114,20 +114,20 @@ test "a first tide is a trial whether it's called or comes by itself, and a seco
   }
 }
 
-type Deed = stroke | stone | waves | touch | artist | calls
+type Meddling = stroke | stone | waves | touch | artist | calls
 
 // The last of these steps is the one that ends the tide.
 type Moment = Int where 0 <= it < 3480
 
 test "at any moment, a stroke, a stone or other waves spoil a trial, and nothing else does" (
-  deed: Deed,
+  meddling: Meddling,
   moment: Moment,
 ) {
   set_time_limit(2m)
   var world = small_shore(30)
   world.call_tide()
   for _ in 0..moment { world.step() }
-  match deed {
+  match meddling {
     :stroke => rake_line(edit world, :fine, vec2(5, 55), vec2(6, 55))
     :stone => for _ in 0..2 { world.toggle_stone(vec2(5, 55)) }
     :waves => world.swell = :lively
@@ -142,7 +142,7 @@ test "at any moment, a stroke, a stone or other waves spoil a trial, and nothing
   world.step()
   world.swell = :gentle
   run_until(edit world, :evening)
-  expect match deed {
+  expect match meddling {
     :stroke => world.journal.first_tide == :spoiled(:raking)
     :stone => world.journal.first_tide == :spoiled(:stones)
     :waves => world.journal.first_tide == :spoiled(:waves)

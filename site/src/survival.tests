@@ -1,8 +1,9 @@
 import random
 import shading { vec2 }
-import ./rake { Rake, Stroke }
+import ./deeds { Deed, do_deed }
+import ./rake { Stroke }
 import ./sea { Swell }
-import ./shores { bare_shore, pull_through, rake_line, run_for, run_until }
+import ./shores { bare_shore, pull_through, run_for, run_until }
 import ./world { World }
 
 // Rakes a furrow 400 deep along each fourth row, and heaps its sand two rows on.
@@ -229,6 +230,18 @@ fn Diary.cap(edit self, before: Bed, stroke: [i32?]) {
   }
 }
 
+// `world` is as it is just before the deed.
+fn Diary.foresee(edit self, world: World, deed: Deed) {
+  if deed == :tide and world.day.is_low_tide() { @has_ebbed = false }
+  if deed is :cross(rake, from, to) and world.day.phase != :night {
+    var blank = copy world.bed, stroke = Stroke { rake, at: vec2(0, F32(from)) }
+    blank.forget_drawing()
+    pull_through(edit blank, edit stroke, vec2(19, F32(to)))
+    if @has_ebbed { @cap(world.bed, blank.drawing) }
+    @strokes.push(blank.drawing)
+  }
+}
+
 fn Diary.follow_step(edit self, edit world: World) {
   (before, sea_level) = (world.day, world.sea.level)
   world.step()
@@ -241,10 +254,10 @@ fn Diary.follow_step(edit self, edit world: World) {
   }
 }
 
-type Row = Int where 0 <= it < 60
-type Deed = line(Rake, Row, Row) | tide | storm | waves(Swell)
+// The diary knows of whole strokes and the sea, and not of Undo or the artist.
+type DiaryDeed = Deed where it is :cross(_, _, _) | :tide | :storm | :waves(_)
 type Pause = Int where 0 <= it <= 60
-type Deeds = List<(Deed, Pause)> where it.size <= 12
+type Deeds = List<(DiaryDeed, Pause)> where it.size <= 12
 
 test "the survey agrees with a plain model, whenever the viewer rakes and calls the sea" (
   deeds: Deeds,
@@ -252,23 +265,8 @@ test "the survey agrees with a plain model, whenever the viewer rakes and calls 
   set_time_limit(3m)
   var world = bare_shore(20, 60, :gentle), diary = Diary {}
   for (deed, pause) in deeds {
-    match deed {
-      :line(rake, from, to) => if world.day.phase != :night {
-        var blank = copy world.bed, stroke = Stroke { rake, at: vec2(0, F32(from)) }
-        blank.forget_drawing()
-        pull_through(edit blank, edit stroke, vec2(19, F32(to)))
-        if diary.has_ebbed { diary.cap(world.bed, blank.drawing) }
-        diary.strokes.push(blank.drawing)
-        rake_line(edit world, rake, vec2(0, F32(from)), vec2(19, F32(to)))
-      }
-      :tide => {
-        if world.day.is_low_tide() { diary.has_ebbed = false }
-        world.call_tide()
-      }
-      :storm => world.call_storm()
-      :waves(swell) => world.swell = swell
-    }
-
+    diary.foresee(world, deed)
+    do_deed(edit world, deed)
     if not diary.has_ebbed { diary.count_strokes() }
     expect world.bed.ceilings == diary.ceilings
     expect survey(world.bed) == plain_survey(world.bed, diary.drawing, diary.ceilings)
