@@ -1,7 +1,8 @@
 // The sand of the shore, as whole grains on a grid. Other modules can only change a Bed through
 // these methods, so the rules here hold whatever the rake and the waves ask for.
 import shading { Vec2 }
-import ./survival { Percent, patch_count, patch_of }
+import ./patch_grid { Grid }
+import ./survival { Percent, patch_of }
 
 // `weight` is the weakest flow that can move a grain, and `per_cell` is how many a level cell has.
 pub table Grain | weight: Flow | per_cell: u16 {
@@ -35,6 +36,7 @@ pub type Side = Int where 1 <= it <= 2048
 pub type Bed {
   pub readonly columns: Side,
   pub readonly rows: Side,
+  pub readonly grid: Grid,
   pub readonly pale: List<u16>,
   pub readonly black: List<u16>,
   pub readonly drawing: List<i32?>,
@@ -43,7 +45,8 @@ pub type Bed {
   pub readonly ceilings: List<Percent>,
   pub readonly touched: List<Bool>,
 } where pale.size == columns * rows and black.size == pale.size and drawing.size == pale.size
-  claim @waiting.size == @pale.size and @ceilings.size == patch_count(@columns, @rows)
+  claim @grid == Grid.over(@columns, @rows)
+  claim @waiting.size == @pale.size and @ceilings.size == @grid.size()
   claim @touched.size == @ceilings.size
   claim @strokes_wait or every left in @waiting { left is none }
 
@@ -52,16 +55,17 @@ pub type Bed {
   claim @black.sum() == @black.size * Grain.black.per_cell
 
 pub fn Bed.flat(columns: Side, rows: Side) -> Bed {
-  size = columns * rows
+  (size, grid) = (columns * rows, Grid.over(columns, rows))
   Bed {
     columns,
     rows,
+    grid,
     pale: List.filled(size, Grain.pale.per_cell),
     black: List.filled(size, Grain.black.per_cell),
     drawing: List.filled(size, none),
     waiting: List.filled(size, none),
-    ceilings: List.filled(patch_count(columns, rows), 100),
-    touched: List.filled(patch_count(columns, rows), false),
+    ceilings: List.filled(grid.size(), 100),
+    touched: List.filled(grid.size(), false),
   }
 }
 
@@ -203,7 +207,7 @@ pub spec fn differs_only_in_ceilings(before: Bed, after: Bed) -> Bool {
 fn Bed.is_near_touched(self, patch: Size) -> Bool {
   claim result == survival.is_near_touched(self, patch)
 
-  across = @columns.ceil_div(survival.patch_side)
+  across = @grid.across
   (column, row) = (patch % across, patch / across)
   for dy in [-1, 0, 1] {
     for dx in [-1, 0, 1] {

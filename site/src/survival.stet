@@ -4,25 +4,12 @@
 // This file has all the code that runs, and `survey` is the place to start. The words that its
 // claims use are defined in survival_spec.stet, and the lemmas are in survival_proofs.stet.
 import shading { Vec2, vec2 }
-import ./sand { Bed, Side }
+import ./patch_grid { patch_side }
+import ./sand { Bed }
 
 part survival_spec, survival_proofs
 
-pub const patch_side = 8
-
 pub type Percent = Int where 0 <= it <= 100
-
-pub fn patch_count(columns: Side, rows: Side) -> Size {
-  columns.ceil_div(patch_side) * rows.ceil_div(patch_side)
-}
-
-pub fn patch_of(bed: Bed, cell: Size) -> Size {
-  claim result % patches_across(bed) == cell % bed.columns / 8
-  claim result / patches_across(bed) == cell / bed.columns / 8
-
-  (x, y) = (cell % bed.columns, cell / bed.columns)
-  y / patch_side * bed.columns.ceil_div(patch_side) + x / patch_side
-}
 
 // `patches` come in rows of `columns`. `whole` is their average, in which each counts for as much
 // as was drawn in it. It's none if nothing was drawn.
@@ -49,18 +36,44 @@ pub fn survey(bed: Bed) -> Survey {
       and (percent == 0 or (is_drawn and not is_flat(bed)))
   }
 
-  (columns, rows) = (bed.columns.ceil_div(patch_side), bed.rows.ceil_div(patch_side))
+  across = bed.grid.across
   var tallies = List<Tally>()
-  for k in 0..columns * rows { tallies.push(tally_patch(bed, k % columns, k / columns)) }
+  for k in 0..bed.grid.size() { tallies.push(tally_patch(bed, k % across, k / across)) }
 
   proof patches_cover_the_shore(bed)
-  judge(bed, tallies, columns)
+  judge(bed, tallies)
 }
 
-fn judge(bed: Bed, tallies: [Tally], columns: Size) -> Survey {
-  proved require are_tallies_of(bed, tallies, columns)
-  spec is_exact = every tally in tallies { tally.is_exact() }
-  spec is_lost = every tally in tallies { tally.shared == 0 }
+// The figures of just those patches that are judged by sand in a box, since a whole survey is too
+// slow for each move of a rake.
+pub fn survey_near(bed: Bed, low: Vec2, high: Vec2) -> List<Percent?> {
+  claim result.size == bed.ceilings.size
+  claim every k, percent in result { percent is none or percent == figure_of(bed, k) }
+
+  across = bed.grid.across
+  List.filled_by(bed.ceilings.size, patch => {
+    corner = vec2(F32(patch % across), F32(patch / across)) * patch_side
+    (first, last) = (corner - patch_side, corner + 2 * patch_side)
+    is_near = first.x <= high.x and first.y <= high.y and low.x <= last.x and low.y <= last.y
+    if is_near { some(score_patch(bed, [], patch)) } else { none }
+  })
+}
+
+pub fn patch_of(bed: Bed, cell: Size) -> Size {
+  claim result % patches_across(bed) == cell % bed.columns / 8
+  claim result / patches_across(bed) == cell / bed.columns / 8
+
+  (x, y) = (cell % bed.columns, cell / bed.columns)
+  y / patch_side * bed.grid.across + x / patch_side
+}
+
+// ## Scoring
+
+// Scores every patch from its tally, and averages them.
+fn judge(bed: Bed, tallies: [Tally]) -> Survey {
+  proved require are_tallies_of(bed, tallies) and tallies.size == bed.ceilings.size
+  spec is_exact = is_as_left(bed)
+  spec is_lost = is_flat(bed)
   claim is_survey_of(bed, result)
   claim (result.whole is none) == every tally in tallies { tally.drawn == 0 }
   claim if is_exact and has_no_ceiling(bed) { result.whole is none or result.whole == 100 }
@@ -77,44 +90,26 @@ fn judge(bed: Bed, tallies: [Tally], columns: Size) -> Survey {
     invariant drawn == range_list(0, k).sum(done => weight_of(bed, done))
     invariant kept == range_list(0, k).sum(done => weight_of(bed, done) * figure_of(bed, done))
 
-    likeness = if own.drawn > 0 { tally_around(bed, tallies, columns, k).percent() } else { 0 }
-    percent = min(likeness, bed.ceilings[k])
+    percent = score_patch(bed, tallies, k)
     patches.push(percent)
     drawn += own.drawn
     kept += own.drawn * percent
   }
 
-  Survey { columns, patches, whole: if drawn > 0 { Percent(kept / drawn) } else { none } }
+  whole: Percent? = if drawn > 0 { Percent(kept / drawn) } else { none }
+  Survey { columns: bed.grid.across, patches, whole }
 }
 
-// The figures of just those patches that are judged by sand in a box, since a whole survey is too
-// slow for each move of a rake.
-pub fn survey_near(bed: Bed, low: Vec2, high: Vec2) -> List<Percent?> {
-  claim result.size == bed.ceilings.size
-  claim every k, percent in result { percent is none or percent == figure_of(bed, k) }
-
-  columns = bed.columns.ceil_div(patch_side)
-  List.filled_by(bed.ceilings.size, patch => {
-    corner = vec2(F32(patch % columns), F32(patch / columns)) * patch_side
-    (first, last) = (corner - patch_side, corner + 2 * patch_side)
-    is_near = first.x <= high.x and first.y <= high.y and low.x <= last.x and low.y <= last.y
-    if is_near { some(survey_patch(bed, patch)) } else { none }
-  })
-}
-
-fn survey_patch(bed: Bed, patch: Size) -> Percent {
-  proved require patch < bed.ceilings.size
+// Here and below, `known` has the tallies that have been made already, from the first patch on.
+fn score_patch(bed: Bed, known: [Tally], patch: Size) -> Percent {
+  proved require are_tallies_of(bed, known) and patch < bed.ceilings.size
   claim result == figure_of(bed, patch)
+  claim if is_as_left(bed) and weight_of(bed, patch) > 0 { result == bed.ceilings[patch] }
+  claim if is_flat(bed) { result == 0 }
 
-  columns = bed.columns.ceil_div(patch_side)
-  (column, row) = (patch % columns, patch / columns)
-  if tally_patch(bed, column, row).drawn == 0 { return 0 }
-  var around = Tally {}
-  for dy in [-1, 0, 1] {
-    for dx in [-1, 0, 1] { around.add(tally_if_on_shore(bed, column + dx, row + dy)) }
-  }
-
-  min(around.percent(), bed.ceilings[patch])
+  (column, row) = (patch % bed.grid.across, patch / bed.grid.across)
+  if tally_at(bed, known, column, row).drawn == 0 { return 0 }
+  min(tally_around(bed, known, column, row).percent(), bed.ceilings[patch])
 }
 
 // ## Tallies
@@ -140,6 +135,30 @@ fn Tally.percent(self) -> Percent {
   depth = 100 * @shared / @drawn
   shape = depth * @shared / @now
   min(min(depth, shape), 100)
+}
+
+// One patch holds less than a ripple, which could match by luck, so it's judged with its neighbors.
+fn tally_around(bed: Bed, known: [Tally], column: Size, row: Size) -> Tally {
+  proved require are_tallies_of(bed, known)
+  claim every product: Product { result.of(product) == block_sum(bed, product, column, row) }
+  claim result.drawn >= patch_sum(bed, :drawn, column, row)
+  claim result.keeps_extremes_of(bed)
+
+  var tally = Tally {}
+  for dy in [-1, 0, 1] {
+    for dx in [-1, 0, 1] { tally.add(tally_at(bed, known, column + dx, row + dy)) }
+  }
+
+  tally
+}
+
+// Past the edge of the shore, there's nothing to count.
+fn tally_at(bed: Bed, known: [Tally], column: Int, row: Int) -> Tally {
+  proved require are_tallies_of(bed, known)
+  claim result.is_of(bed, column, row) and result.keeps_extremes_of(bed)
+
+  if not bed.grid.has(column, row) { return Tally {} }
+  known.get(row * bed.grid.across + column) else tally_patch(bed, column, row)
 }
 
 fn tally_patch(bed: Bed, column: Size, row: Size) -> Tally {
@@ -176,45 +195,4 @@ fn tally_patch(bed: Bed, column: Size, row: Size) -> Tally {
   }
 
   tally
-}
-
-fn tally_if_on_shore(bed: Bed, column: Int, row: Int) -> Tally {
-  claim result.is_of(bed, column, row)
-
-  (columns, rows) = (bed.columns.ceil_div(patch_side), bed.rows.ceil_div(patch_side))
-  if 0 <= column < columns and 0 <= row < rows { tally_patch(bed, column, row) } else { Tally {} }
-}
-
-// One patch holds less than a ripple, which could match by luck, so it's judged with its neighbors.
-// Here and below, `bed` is only for the claims.
-fn tally_around(bed: Bed, tallies: [Tally], columns: Size, patch: Size) -> Tally {
-  proved require are_tallies_of(bed, tallies, columns) and patch < tallies.size
-  claim every product: Product {
-    result.of(product) == block_sum(bed, product, patch % columns, patch / columns)
-  }
-
-  claim result.drawn >= tallies[patch].drawn
-  claim if every tally in tallies { tally.is_exact() } { result.is_exact() }
-  claim if every tally in tallies { tally.shared == 0 } { result.shared == 0 }
-
-  (column, row) = (patch % columns, patch / columns)
-  var tally = Tally {}
-  for dy in [-1, 0, 1] {
-    for dx in [-1, 0, 1] {
-      tally.add(tally_at(bed, tallies, columns, column + dx, row + dy))
-    }
-  }
-
-  tally
-}
-
-// Past the edge of the shore, there's nothing to count.
-fn tally_at(bed: Bed, tallies: [Tally], columns: Size, column: Int, row: Int) -> Tally {
-  proved require are_tallies_of(bed, tallies, columns)
-  claim result.is_of(bed, column, row)
-  claim if every tally in tallies { tally.is_exact() } { result.is_exact() }
-  claim if every tally in tallies { tally.shared == 0 } { result.shared == 0 }
-
-  if column < 0 or column >= columns { return Tally {} }
-  tallies.get(row * columns + column) else Tally {}
 }

@@ -152,8 +152,15 @@ spec fn Tally.is_of(self, bed: Bed, column: Int, row: Int) -> Bool {
     and @shared == patch_sum(bed, :shared, column, row)
 }
 
-spec fn are_tallies_of(bed: Bed, tallies: [Tally], columns: Int) -> Bool {
-  columns == patches_across(bed)
-    and tallies.size == columns * patches_down(bed)
-    and every k, tally in tallies { tally.is_of(bed, k % columns, k / columns) }
+// It's exact if the sand is just as the rake left it, and shares nothing if the sand is flat.
+spec fn Tally.keeps_extremes_of(self, bed: Bed) -> Bool {
+  (@is_exact() or not is_as_left(bed)) and (@shared == 0 or not is_flat(bed))
+}
+
+// They're those of the bed's first patches.
+spec fn are_tallies_of(bed: Bed, tallies: [Tally]) -> Bool {
+  every k, tally in tallies {
+    tally.is_of(bed, k % patches_across(bed), k / patches_across(bed))
+      and tally.keeps_extremes_of(bed)
+  }
 }

@@ -1,6 +1,7 @@
 // Shows where the drawing has survived.
 import graphics { Frame, Texture }
 import shading { Rgb, Rgba, Vec2, rgb, smoothstep, transparent, vec2 }
+import ./patch_grid { Grid, patch_side }
 import ./sand { Bed }
 import ./survival { Percent }
 
@@ -19,6 +20,7 @@ pub type Findings {
   kept: List<F32>,
   columns: sand.Side,
   rows: sand.Side,
+  grid: Grid,
 }
 
 // The figure on the page and the gold in each patch are the survey's.
@@ -47,6 +49,7 @@ pub fn Findings.of(bed: Bed) -> Findings {
     kept: survey.patches.map(percent => F32(percent) / 100),
     columns: bed.columns,
     rows: bed.rows,
+    grid: bed.grid,
   }
 }
 
@@ -68,7 +71,7 @@ pub type Traces { relief: Texture, kept: Texture, size: Vec2 }
 
 pub fn Traces.of(edit frame: Frame, findings: Findings) -> Traces {
   (columns, rows) = (findings.columns, findings.rows)
-  (across, down) = (columns.ceil_div(survival.patch_side), rows.ceil_div(survival.patch_side))
+  (across, down) = (findings.grid.across, findings.grid.down)
   (counted, waiting) = (findings.relief[..], findings.waiting_relief[..])
   shares = findings.kept[..]
   relief = frame.render_to_texture(columns, rows, transparent, (edit pass) => {
@@ -112,7 +115,7 @@ fn Traces.raked_at(self, at: Vec2) -> F32 {
 }
 
 fn Traces.kept_at(self, at: Vec2) -> F32 {
-  covered = vec2(F32(@kept.width), F32(@kept.height)) * survival.patch_side
+  covered = vec2(F32(@kept.width), F32(@kept.height)) * patch_side
   smoothstep(0.15, 0.5, @kept.sample((at + 0.5) / covered).r)
 }
 
