@@ -12,11 +12,15 @@ import ./controls
 import ./journal { Journal }
 import ./panels
 import ./picture
+import ./pointer
 import ./report { Report }
+import ./ring
 import ./ripples { Wash }
 import ./sand { Bed }
 import ./sketchbook
+import ./toolbar
 import ./world { World }
+import ./zoom
 
 // Nothing on the page touches the sand or its record but a rake, Undo, the call of the tide and the
 // world's step, whose claims say what they can do.
@@ -100,9 +104,9 @@ task play {
 
 view Page() {
   <main
-    class.zoomed={controls.is_zoomed}
-    on.keydown={controls.press_key(event)}
-    on.keyup={controls.release_key(event)}
+    class.zoomed={zoom.is_zoomed}
+    on.keydown={toolbar.press_key(event)}
+    on.keyup={ring.release_key(event)}
   >
     <canvas
       id="shore"
@@ -110,26 +114,26 @@ view Page() {
       tabindex="0"
       aria-label="A sandy shore from above, with the sea at the top. Drag to rake it, or use the arrow keys and Space."
       on.mount={@screen = element}
-      on.pointerdown={controls.press(event)}
-      on.pointermove={controls.drag(event)}
-      on.pointerup={controls.release(event)}
-      on.pointercancel={controls.release(event)}
-      on.keydown.space.prevent={controls.press_space(event)}
-      on.blur={controls.put_ring_away()}
+      on.pointerdown={pointer.press(event)}
+      on.pointermove={pointer.drag(event)}
+      on.pointerup={pointer.release(event)}
+      on.pointercancel={pointer.release(event)}
+      on.keydown.space.prevent={ring.press_space(event)}
+      on.blur={ring.put_away()}
     ></canvas>
-    <controls.Ring/>
+    <ring.Ring/>
     if @latest is some(latest) {
       <div class="bar top">
         <panels.Heading report={latest} verdict={sketchbook.verdict}/>
         <panels.Tally report={latest}/>
       </div>
-      <controls.Toolbar is_low_tide={latest.is_low_tide}/>
+      <toolbar.Toolbar is_low_tide={latest.is_low_tide}/>
     }
     if sketchbook.is_open {
       <book_look.OpenBook
         is_low_tide={@latest?.is_low_tide == true}
-        on.rake_again={controls.rake_again(value)}
-        on.keydown={controls.press_key_in_book(event)}
+        on.rake_again={controls.send(:rake_again(value))}
+        on.keydown={toolbar.press_key_in_book(event)}
       />
     }
     if @has_gpu == false { <p class="notice">"This page needs WebGPU."</p> }
