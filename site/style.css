@@ -66,7 +66,7 @@ main:not(.zoomed) canvas { touch-action: none; }
 .panel button:hover:enabled { background: rgb(255 255 255 / 0.14); }
 .panel button[aria-pressed="true"]:enabled { color: #2a2013; background: #f3dcae; }
 
-.notice { position: fixed; inset: 45% 1rem auto; text-align: center; }
+.needs-gpu { position: fixed; inset: 45% 1rem auto; text-align: center; }
 
 /* A notice goes under the caption, clear of the labyrinth, and higher if the buttons need the room.
    While the book is open, it has the top of the window to itself. The room is for three lines. */

@@ -136,7 +136,7 @@ view Page() {
         on.keydown={toolbar.press_key_in_book(event)}
       />
     }
-    if @has_gpu == false { <p class="notice">"This page needs WebGPU."</p> }
+    if @has_gpu == false { <p class="needs-gpu">"This page needs WebGPU."</p> }
     <dialog.ConfirmDialog/>
     <toasts.ToastList/>
     <tooltips.Tooltips/>

@@ -1,7 +1,7 @@
-// The beach artist, who walks backward and pulls a rake along each figure of the day's design,
+// The beach artist, who walks backward and pulls a rake along each curve of the day's design,
 // or along each stroke of a sketch.
 import shading { Vec2, vec2 }
-import ./design { Figure }
+import ./design { Curve }
 import ./journal { Journal }
 import ./rake { Rake, Scrape, Stroke }
 import ./sand { Bed, is_rake_work }
@@ -37,41 +37,37 @@ pub type Artist {
 }
 
 // She comes from the land, which is below `exit_row`, and goes back there when she has finished.
-pub fn Artist.new(figures: [Figure], exit_row: F32) -> Artist {
-  var artist = Artist { way: [], exit_row }
-  artist.turn_to(figures)
-  artist
-}
+pub fn Artist.new(exit_row: F32) -> Artist { Artist { way: [], exit_row } }
 
 // She lifts her rake, finishes the stride that she's on, rakes these, and makes for the land.
-pub fn Artist.turn_to(edit self, figures: [Figure], stride: F32 = 1) {
-  claim if figures.is_empty() { not @has_more_to_rake() }
+pub fn Artist.turn_to(edit self, curves: [Curve], stride: F32 = 1) {
+  claim if curves.is_empty() { not @has_more_to_rake() }
 
   (@speed, @has_sketch, @was_stopped) = (usual_speed, false, false)
   @way.truncate(@done + arm_and_handle + 1)
   for edit waypoint in @way { waypoint.rake = none }
-  for figure in figures {
-    start = figure.points.first() else continue
+  for curve in curves {
+    start = curve.points.first() else continue
     @way.append(walk(@way.last()?.at else vec2(start.x, @exit_row), start, stride))
-    @way.append(figure.points.map(at => Waypoint { at, rake: figure.rake }))
+    @way.append(curve.points.map(at => Waypoint { at, rake: curve.rake }))
   }
 
   if @way.last()?.at is some(end) { @way.append(walk(end, vec2(end.x, @exit_row), stride)) }
 }
 
 pub fn Artist.turn_to_sketch(edit self, sketch: Sketch) {
-  figures = sketch.lines.map(line => {
+  curves = sketch.lines.map(line => {
     points = line.points().map(point => sketch.shore.place_of(point))
-    Figure { rake: line.rake, center: points[points.size / 2], points }
+    Curve { rake: line.rake, center: points[points.size / 2], points }
   })
 
   var walked: F32 = 0
-  for k in 1..figures.size {
-    last = figures[k - 1].points
-    walked += (figures[k].points[0] - last[last.size - 1]).length()
+  for k in 1..curves.size {
+    last = curves[k - 1].points
+    walked += (curves[k].points[0] - last[last.size - 1]).length()
   }
 
-  @turn_to(figures, stride: max(walked / most_strides, 1))
+  @turn_to(curves, stride: max(walked / most_strides, 1))
   @speed = max(F32(@way.size - @done) / sketch_seconds, usual_speed)
   @has_sketch = true
 }

@@ -2,8 +2,14 @@ import ./report { Report }
 import ./shores { run_for, run_until }
 import ./world { World }
 
-fn line(rake: Rake, y: F32) -> Figure {
-  Figure { rake, center: vec2(60, y), points: design.traced([vec2(10, y), vec2(110, y)]) }
+fn line(rake: Rake, y: F32) -> Curve {
+  Curve { rake, center: vec2(60, y), points: design.traced([vec2(10, y), vec2(110, y)]) }
+}
+
+fn artist_for(curves: [Curve]) -> Artist {
+  var artist = Artist.new(150)
+  artist.turn_to(curves)
+  artist
 }
 
 fn work(edit artist: Artist, edit bed: Bed, steps: Int) {
@@ -13,8 +19,8 @@ fn work(edit artist: Artist, edit bed: Bed, steps: Int) {
 
 fn is_raked(bed: Bed, x: Int, y: Int) -> Bool { bed.drawing[bed.cell(x, y)] is not none }
 
-test "she rakes each figure, leaves no mark between them, and goes home" {
-  var bed = Bed.flat(120, 120), artist = Artist.new([line(:medium, 20), line(:fine, 80)], 150)
+test "she rakes each curve, leaves no mark between them, and goes home" {
+  var bed = Bed.flat(120, 120), artist = artist_for([line(:medium, 20), line(:fine, 80)])
   work(edit artist, edit bed, 400)
   expect is_raked(bed, 60, 24) and is_raked(bed, 60, 82)
   for x in 0..120 {
@@ -25,7 +31,7 @@ test "she rakes each figure, leaves no mark between them, and goes home" {
 }
 
 test "she stands ahead of her rake, which is where the furrow ends" {
-  var bed = Bed.flat(120, 120), artist = Artist.new([line(:medium, 20)], 150)
+  var bed = Bed.flat(120, 120), artist = artist_for([line(:medium, 20)])
   work(edit artist, edit bed, 93)
   pose = artist.pose() else panic("she's still raking")
   expect pose.is_raking and pose.rake_head.x.is_near(50, 1.5) and pose.body.x.is_near(80, 1.5)
@@ -33,7 +39,7 @@ test "she stands ahead of her rake, which is where the furrow ends" {
 }
 
 test "when she's sent away she rakes no more, and walks off without a jump" {
-  var bed = Bed.flat(120, 120), artist = Artist.new([line(:medium, 20)], 150)
+  var bed = Bed.flat(120, 120), artist = artist_for([line(:medium, 20)])
   work(edit artist, edit bed, 93)
   (before, stood) = (copy bed, artist.pose()?.body else vec2(0, 0))
   artist.leave()
@@ -77,7 +83,7 @@ test "however she's sent away and asked back, the artist walks back and rakes it
   }
 
   while world.artist.is_here() { step_without_a_jump(edit world, edit last_seen) }
-  for point in design.figures(world.sea.size, seed)[0].points[2..] {
+  for point in design.curves(world.sea.size, seed)[0].points[2..] {
     if world.bed.cell_at(point) is some(cell) { expect world.bed.drawing[cell] is not none }
   }
 }

@@ -7,12 +7,12 @@ import ./labyrinth { Outline, Rings }
 import ./rake { Rake }
 
 // One pull of a rake, through points that are about a cell apart.
-pub data Figure { rake: Rake, center: Vec2, points: List<Vec2> }
+pub data Curve { rake: Rake, center: Vec2, points: List<Vec2> }
 
 // Here and below, `size` is the shore's, in cells.
 pub fn labyrinth_center(size: Vec2) -> Vec2 { size * vec2(0.5, 0.53) }
 
-pub fn figures(size: Vec2, seed: Int) -> List<Figure> {
+pub fn curves(size: Vec2, seed: Int) -> List<Curve> {
   var rng = random.new(seed)
   center = labyrinth_center(size)
   (room_beside, room_below) = (size.x * 0.5 - 8, size.y * 0.39)
@@ -20,7 +20,7 @@ pub fn figures(size: Vec2, seed: Int) -> List<Figure> {
   rings = Rings((room / labyrinth.pitch - 0.25).to_int_clamped(1, 5))
   corners = labyrinth.path(rings, Outline.all[seed.floor_mod(3)], edit rng)
   points = rounded(traced(corners.map(corner => center + corner)))
-  var found: List<Figure> = [Figure { rake: :medium, center, points }]
+  var found: List<Curve> = [Curve { rake: :medium, center, points }]
 
   // The spirals go beside the labyrinth or above and below it, wherever there's more room.
   outward = if room_beside > room_below { vec2(1, 0) } else { vec2(0, 1) }
@@ -40,7 +40,7 @@ pub fn figures(size: Vec2, seed: Int) -> List<Figure> {
 }
 
 // It winds inward, and its outer edge is `radius` from the center.
-fn spiral(rake: Rake, center: Vec2, radius: F32, edit rng: Rng) -> Figure {
+fn spiral(rake: Rake, center: Vec2, radius: F32, edit rng: Rng) -> Curve {
   width = F32(rake.tines) * rake.spacing
   (outer, inner) = (radius - width / 2, width / 2 + 4)
   (start, turns) = (F32(rng.float()) * tau, max((outer - inner) / (width + 2), 0.8))
@@ -49,7 +49,7 @@ fn spiral(rake: Rake, center: Vec2, radius: F32, edit rng: Rng) -> Figure {
     center + direction(start + progress * turns * tau) * (outer + (inner - outer) * progress)
   })
 
-  Figure { rake, center, points: traced(corners) }
+  Curve { rake, center, points: traced(corners) }
 }
 
 // Points that are a cell apart, along the lines from each corner to the next.

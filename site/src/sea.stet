@@ -92,7 +92,7 @@ pub fn Sea.surge(self, inland: F32) -> F32 {
 }
 
 // The thin water near the edge takes this many rows to gain its full strength.
-pub const shallows = 24
+pub const thin_water_rows = 24
 
 // The flow over each cell of a bed. The waves take a few seconds to die down to a weaker swell, but
 // the sand feels no more than `swell` from the start.
@@ -115,7 +115,7 @@ pub fn Sea.flows(self, columns: Side, rows: Side, swell: Swell) -> List<Flow> {
   for y in 0..rows {
     for x in 0..columns {
       if F64(y) < edges[x] {
-        flow = surges[y + bends[x] + most_bend] * min((edges[x] - F64(y)) / shallows, 1.0)
+        flow = surges[y + bends[x] + most_bend] * min((edges[x] - F64(y)) / thin_water_rows, 1.0)
         flows[y * columns + x] = Flow(flow.to_int_clamped(-strongest, strongest))
       }
     }

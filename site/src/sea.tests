@@ -20,7 +20,7 @@ test "water runs only where it's seen, and as hard as the shaders say" (
     for x in 0..120 by 7 {
       (at, flow) = (vec2(F32(x), F32(y)), F32(flows[bed.cell(x, y)]))
       if sea.cover(at) <= 0 { expect flow == 0 }
-      if sea.cover(at) > shallows {
+      if sea.cover(at) > thin_water_rows {
         expect flow.is_near(sea.surge(sea.inland(at)).clamp(-120, 120), 1 + sea.power * 0.03)
       }
     }
@@ -29,7 +29,7 @@ test "water runs only where it's seen, and as hard as the shaders say" (
 
 test "high tide covers the whole shore, and low tide leaves most of it dry" (seconds: u8) {
   for x in [F32(0), 60, 119] {
-    expect settled(1, :calm, seconds).cover(vec2(x, 199)) > shallows
+    expect settled(1, :calm, seconds).cover(vec2(x, 199)) > thin_water_rows
     expect settled(0, :lively, seconds).cover(vec2(x, 70)) < 0
   }
 }

@@ -64,7 +64,7 @@ pub spec fn is_no_stronger(flows: [Flow], open: [Flow]) -> Bool {
 }
 
 // Weakens the flows that are near a stone.
-pub fn Stones.calm(self, edit flows: [Flow]) {
+pub fn Stones.weaken(self, edit flows: [Flow]) {
   claim is_no_stronger(flows, old flows)
   claim if not @is_any_down() { flows == old flows }
 

@@ -1,10 +1,10 @@
 fn flow_at(stones: Stones, bed: Bed, x: Int, y: Int) -> Int {
   var flows = List<Flow>.filled(bed.size(), -70)
-  stones.calm(edit flows)
+  stones.weaken(edit flows)
   flows[bed.cell(x, y)]
 }
 
-test "a stone calms the water on its landward side, and not far from it" {
+test "a stone weakens the water on its landward side, and not far from it" {
   bed = Bed.flat(200, 200)
   var stones = Stones()
   stones.toggle(vec2(100, 60), bed)

@@ -36,7 +36,7 @@ const hidden_border = 5
 pub type World {
   pub readonly bed: Bed,
   pub readonly sea: Sea,
-  pub readonly artist: Artist = Artist.new([], 0),
+  pub readonly artist: Artist = Artist.new(0),
   pub readonly stones: Stones = Stones(),
   pub readonly birds: List<Sanderling>,
   pub readonly specks: List<Speck>,
@@ -340,7 +340,7 @@ fn World.begin_morning(edit self, dawn: Day) {
 fn World.send_for_artist(edit self) {
   proved require @day.phase == :morning
 
-  if not @artist.is_here() { @artist = Artist.new([], @sea.size.y + 50) }
+  if not @artist.is_here() { @artist = Artist.new(@sea.size.y + 50) }
   if @sketch?.moved_to(@journal.shore) is some(sketch) {
     @artist.turn_to_sketch(sketch)
     down = @journal.drawing().stones
@@ -348,11 +348,11 @@ fn World.send_for_artist(edit self) {
       @stones.set_down(sketch.shore.place_of(stone.at), stone.seed(), @bed)
     }
   } else {
-    figures = design.figures(@sea.size, @seed + @day.number - 1)
-    @artist.turn_to(figures)
+    curves = design.curves(@sea.size, @seed + @day.number - 1)
+    @artist.turn_to(curves)
 
     // She marks the middle of her labyrinth with a stone.
-    middle = figures[0].center
+    middle = curves[0].center
     if not @stones.all.any(stone => stone.at == middle) { @stones.place(middle, @bed) }
   }
 
@@ -503,7 +503,7 @@ fn World.move_water(edit self) {
   @sea.step(step_seconds, @day.flood(), swell, slant)
   @damp_line = max(@damp_line - @sea.size.y / 30 * step_seconds, @sea.level + 26)
   @flows = @sea.flows(@bed.columns, @bed.rows, swell)
-  @stones.calm(edit @flows)
+  @stones.weaken(edit @flows)
   @forks.rock_with(edit @bed, @flows, @sea.waves(), @steps)
   prove if swell == :calm { @bed.black == old @bed.black } by {
     ripples.weak_water_leaves_black(old @bed, @bed, @flows)
