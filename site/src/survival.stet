@@ -90,7 +90,8 @@ fn judge(bed: Bed, tallies: [Tally]) -> Survey {
     invariant drawn == range_list(0, k).sum(done => weight_of(bed, done))
     invariant kept == range_list(0, k).sum(done => weight_of(bed, done) * figure_of(bed, done))
 
-    percent = score_patch(bed, tallies, k)
+    // Most patches are blank, and a survey is quicker for not asking about those.
+    percent = if own.drawn > 0 { score_patch(bed, tallies, k) } else { 0 }
     patches.push(percent)
     drawn += own.drawn
     kept += own.drawn * percent
