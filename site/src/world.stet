@@ -303,6 +303,16 @@ fn World.begin_later_tide(edit self) {
 // The first three lines go in this order: the ceilings bound the figure, and a trial takes that.
 fn World.end_tide(edit self) {
   proved require @day.phase == :evening and @forks.all.is_empty()
+  claim sand.differs_only_in_ceilings(old @bed, @bed)
+  claim every k, ceiling in @bed.ceilings { ceiling <= (old @bed.ceilings)[k] }
+  claim survival.is_at_ceilings(@bed)
+  claim @findings.are_of(@bed) and @journal.first_tide is not :running(_, _)
+  claim if @journal.first_tide is :fair(trial) and old @journal.first_tide is not :fair(_) {
+    old @journal.first_tide is :running(_, swell)
+      and trial.swell == swell
+      and identical(trial.drawing, @journal.drawing())
+      and trial.figure == @findings.survived
+  }
 
   @bed.set_ceilings()
   @findings = Findings.of(@bed)
@@ -428,7 +438,6 @@ pub fn World.step(edit self) {
   @let_artist_work(step_seconds)
   spec raked = @bed
   @pass_time()
-  prove @journal.first_tide is not :fair(_) or old @journal.first_tide is :fair(_)
   @move_stones()
   @move_water()
   for edit bird in @birds { bird.step(@sea, @hand?.at, step_seconds) }
@@ -456,6 +465,16 @@ spec fn World.has_fresh_flows(self) -> Bool {
 }
 
 fn World.let_artist_work(edit self, seconds: F32) {
+  claim is_rake_work(old @bed, @bed)
+  claim if not old @artist.has_more_to_rake() {
+    identical(@bed, old @bed)
+      and @forks.all.size == old @forks.all.size
+      and every k, fork in old @forks.all { identical(@forks.all[k].bed, fork.bed) }
+  }
+
+  claim identical(@journal.first_tide, old @journal.first_tide)
+  claim @journal.swells == old @journal.swells
+
   motions = @artist.step(seconds)
   artist.carry_out(motions, edit @bed, edit @journal)
   @forks.follow_artist(motions)
@@ -470,6 +489,9 @@ fn World.pass_time(edit self) {
   } else {
     has_same_record(old @bed, @bed)
   }
+
+  claim if old @day.phase == :morning and @day.phase == :tide { starts_fairly(old self, self) }
+  claim @journal.first_tide is not :fair(_) or old @journal.first_tide is :fair(_)
 
   if @hand is not none or @artist.is_here() or not @has_artist or @is_book_open { @day.hold() }
   var later = @day
