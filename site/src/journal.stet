@@ -148,6 +148,12 @@ pub spec fn is_fair_start(earlier: [Swell], swell: Swell, survived: Percent?) ->
 }
 
 pub fn Journal.follow_waves(edit self, swell: Swell) {
+  claim if old @first_tide is :running(_, chosen) and chosen != swell {
+    @first_tide is :spoiled(:waves)
+  } else {
+    identical(@first_tide, old @first_tide)
+  }
+
   if not @swells.has(swell) and @entries.any(entry => entry.is_stroke) { @swells.push(swell) }
   if @first_tide is :running(_, chosen) and chosen != swell { @spoil(:waves) }
 }

@@ -438,6 +438,7 @@ pub fn World.step(edit self) {
   @let_artist_work(step_seconds)
   spec raked = @bed
   @pass_time()
+  prove if phase == :morning and @day.phase == :tide { starts_fairly(old self, self) }
   @move_stones()
   @move_water()
   for edit bird in @birds { bird.step(@sea, @hand?.at, step_seconds) }
@@ -491,6 +492,10 @@ fn World.pass_time(edit self) {
   }
 
   claim if old @day.phase == :morning and @day.phase == :tide { starts_fairly(old self, self) }
+  claim if old @day.phase == :morning and @journal.first_tide is :running(_, swell) {
+    swell == @swell
+  }
+
   claim @journal.first_tide is not :fair(_) or old @journal.first_tide is :fair(_)
 
   if @hand is not none or @artist.is_here() or not @has_artist or @is_book_open { @day.hold() }
