@@ -300,7 +300,6 @@ fn World.begin_later_tide(edit self) {
   end_low_tide(edit @day, edit @forks, :tide)
 }
 
-// The first three lines go in this order: the ceilings bound the figure, and a trial takes that.
 fn World.end_tide(edit self) {
   proved require @day.phase == :evening and @forks.all.is_empty()
   claim sand.differs_only_in_ceilings(old @bed, @bed)
@@ -314,6 +313,7 @@ fn World.end_tide(edit self) {
       and trial.figure == @findings.survived
   }
 
+  // The order matters: the figure is surveyed under the new ceilings, and a trial takes it.
   @bed.set_ceilings()
   @findings = Findings.of(@bed)
   @journal.end_tide(@findings.survived)
