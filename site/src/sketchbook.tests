@@ -2,8 +2,8 @@
 import test_tabs { BrowserTab, becomes_true, css, in_row, wait }
 import ./book_helpers { saved_page, saved_pages }
 import ./page_helpers {
-  all_the_grains, caption, drag, listed, notice_on, open_bare_shore, open_shore, press_keep,
-  rake_first_again, reload, survived, verdict_on, watch_tide,
+  all_the_grains, answer_to, caption, drag, listed, notice_on, open_bare_shore, open_shore,
+  press_keep, rake_first_again, reload, survived, verdict_on, watch_tide,
 }
 
 with test_tabs
@@ -183,6 +183,23 @@ test "on a phone, the picture of a sketch drawn there shows a shore at least 128
 }
 
 // ## Raking again
+
+test "README.md's example runs as shown" {
+  set_time_limit(10m)
+  tab = open_bare_shore(width: 640, height: 440)
+  drag(tab, (120, 220), (520, 220))
+  wait(1s)
+  expect tab.texts(css(".survival")) == ["100% of the drawing survives"]
+  watch_tide(tab)
+  gentle = survived(tab)
+  expect 50 <= gentle <= 70 and caption(tab).ends_with("What survived is lit in gold.")
+  expect answer_to(tab, "k") == "Kept in the sketchbook."
+  tab.press("c")
+  rake_first_again(tab)
+  watch_tide(tab)
+  expect verdict_on(tab) == "Noted in the sketchbook." and 5 <= survived(tab) <= 15
+  expect listed(tab) == ["{survived(tab)}% {gentle}% –"]
+}
 
 test "a labyrinth, a stroke and two stones come back after a reload, to be tried under each wave" {
   set_time_limit(20m)
